@@ -1,0 +1,44 @@
+fn Drum.run_for(edit self, seconds: Int, dial: Dial, has_power: Bool = true) {
+  for _ in 0..seconds * 100 { @turn(dial, has_power, 0.01) }
+}
+
+test "the drum reaches the dial's speed in either direction" {
+  var drum = Drum {}
+  drum.run_for(1, Dial { speed: 200.0 })
+  expect drum.rpm == 200.0
+  drum.run_for(1, Dial { speed: 150.0, spin: :counterclockwise })
+  expect drum.rpm == -150.0
+}
+
+test "without power the drum coasts down, whatever the dial says" {
+  var drum = Drum { rpm: 200.0 }
+  drum.run_for(1, Dial { speed: 300.0 }, has_power: false)
+  expect drum.rpm.is_near(140.0, 1e-6)
+}
+
+test "a still drum keeps its water, and a faster one loses more" {
+  var still = Drum {}, slow = Drum {}, fast = Drum {}
+  still.run_for(10, Dial {})
+  slow.run_for(10, Dial { speed: 100.0 })
+  fast.run_for(10, Dial { speed: top_speed })
+  expect still.liters == 8.0
+  expect 0.0 < fast.liters < 2.5 and 7.0 < slow.liters < 8.0
+}
+
+test "a gallop fades into a pivot as the load lightens, unless the dial follows it" {
+  var drum = Drum {}
+  drum.run_for(1, Dial { speed: 205.0 })
+  expect drum.gait() == :gallop
+  drum.run_for(40, Dial { speed: 205.0 })
+  expect drum.gait() == :pivot
+  drum.run_for(1, Dial { speed: 275.0 })
+  expect drum.gait() == :gallop
+}
+
+test "the dial stops at both of its ends" {
+  var dial = Dial {}
+  dial.turn_to(-5.0)
+  expect dial.speed == 0.0
+  dial.turn_to(999.0)
+  expect dial.speed == 380.0
+}
