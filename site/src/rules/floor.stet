@@ -1,15 +1,16 @@
 import ./area { Area }
 import ./vector { Vector }
 
-// `cling` is in newtons. A mat's pile holds on to a foot even when there's no weight on it.
-pub table Surface | friction: F64 | cling: F64 {
+// A mat's pile goes on dragging at a foot that has broken loose. `drag` is the share of the push
+// beyond the grip that it takes.
+pub table Surface | friction: F64 | drag: F64 {
   tile            | 0.8           | 0.0
-  mat             | 1.3           | 110.0
-  puddle          | 0.12          | 0.0
+  mat             | 1.3           | 0.035
+  puddle          | 0.08          | 0.0
 }
 
 // The hardest push, in newtons, that this surface holds for a foot with `weight` on it.
-pub fn Surface.grip(self, weight: F64) -> F64 { @friction * weight + @cling }
+pub fn Surface.grip(self, weight: F64) -> F64 { @friction * weight }
 
 pub data Patch { surface: Surface, area: Area }
 

@@ -23,11 +23,13 @@ pub spec fn obeys_grip(before: Foot, after: Foot, strain: Strain, floor: Floor) 
 pub fn Foot.bear(edit self, strain: Strain, floor: Floor) -> Vector {
   claim obeys_grip(old self, self, strain, floor)
 
-  grip = floor.surface_at(@at).grip(strain.weight)
-  @is_sliding = strain.push.length() > grip
+  surface = floor.surface_at(@at)
+  grip = surface.grip(strain.weight)
+  push = strain.push.length()
+  @is_sliding = push > grip
   if not @is_sliding { return strain.push }
 
-  held = strain.push.direction() * grip
+  held = strain.push.direction() * (grip + (push - grip) * surface.drag)
   @at += (strain.push - held) * give
   held
 }

@@ -9,15 +9,15 @@ fn slides(surface: Surface, push: F64, weight: F64) -> Bool {
 }
 
 test "each surface holds up to its own grip, and a tie goes to the floor" {
-  expect not slides(:puddle, 12.0, 100.0) and slides(:puddle, 12.1, 100.0)
+  expect not slides(:puddle, 8.0, 100.0) and slides(:puddle, 8.1, 100.0)
   expect not slides(:tile, 80.0, 100.0) and slides(:tile, 80.1, 100.0)
-  expect not slides(:mat, 240.0, 100.0) and slides(:mat, 240.1, 100.0)
+  expect not slides(:mat, 130.0, 100.0) and slides(:mat, 130.1, 100.0)
 }
 
-test "only a mat holds a foot that has no weight on it" {
+test "a foot with no weight on it slides at the lightest push, but not at none" {
   expect slides(:tile, 0.1, 0.0)
   expect not slides(:tile, 0.0, 0.0)
-  expect not slides(:mat, 100.0, 0.0)
+  expect slides(:mat, 0.1, 0.0)
 }
 
 test "a sliding foot goes the way that it's pushed, and the floor takes just its grip" {

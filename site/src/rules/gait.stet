@@ -18,7 +18,8 @@ pub fn Gait.middle(self) -> F64 { (@from + @to) / 2.0 }
 // edges, where it mixes with its neighbor.
 pub fn Gait.strength(self, speed: F64) -> F64 {
   off_center = (speed - @middle()).abs() / (@to - @middle())
-  0.5.pow(off_center.powi(3))
+  nearness = ((1.75 - off_center) / 1.5).clamp(0.0, 1.0)
+  nearness * nearness * (3.0 - 2.0 * nearness)
 }
 
 expect Gait.at_speed(109.9) == :creep and Gait.at_speed(110.0) == :pivot
