@@ -1,0 +1,121 @@
+// One walk across a launderette, a tick at a time.
+import ./cord { Cord, is_nearest_free }
+import ./course { Course }
+import ./drum { Dial }
+import ./floor { Floor }
+import ./foot { obeys_grip }
+import ./vector { Vector }
+import ./washer { Washer, tick_ms, tick_seconds }
+
+// The coins in the meter last this long.
+pub const time_limit_ms = 300_000
+
+// The motor has no power for this long after a plug change.
+pub const restart_ms = 400
+
+// The share of its speed that the machine bounces back with.
+const bounce = 0.25
+
+pub type Run {
+  pub readonly course: Course,
+  pub readonly floor: Floor,
+  pub readonly washer: Washer,
+  pub readonly cord: Cord,
+  pub readonly elapsed_ms: Int = 0,
+  pub readonly plug_changes: Int = 0,
+
+  // When each of these last happened.
+  pub readonly replugged_ms: Int? = none,
+  pub readonly tugged_ms: Int? = none,
+  pub readonly bumped_ms: Int? = none,
+}
+  // The second rule: the cord never stretches past its length.
+  claim @washer.pose.at.distance_to(@cord.outlets[@cord.plug].at) <= 3.0
+  claim @course.room.has_space_at(@washer.pose.at)
+
+pub fn Run.new(course: Course) -> Run {
+  Run { course, floor: course.floor, washer: Washer(course.start), cord: Cord(course.outlets) }
+}
+
+pub fn Run.has_arrived(self) -> Bool { @course.finish.has(@washer.pose.at) }
+
+pub fn Run.is_over(self) -> Bool { @has_arrived() or @elapsed_ms >= time_limit_ms }
+
+pub fn Run.is_recent(self, moment_ms: Int?, within_ms: Int) -> Bool {
+  moment_ms is some(moment) and @elapsed_ms - moment < within_ms
+}
+
+pub fn Run.has_power(self) -> Bool { not @is_recent(@replugged_ms, restart_ms) }
+
+pub fn Run.slack(self) -> F64 { cord.length - @washer.pose.at.distance_to(@cord.anchor()) }
+
+// The outlet that a plug change would take now, if it would move the plug at all.
+pub fn Run.next_outlet(self) -> Size? {
+  nearest = @cord.nearest_free(@washer.pose.at, @elapsed_ms)
+  if nearest == @cord.plug { none } else { nearest }
+}
+
+// Returns false if the plug is in the nearest free outlet already, which costs nothing.
+pub fn Run.change_plug(edit self) -> Bool {
+  claim is_nearest_free(old @cord, @cord.plug, @washer.pose.at, @elapsed_ms)
+  claim result == (@cord.plug != old @cord.plug)
+  claim identical(@washer, old @washer) and identical(@cord.outlets, old @cord.outlets)
+
+  before = @cord.plug
+  @cord.move_plug(@washer.pose.at, @elapsed_ms)
+  if @cord.plug == before { return false }
+
+  @plug_changes += 1
+  @replugged_ms = @elapsed_ms
+  true
+}
+
+pub fn Run.tick(edit self, dial: Dial) {
+  claim every i in 0..4 {
+    obeys_grip(old @washer.feet[i], @washer.feet[i], (old @washer).strains()[i], old @floor)
+  }
+
+  claim identical(@cord, old @cord)
+
+  has_power = @has_power()
+  @elapsed_ms += tick_ms
+  @washer.shuffle(@floor)
+  @washer.drum.turn(dial, has_power, tick_seconds)
+  @washer.pose.heading += @washer.turning * tick_seconds
+  @rebound()
+  @move_cabinet()
+}
+
+fn Run.next_place(self) -> Vector { @washer.pose.at + @washer.velocity * tick_seconds }
+
+// Turns the cabinet away from whatever it's about to hit, and from the end of the cord.
+fn Run.rebound(edit self) {
+  claim identical(@washer.feet, old @washer.feet) and identical(@cord, old @cord)
+
+  for normal in @course.room.obstacles(@washer.pose.at, @next_place()) {
+    @washer.velocity = bounced(@washer.velocity, normal)
+    @bumped_ms = @elapsed_ms
+  }
+
+  if not @cord.reaches(@next_place()) {
+    @washer.velocity = bounced(@washer.velocity, (@cord.anchor() - @next_place()).direction())
+    @tugged_ms = @elapsed_ms
+  }
+}
+
+fn bounced(velocity: Vector, normal: Vector) -> Vector {
+  velocity - normal * (min(velocity.dot(normal), 0.0) * (1.0 + bounce))
+}
+
+// A rebound from one thing can aim the cabinet at another, so every move is checked before it's
+// made.
+fn Run.move_cabinet(edit self) {
+  claim identical(@washer.feet, old @washer.feet) and identical(@cord, old @cord)
+
+  place = @next_place()
+  if @cord.reaches(place) and @course.room.has_space_at(place) {
+    @washer.pose.at = place
+  } else {
+    @washer.velocity = Vector {}
+  }
+}

@@ -1,0 +1,90 @@
+import ./area { Area }
+import ./drum { Spin }
+import ./gait { Gait }
+import ./outlet { Outlet }
+import ./room { Piece, Room }
+import ./washer { Pose }
+
+// A hall with outlets 4 meters apart, and a finish that only the second can reach.
+fn hall(pieces: List<Piece> = [], degrees: F64 = 0.0) -> Run {
+  Run(Course {
+    room: Room { size: Vector(9.0, 4.0), pieces },
+    floor: Floor {},
+    outlets: [Outlet { at: Vector(1.0, 2.0) }, Outlet { at: Vector(5.0, 2.0) }],
+    start: Pose { at: Vector(1.0, 1.0), heading: degrees.to_radians() },
+    finish: Area.box(Vector(8.0, 2.0), 2.0, 4.0),
+  })
+}
+
+fn Run.hold(edit self, gait: Gait, ms: Int, spin: Spin = :clockwise) {
+  for _ in 0..ms / tick_ms {
+    @tick(Dial { speed: @washer.drum.best_speed_for(gait), spin })
+  }
+}
+
+test "the cord stops a gallop short, and a plug change lets it go on to the finish" {
+  var run = hall()
+  run.hold(:gallop, 6000)
+  expect 0.0 <= run.slack() < 0.2 and run.is_recent(run.tugged_ms, 500)
+  expect not run.is_over()
+
+  expect run.next_outlet() == 1 and run.change_plug()
+  run.hold(:gallop, 900, spin: :counterclockwise)
+  run.hold(:pivot, 700, spin: :counterclockwise)
+  run.hold(:gallop, 7000, spin: :counterclockwise)
+  expect run.has_arrived() and run.plug_changes == 1
+}
+
+test "a plug change cuts the power for a moment, and one that moves nothing doesn't" {
+  var run = hall()
+  expect run.next_outlet() is none and not run.change_plug()
+  expect run.has_power() and run.plug_changes == 0
+
+  run.hold(:gallop, 4000)
+  rpm = run.washer.drum.rpm
+  expect run.change_plug() and not run.change_plug()
+  run.hold(:gallop, 400)
+  expect run.washer.drum.rpm.is_near(rpm - 24.0, 1e-6) and run.has_power()
+}
+
+test "furniture stops the machine, which can back away from it" {
+  var run = hall(pieces: [Piece { kind: :counter, at: Vector(2.2, 1.0) }])
+  run.hold(:creep, 5000)
+  expect 1.2 < run.washer.pose.at.x <= 1.45 and run.bumped_ms is not none
+  run.hold(:creep, 3000, spin: :counterclockwise)
+  expect run.washer.pose.at.x < 1.0
+}
+
+test "a machine that has galloped into a corner can back out" {
+  var run = hall(degrees: -170.0)
+  run.hold(:gallop, 3000)
+  expect run.washer.pose.at.length() < 0.8
+  run.hold(:creep, 4000, spin: :counterclockwise)
+  expect run.washer.pose.at.length() > 1.1
+}
+
+test "the run is over when five minutes are up" {
+  var run = Run { ..hall(), elapsed_ms: 299_992 }
+  run.tick(Dial {})
+  expect not run.is_over()
+  run.tick(Dial {})
+  expect run.is_over() and not run.has_arrived()
+}
+
+type Whim = walk(Gait, Spin) | jerk(Gait, Spin) | replug
+
+test "however it's driven, the machine stays on its feet and at a walking pace" (whims: [Whim; 8]) {
+  var run = hall(pieces: [Piece { kind: :basket, at: Vector(2.0, 1.2) }])
+  for whim in whims {
+    match whim {
+      :walk(gait, spin) => run.hold(gait, 1000, spin: spin)
+      :jerk(gait, spin) => run.hold(gait, 120, spin: spin)
+      :replug => _ = run.change_plug()
+    }
+
+    expect run.washer.velocity.length() < 4.0 and run.washer.turning.abs() < 8.0
+    for i, foot in run.washer.feet {
+      expect foot.at.distance_to(run.washer.pose.place(washer.legs[i])) < 0.03
+    }
+  }
+}
