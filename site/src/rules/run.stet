@@ -1,9 +1,12 @@
 // One walk across a launderette, a tick at a time.
+import math { pi }
+import ./area { Area }
 import ./cord { Cord, is_nearest_free }
 import ./course { Course }
-import ./drum { Dial }
-import ./floor { Floor }
+import ./drum { Dial, full_liters }
+import ./floor { Floor, Patch }
 import ./foot { obeys_grip }
+import ./trail { Trail, snapshot_ms }
 import ./vector { Vector }
 import ./washer { Washer, tick_ms, tick_seconds }
 
@@ -16,13 +19,20 @@ pub const restart_ms = 400
 // The share of its speed that the machine bounces back with.
 const bounce = 0.25
 
+// Each liter that spins out lands here, behind the machine, as a new puddle.
+pub const drain = Vector(-0.75, 0.0)
+const spill_radius = 0.24
+
 pub type Run {
   pub readonly course: Course,
-  pub readonly floor: Floor,
+  pub readonly floor: Floor,  // The course's floor, and what has been spilled on it.
   pub readonly washer: Washer,
   pub readonly cord: Cord,
+  pub readonly trail: Trail,
   pub readonly elapsed_ms: Int = 0,
   pub readonly plug_changes: Int = 0,
+  pub readonly stomps: Int = 0,
+  liters_spilled: Int = 0,
 
   // When each of these last happened.
   pub readonly replugged_ms: Int? = none,
@@ -34,7 +44,8 @@ pub type Run {
   claim @course.room.has_space_at(@washer.pose.at)
 
 pub fn Run.new(course: Course) -> Run {
-  Run { course, floor: course.floor, washer: Washer(course.start), cord: Cord(course.outlets) }
+  washer = Washer(course.start)
+  Run { course, floor: course.floor, washer, cord: Cord(course.outlets), trail: Trail(washer) }
 }
 
 pub fn Run.has_arrived(self) -> Bool { @course.finish.has(@washer.pose.at) }
@@ -46,6 +57,8 @@ pub fn Run.is_recent(self, moment_ms: Int?, within_ms: Int) -> Bool {
 }
 
 pub fn Run.has_power(self) -> Bool { not @is_recent(@replugged_ms, restart_ms) }
+
+pub fn Run.liters_spun_out(self) -> F64 { full_liters - @washer.drum.liters }
 
 pub fn Run.slack(self) -> F64 { cord.length - @washer.pose.at.distance_to(@cord.anchor()) }
 
@@ -78,12 +91,28 @@ pub fn Run.tick(edit self, dial: Dial) {
   claim identical(@cord, old @cord)
 
   has_power = @has_power()
+  angle_before = @washer.drum.angle
   @elapsed_ms += tick_ms
   @washer.shuffle(@floor)
   @washer.drum.turn(dial, has_power, tick_seconds)
   @washer.pose.heading += @washer.turning * tick_seconds
   @rebound()
   @move_cabinet()
+
+  // The angle wraps around as the lump passes the bottom, which is when the feet come down hardest.
+  if (@washer.drum.angle - angle_before).abs() > pi {
+    @stomps += 1
+    @trail.stamp(@washer)
+  }
+
+  if @elapsed_ms % snapshot_ms == 0 { @trail.snap(@washer.pose) }
+  if @liters_spun_out() >= F64(@liters_spilled + 1) { @spill() }
+}
+
+fn Run.spill(edit self) {
+  area = Area.circle(@washer.pose.place(drain), spill_radius)
+  @floor.patches.push(Patch { surface: :puddle, area })
+  @liters_spilled += 1
 }
 
 fn Run.next_place(self) -> Vector { @washer.pose.at + @washer.velocity * tick_seconds }

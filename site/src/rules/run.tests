@@ -71,6 +71,22 @@ test "the run is over when five minutes are up" {
   expect run.is_over() and not run.has_arrived()
 }
 
+test "each liter that spins out becomes a puddle behind the machine" {
+  var run = hall()
+  run.hold(:gallop, 2000)
+  expect run.liters_spun_out() < 1.0 and run.floor.patches.is_empty()
+  while run.liters_spun_out() < 1.0 { run.hold(:gallop, tick_ms) }
+  expect run.floor.patches.size == 1
+  expect run.floor.surface_at(run.washer.pose.place(Vector(-0.7, 0.0))) == :puddle
+}
+
+test "the feet come down once for each turn of the drum, and the prints show the gait" {
+  var run = hall()
+  run.hold(:creep, 4400)
+  expect run.stomps == 5 and run.trail.snapshots.size == 45
+  expect run.trail.prints.size == 24 and run.trail.prints[4..].all(print => print.gait == :creep)
+}
+
 type Whim = walk(Gait, Spin) | jerk(Gait, Spin) | replug
 
 test "however it's driven, the machine stays on its feet and at a walking pace" (whims: [Whim; 8]) {
