@@ -19,5 +19,6 @@ main {
   gap: 10px 12px;
   height: 100dvh;
   padding: 10px 14px 14px;
+  background: var(--night);
   outline: none;
 }

@@ -10,6 +10,8 @@ pub fn Point.new(at: Vector, z: F64) -> Point { Point { x: at.x, y: at.y, z } }
 
 pub fn Point.on_floor(self) -> Vector { Vector(@x, @y) }
 
+pub fn Point.length(self) -> F64 { (@x * @x + @y * @y + @z * @z).sqrt() }
+
 pub const wall_height = 2.1
 
 // `focus` is the place on the floor that's drawn in the middle of the canvas, whose `size` is in

@@ -17,9 +17,9 @@ pub view Stage() {
 
 fn film(canvas: HTMLCanvasElement) {
   loop {
-    _ = await Window.next_frame()
+    now = await Window.next_frame()
     brush = Brush.on_blank(canvas, Camera.overview(size_of(canvas), game.run.course.room.size))
       else return
-    scene.paint(brush, game.run)
+    scene.paint(brush, game.run, now / 1000.0)
   }
 }
