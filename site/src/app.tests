@@ -15,9 +15,10 @@ test "each launderette's mats and puddles are drawn where its rules have them" {
   expect scene_color(tab, :burst_pipe, 3.7, 1.4) == "#8fd3f2"
 }
 
-test "the furniture stands where the rules have it" {
+test "the furniture and the machine stand where the rules have them" {
   tab = open_tab("/")
   tab.click(css("nav button", showing: "Delicates"))
   wait(100ms)
   expect scene_color(tab, :delicates, 3.2, 1.05, z: 0.66) == "#6d94a6"
+  expect scene_color(tab, :delicates, 0.88, 0.9, z: 0.85) == "#ffffff"
 }
