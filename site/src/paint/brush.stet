@@ -109,6 +109,17 @@ pub fn Brush.text(self, words: Str, x: F64, y: F64, size: Int, color: Str) {
   @pen.fill_text(words, x, y)
 }
 
+// A label that points down at the origin.
+pub fn Brush.tag(self, words: Str, color: Str) {
+  @set_font(12)
+  half = @pen.measure_text(words).width / 2.0 + 8.0
+  @rect(-half, -26.0, half * 2.0, 21.0, color, corner: 10.0)
+  @outline(1.5, ink)
+  @trace([Vector(-5.0, -5.0), Vector {}, Vector(5.0, -5.0)])
+  @fill(ink)
+  @text(words, 0.0, -15.0, 12, ink)
+}
+
 fn Brush.set_font(self, size: Int) {
   @pen.font = "800 {size}px ui-rounded, system-ui, sans-serif"
   @pen.text_align = :center

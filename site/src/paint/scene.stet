@@ -7,9 +7,10 @@ import ./furniture
 import ./ground
 import ./machine
 import ./walls
+import ./wiring
 
 // Something that stands up from the floor, and so may hide what is behind it.
-type Figure = piece(Piece) | washer
+type Figure = piece(Piece) | post(Size) | washer
 
 // `seconds` drives whatever moves by itself, and goes on while the run's own clock is stopped.
 pub fn paint(brush: Brush, run: Run, seconds: F64) {
@@ -18,21 +19,42 @@ pub fn paint(brush: Brush, run: Run, seconds: F64) {
   ground.paint(brush, run.course, run.floor)
   ground.within_room(brush, room.size, () => {
     for piece in room.pieces { furniture.paint_shadow(brush, piece) }
+    wiring.paint_reach(brush, run)
     machine.paint_shadow(brush, run.washer)
   })
 
   for (figure, _) in figures(run).sorted_by(((_, at)) => brush.camera.nearness(at)) {
     match figure {
-      :piece(piece) => furniture.paint(brush, piece, false)
+      :piece(piece) => furniture.paint(brush, piece, has_post(run, piece))
+      :post(index) => wiring.paint_post(brush, run, index, height_under_post(run, index))
       :washer => machine.paint(brush, run.washer, is_wincing: is_wincing(run))
     }
   }
+
+  wiring.paint_cord(brush, run)
+  wiring.paint_labels(brush, run)
 }
 
 fn figures(run: Run) -> List<(Figure, Vector)> {
   var all = run.course.room.pieces.map(piece => (Figure.piece(piece), piece.at))
   all.push((:washer, run.washer.pose.at))
+
+  // A post counts as a little nearer than the counter that it stands on.
+  for index, outlet in run.cord.outlets { all.push((:post(index), outlet.at + 0.01)) }
   all
+}
+
+fn has_post(run: Run, piece: Piece) -> Bool {
+  run.cord.outlets.any(outlet => piece.area().has(outlet.at))
+}
+
+fn height_under_post(run: Run, index: Size) -> F64 {
+  at = run.cord.outlets[index].at
+  if run.course.room.pieces.any(piece => piece.area().has(at)) {
+    furniture.counter_height
+  } else {
+    0.0
+  }
 }
 
 fn is_wincing(run: Run) -> Bool {

@@ -1,0 +1,17 @@
+import ../rules/drum { Dial }
+import ../rules/level { Level }
+
+test "an iron's outlet counts down to when it's free, and then to when it isn't" {
+  var run = Run(Level.ironing_day.course())
+  expect label(run, 0) is none and label(run, 3) is none and label(run, 4) == "In use"
+  expect label(run, 1) == "Free in 5 s"
+  while run.elapsed_ms < 6500 { run.tick(Dial {}) }
+  expect label(run, 1) == "Free for 3 s"
+}
+
+test "only the outlet that a plug change would take invites the plug" {
+  var run = Run(Level.quick_wash.course())
+  while run.slack() > 0.1 { run.tick(Dial { speed: 225.0 }) }
+  invited = [0, 1, 2, 3].filter(index => label(run, index) == "Plug in here")
+  expect run.change_plug() and invited == [run.cord.plug]
+}
