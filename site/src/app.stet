@@ -1,9 +1,12 @@
+import ./keyboard
+import ./views/panel { Panel }
 import ./views/stage { Stage }
 import ./views/top_bar { TopBar }
 
 view Page() {
-  <main class="light">
+  <main class="light" on.keydown={keyboard.press(event)} on.keyup={keyboard.release(event)}>
     <TopBar/>
     <Stage/>
+    <Panel/>
   </main>
 }

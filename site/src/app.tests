@@ -1,24 +1,24 @@
-import test_tabs { css, open_tab, wait }
-import ./helpers { scene_color }
+import test_tabs { css, wait }
+import ./helpers { open_game, scene_color }
 
 with test_tabs
 
 test "each launderette's mats and puddles are drawn where its rules have them" {
-  tab = open_tab("/")
-  wait(100ms)
+  tab = open_game()
+  wait(200ms)
   expect scene_color(tab, :quick_wash, 3.7, 1.4) == "#d9a262"
   expect scene_color(tab, :quick_wash, 5.6, 3.4) == "#8fd3f2"
   expect scene_color(tab, :quick_wash, 4.75, 2.25) == "#f4ead3"
 
   tab.click(css("nav button", showing: "Burst Pipe"))
-  wait(100ms)
+  wait(3s)
   expect scene_color(tab, :burst_pipe, 3.7, 1.4) == "#8fd3f2"
 }
 
 test "the furniture and the machine stand where the rules have them" {
-  tab = open_tab("/")
+  tab = open_game()
   tab.click(css("nav button", showing: "Delicates"))
-  wait(100ms)
+  wait(3s)
   expect scene_color(tab, :delicates, 3.2, 1.05, z: 0.66) == "#6d94a6"
   expect scene_color(tab, :delicates, 0.88, 0.9, z: 0.85) == "#ffffff"
 }

@@ -16,7 +16,7 @@ pub const wall_height = 2.1
 
 // `focus` is the place on the floor that's drawn in the middle of the canvas, whose `size` is in
 // CSS pixels. `scale` is how many of those there are to a meter.
-pub data Camera { size: Vector, focus: Vector, scale: F64, yaw: F64 = 0.45, elevation: F64 = 0.72 }
+pub data Camera { size: Vector, focus: Vector, scale: F64, yaw: F64 = 0.7, elevation: F64 = 0.68 }
 
 pub fn Camera.step(self, direction: Point) -> Vector {
   flat = direction.on_floor().rotated(@yaw)
@@ -42,7 +42,7 @@ pub fn Camera.overview(size: Vector, room: Vector) -> Camera {
 }
 
 pub fn Camera.close_up(size: Vector, focus: Vector) -> Camera {
-  Camera { size, focus, scale: min(size.x / 5.4, size.y / 4.6) }
+  Camera { size, focus, scale: (size.x * size.y).sqrt() / 5.6 }
 }
 
 // The floor from straight above.

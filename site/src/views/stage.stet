@@ -3,6 +3,7 @@ import ../game
 import ../paint/brush { Brush, size_of }
 import ../paint/camera { Camera }
 import ../paint/scene
+import ../rules/vector { Vector }
 
 pub view Stage() {
   <div class="stage">
@@ -16,10 +17,23 @@ pub view Stage() {
 }
 
 fn film(canvas: HTMLCanvasElement) {
+  var last_frame = await Window.next_frame()
+  var camera = wanted_camera(size_of(canvas))
   loop {
+    brush = Brush.on_blank(canvas, camera) else return
+    scene.paint(brush, game.run, last_frame / 1000.0)
+
+    // The camera trails well behind, so that it doesn't shudder with the machine.
     now = await Window.next_frame()
-    brush = Brush.on_blank(canvas, Camera.overview(size_of(canvas), game.run.course.room.size))
-      else return
-    scene.paint(brush, game.run, now / 1000.0)
+    camera = camera.toward(wanted_camera(size_of(canvas)), 1.0 - ((last_frame - now) / 450.0).exp())
+    last_frame = now
+  }
+}
+
+// The player sees the whole room while there's time to plan, and otherwise what's just ahead.
+fn wanted_camera(size: Vector) -> Camera {
+  match game.phase {
+    :ready | :paused => Camera.overview(size, game.run.course.room.size)
+    :running | :over => Camera.close_up(size, game.run.washer.pose.place(Vector(0.9, 0.0)) - 0.3)
   }
 }

@@ -1,0 +1,64 @@
+import widgets/shortcuts { Command }
+import ./game
+
+pub type Order = faster | slower | left | right | plug | pause | restart
+
+pub const commands: List<Command<Order>> = [
+  Command { id: :faster, label: "Speed the drum up", keys: "up" },
+  Command { id: :slower, label: "Slow the drum down", keys: "down" },
+  Command { id: :left, label: "Spin it left", keys: "left" },
+  Command { id: :right, label: "Spin it right", keys: "right" },
+  Command { id: :plug, label: "Move the plug", keys: "space" },
+  Command { id: :pause, label: "Pause", keys: "p" },
+  Command { id: :restart, label: "Start over", keys: "r" },
+]
+
+var listener = shortcuts.Listener()
+
+// The throttle of each key that's down. The latest one counts.
+var held: List<F64> = []
+
+pub fn press(event: KeyEvent) {
+  // Outside a race, Space is left to press whichever button has the focus.
+  if event.key == " " and game.phase != :running { return }
+
+  order = @listener.press(event, commands) else return
+  if event.repeat { return }
+  match order {
+    :faster => hold(1.0)
+    :slower => hold(-1.0)
+    :left => game.set_spin(:counterclockwise)
+    :right => game.set_spin(:clockwise)
+    :plug => game.change_plug()
+    :pause => game.toggle_pause()
+    :restart => game.restart()
+  }
+}
+
+pub fn release(event: KeyEvent) {
+  match event.key {
+    "ArrowUp" => let_go(1.0)
+    "ArrowDown" => let_go(-1.0)
+    else => {}
+  }
+}
+
+fn hold(throttle: F64) {
+  @held.push(throttle)
+  game.set_throttle(throttle)
+}
+
+fn let_go(throttle: F64) {
+  @held.retain(other => other != throttle)
+  game.set_throttle(@held.last() else 0.0)
+}
+
+// A key that's let go in another window is never reported.
+task stop_on_leaving {
+  loop {
+    await Window.wait_for(["blur", "visibilitychange"])
+    @held.clear()
+    game.set_throttle(0.0)
+    game.pause()
+  }
+}

@@ -1,0 +1,56 @@
+import test_tabs { css, wait }
+import ./helpers { gauge, open_game, seconds_shown, turn_up }
+
+with test_tabs
+
+test "the clock starts only when the drum is turned up" {
+  tab = open_game()
+  for key in ["left", "down", "space", "p"] { tab.press(key) }
+  wait(1s)
+  expect seconds_shown(tab) == 0.0
+  expect tab.texts(css(".gauge")) == ["Water 8.0 L", "Cord left 1.1 m"]
+  turn_up(tab, 1s)
+  expect 0.8 <= seconds_shown(tab) <= 1.0
+}
+
+test "a gallop spins water out and runs out of cord, and Space moves the plug" {
+  tab = open_game()
+  turn_up(tab, 1s)
+  wait(4s)
+
+  // At 240 rpm, the water left is 8 × exp(-0.14 × (240 / 380)² × 4⅓).
+  expect gauge(tab, "Water") == 6.3 and gauge(tab, "Cord left") <= 0.1
+  tab.press("space")
+  expect gauge(tab, "Cord left") > 1.0
+}
+
+test "P pauses and resumes, the plug can't be moved meanwhile, and R starts over" {
+  tab = open_game()
+  turn_up(tab, 1s)
+  wait(3s)
+  tab.press("p")
+  (time, slack) = (seconds_shown(tab), gauge(tab, "Cord left"))
+  tab.press("space")
+  wait(1s)
+  expect seconds_shown(tab) == time and gauge(tab, "Cord left") == slack
+  tab.press("p")
+  wait(1s)
+  expect seconds_shown(tab) > time
+
+  tab.press("r")
+  wait(1s)
+  expect seconds_shown(tab) == 0.0 and gauge(tab, "Water") == 8.0
+}
+
+test "leaving the tab with a key held pauses the race and lets the key go" {
+  tab = open_game()
+  tab.key_down("up")
+  wait(200ms)
+  tab.hide()
+  tab.show()
+  wait(1s)
+  expect seconds_shown(tab) <= 0.2
+  tab.press("p")
+  wait(2s)
+  expect seconds_shown(tab) > 1.5 and gauge(tab, "Water") == 8.0
+}
