@@ -1,4 +1,23 @@
-// How figures are put to the player.
+// How gaits and figures are put to the player.
+import ./rules/gait { Gait }
+
+pub table gait_name(gait: Gait) -> Str {
+  :idle   => "Off"
+  :creep  => "Creep"
+  :pivot  => "Pivot"
+  :gallop => "Gallop"
+  :whirl  => "Whirl"
+}
+
+pub table doing(gait: Gait, is_reversed: Bool) -> Str {
+  :idle   | _     => "Standing"
+  :creep  | false => "Creeping"
+  :creep  | true  => "Backing up"
+  :pivot  | false => "Pivoting right"
+  :pivot  | true  => "Pivoting left"
+  :gallop | _     => "Galloping"
+  :whirl  | _     => "Whirling"
+}
 
 // A time such as "8.25", or "1:08.25" once it's past a minute.
 pub fn clock(ms: Int) -> Text {

@@ -30,3 +30,29 @@
 .gauge { display: grid; grid-template-columns: 1fr auto; gap: 3px; font-size: 0.85rem }
 .track { grid-column: 1 / -1; height: 10px; overflow: hidden; border-radius: 5px; background: #21303f1f }
 .track div { height: 100% }
+
+.keys { font-size: 0.75rem; font-weight: 400 }
+.dial .keys { display: flex; justify-content: center; align-items: center; gap: 6px; margin: 0 }
+
+.buttons { display: grid; grid-template-columns: 1fr 1fr; gap: 10px 8px }
+
+.buttons button {
+  display: flex;
+  justify-content: center;
+  align-items: center;
+  gap: 7px;
+  min-height: 48px;
+  border: 2px solid var(--ink);
+  border-radius: 12px;
+  background: #fff;
+  box-shadow: 0 3px 0 var(--ink);
+  font-weight: 700;
+  white-space: nowrap;
+  touch-action: none;
+}
+
+.side { text-transform: capitalize }
+.buttons button:active, .buttons [aria-pressed="true"] { translate: 0 3px; box-shadow: none }
+.buttons button[aria-pressed="true"] { background: var(--yellow) }
+.buttons .plug { grid-column: 1 / -1 }
+.buttons .plug.lit { background: #4fe0a0 }

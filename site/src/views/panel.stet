@@ -1,8 +1,11 @@
 // The controls, which are dressed as the front of the machine.
+import icons { Icon }
+import widgets/shortcuts { KeyCaps }
 import ../game
 import ../rules/cord
-import ../rules/drum { full_liters }
+import ../rules/drum { Spin, full_liters }
 import ../words
+import ./speed_dial { SpeedDial }
 
 pub view Panel() {
   live liters = game.run.washer.drum.liters
@@ -12,11 +15,50 @@ pub view Panel() {
     <div class="display">
       <span role="timer" aria-label="Time">{words.clock(game.run.elapsed_ms)}</span>
     </div>
+    <div class="dial">
+      <SpeedDial/>
+      <p class="keys"><KeyCaps keys="down"/>"slower · faster"<KeyCaps keys="up"/></p>
+    </div>
+    <div class="buttons">
+      <SpinButton spin={:counterclockwise} side="left"><Icon name={icons.rotate_ccw}/></SpinButton>
+      <SpinButton spin={:clockwise} side="right"><Icon name={icons.rotate_cw}/></SpinButton>
+      <PlugButton/>
+    </div>
     <div class="gauges">
       <Gauge name="Water" unit="L" amount={@liters} full={full_liters} color="#3aa5e0"/>
       <Gauge name="Cord left" unit="m" amount={@slack} full={cord.length} color="#ff8a2a"/>
     </div>
   </section>
+}
+
+// A browser sends no click for a second finger, and the first is often on the knob. So these
+// buttons act as soon as they're touched, and only need a click that comes from the keyboard.
+view SpinButton(spin: Spin, side: shortcuts.Keys, children: view()) {
+  <button
+    class="plain"
+    aria-label="Spin {side}"
+    aria-pressed={game.dial.spin == spin}
+    on.pointerdown={game.set_spin(spin)}
+    on.click={game.set_spin(spin)}
+  >
+    children()
+    <span class="side">{side}</span>
+    <span class="keys"><KeyCaps keys={side}/></span>
+  </button>
+}
+
+view PlugButton() {
+  <button
+    class="plain plug"
+    class.lit={game.phase == :running and game.run.next_outlet() is not none}
+    aria-label="Move the plug"
+    on.pointerdown={game.change_plug()}
+    on.click={if event.click_count == 0 { game.change_plug() }}
+  >
+    <Icon name={icons.plug}/>
+    "Move the plug"
+    <span class="keys"><KeyCaps keys="space"/></span>
+  </button>
 }
 
 view Gauge(name: Str, unit: Str, amount: F64, full: F64, color: Literal) {

@@ -1,0 +1,36 @@
+import test_tabs { css, wait }
+import ../helpers { gauge, open_game, turn_up }
+
+with test_tabs
+
+test "the spin buttons reverse the drum" {
+  tab = open_game()
+  tab.click("Spin left")
+  expect tab.attribute("Spin left", "aria-pressed") == "true"
+  turn_up(tab, 400ms)
+  expect tab.texts(css(".doing")) == ["Backing up"]
+  tab.click("Spin right")
+  wait(500ms)
+  expect tab.texts(css(".doing")) == ["Creeping"]
+}
+
+test "the plug button lights up once another outlet is nearer, and a second press changes nothing" {
+  tab = open_game()
+  turn_up(tab, 1s)
+  expect tab.count(css(".plug.lit")) == 0
+  wait(4s)
+  expect tab.count(css(".plug.lit")) == 1
+  tab.click("Move the plug")
+  slack = gauge(tab, "Cord left")
+  tab.click("Move the plug")
+  expect 1.0 < slack == gauge(tab, "Cord left") and tab.count(css(".plug.lit")) == 0
+}
+
+test "a second finger can reverse the drum while the first is on the knob" {
+  tab = open_game()
+  tab.finger_down("Drum speed", -60.0, -80.0)
+  tab.finger_down("Spin left", 20.0, 20.0, finger: 2)
+  tab.finger_up(finger: 2)
+  wait(1s)
+  expect tab.texts(css(".doing")) == ["Pivoting left"]
+}

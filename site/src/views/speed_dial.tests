@@ -1,0 +1,77 @@
+import test_tabs { BrowserTab, css, wait }
+import ../helpers { open_game, seconds_shown, turn_up }
+
+with test_tabs
+
+fn readout(tab: BrowserTab) -> List<Text> { tab.texts(css(".rpm, .doing")) }
+
+fn setting(tab: BrowserTab) -> Text? { tab.attribute("Drum speed", "aria-valuenow") }
+
+test "dragging the knob starts the race and sets the speed, until it's let go" {
+  tab = open_game()
+  tab.point_at("Drum speed", -100.0, 0.0)
+  expect readout(tab) == ["0", "Standing"]
+  tab.pointer_down()
+  wait(600ms)
+  expect readout(tab) == ["63", "Creeping"]
+  tab.point_at("Drum speed", 70.0, -70.0)
+  tab.pointer_up()
+  tab.point_at("Drum speed", -70.0, -70.0)
+  wait(600ms)
+  expect readout(tab) == ["253", "Galloping"]
+}
+
+test "the knob stops at its ends, and ignores its hub and the gap at the bottom" {
+  tab = open_game()
+  tab.point_at("Drum speed", 0.0, -100.0)
+  tab.pointer_down()
+  tab.point_at("Drum speed", 5.0, 0.0)
+  tab.point_at("Drum speed", 5.0, 90.0)
+  expect setting(tab) == "190"
+  tab.point_at("Drum speed", 50.0, 90.0)
+  expect setting(tab) == "380"
+  tab.point_at("Drum speed", -50.0, 90.0)
+  expect setting(tab) == "0"
+}
+
+test "starting over in the middle of a drag leaves the new race waiting" {
+  tab = open_game()
+  tab.point_at("Drum speed", 0.0, -100.0)
+  tab.pointer_down()
+  wait(500ms)
+  tab.press("r")
+  tab.point_at("Drum speed", 10.0, -100.0)
+  wait(500ms)
+  expect setting(tab) == "0" and seconds_shown(tab) == 0.0
+}
+
+test "the arrow keys turn the knob while they're held, and the later of two wins" {
+  tab = open_game()
+  tab.press("up")
+  wait(300ms)
+  tab.key_down("up")
+  wait(1s)
+  tab.key_down("down")
+  wait(500ms)
+  expect setting(tab) == "120"
+  tab.key_up("down")
+  wait(100ms)
+  tab.key_up("up")
+  tab.press("left")
+  wait(1s)
+  expect readout(tab) == ["144", "Pivoting left"]
+}
+
+test "as the load dries, the bands climb and the same speed gives another gait" {
+  tab = open_game()
+
+  // Straight up is 190 rpm. With a soaking load, the gallop starts at 180, a little to its left.
+  expect (tab.attribute(css(".band-gallop path"), "d") else "").starts_with("M -13.8")
+  tab.point_at("Drum speed", 0.0, -100.0)
+  tab.pointer_down()
+  wait(1s)
+  expect readout(tab) == ["190", "Galloping"] and tab.texts(css(".chosen")) == ["Gallop"]
+  wait(11s)
+  expect readout(tab) == ["190", "Pivoting right"] and tab.texts(css(".chosen")) == ["Pivot"]
+  expect (tab.attribute(css(".band-gallop path"), "d") else "").starts_with("M 5.")
+}
