@@ -42,7 +42,7 @@ pub fn Camera.overview(size: Vector, room: Vector) -> Camera {
 }
 
 pub fn Camera.close_up(size: Vector, focus: Vector) -> Camera {
-  Camera { size, focus, scale: (size.x * size.y).sqrt() / 5.6 }
+  Camera { size, focus, scale: (size.x * size.y).sqrt() / 6.0 }
 }
 
 // The floor from straight above.

@@ -3,8 +3,10 @@ import browser
 import ../rules/area { Area }
 import ../rules/course { Course }
 import ../rules/floor { Floor }
+import ../rules/trail { Footprint }
 import ../rules/vector { Vector }
 import ./brush { Brush }
+import ./colors
 
 pub fn paint(brush: Brush, course: Course, floor: Floor) {
   size = course.room.size
@@ -18,6 +20,18 @@ pub fn paint(brush: Brush, course: Course, floor: Floor) {
 
   puddles = floor.patches.filter(patch => patch.surface == :puddle).map(patch => patch.area)
   within_room(brush, size, () => paint_puddles(brush, puddles))
+}
+
+// Each print has the color of the gait that made it.
+pub fn paint_footprints(brush: Brush, prints: [Footprint], opacity: F64) {
+  brush.on_floor()
+  brush.pen.global_alpha = opacity
+  for print in prints {
+    at = print.at()
+    brush.disc(at.x, at.y, 0.05, colors.of_gait(print.gait))
+  }
+
+  brush.pen.global_alpha = 1
 }
 
 // Paints on the floor, and cuts off whatever goes over its edge.

@@ -1,8 +1,10 @@
 // The launderette as the player sees it, painted from back to front.
 import ../rules/room { Piece }
-import ../rules/run { Run }
+import ../rules/run { Run, drain }
 import ../rules/vector { Vector }
 import ./brush { Brush }
+import ./camera { Point }
+import ./effects
 import ./furniture
 import ./ground
 import ./machine
@@ -10,34 +12,44 @@ import ./walls
 import ./wiring
 
 // Something that stands up from the floor, and so may hide what is behind it.
-type Figure = piece(Piece) | post(Size) | washer
+type Figure = piece(Piece) | post(Size) | washer | spray
 
 // `seconds` drives whatever moves by itself, and goes on while the run's own clock is stopped.
 pub fn paint(brush: Brush, run: Run, seconds: F64) {
   room = run.course.room
   walls.paint(brush, room.size, seconds)
   ground.paint(brush, run.course, run.floor)
+  ground.paint_footprints(brush, run.trail.prints, 0.55)
   ground.within_room(brush, room.size, () => {
     for piece in room.pieces { furniture.paint_shadow(brush, piece) }
     wiring.paint_reach(brush, run)
     machine.paint_shadow(brush, run.washer)
+    effects.paint_scuffs(brush, run)
   })
 
   for (figure, _) in figures(run).sorted_by(((_, at)) => brush.camera.nearness(at)) {
     match figure {
       :piece(piece) => furniture.paint(brush, piece, has_post(run, piece))
       :post(index) => wiring.paint_post(brush, run, index, height_under_post(run, index))
+      :spray => effects.paint_spray(brush, run)
       :washer => machine.paint(brush, run.washer, is_wincing: is_wincing(run))
     }
   }
 
   wiring.paint_cord(brush, run)
-  wiring.paint_labels(brush, run)
+  if run.has_arrived() {
+    effects.paint_bubbles(brush, run.washer.pose.at, seconds)
+  } else {
+    wiring.paint_labels(brush, run)
+    brush.on_screen(brush.camera.project(Point(run.course.finish.center, 0.0)))
+    brush.tag("Finish", "#ffcf4d")
+  }
 }
 
 fn figures(run: Run) -> List<(Figure, Vector)> {
   var all = run.course.room.pieces.map(piece => (Figure.piece(piece), piece.at))
   all.push((:washer, run.washer.pose.at))
+  all.push((:spray, run.washer.pose.place(drain)))
 
   // A post counts as a little nearer than the counter that it stands on.
   for index, outlet in run.cord.outlets { all.push((:post(index), outlet.at + 0.01)) }

@@ -46,11 +46,12 @@ pub fn paint_post(brush: Brush, run: Run, index: Size, base: F64) {
   }
 
   if outlet.neighbor is some(appliance) {
+    beside = Vector(-0.2, foot - 0.1)
     if holder == :neighbor {
-      brush.line([Vector {}, Vector(0.1, foot), Vector(0.3, foot)], 0.025, ink)
+      brush.line([Vector {}, Vector(-0.08, foot), beside], 0.025, ink)
     }
 
-    brush.pen.translate(0.3, foot)
+    brush.pen.translate(beside.x, beside.y)
     paint_appliance(brush, appliance)
   }
 }

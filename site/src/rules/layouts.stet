@@ -89,7 +89,7 @@ pub fn ironing_day() -> Course {
       post(5.8, 6.0),
       post(1.75, 3.0),
     ],
-    start: facing(1.0, 1.5, -15.0),
+    start: facing(1.0, 1.2, -15.0),
     finish: Area.box(Vector(0.75, 4.75), 1.5, 2.5),
   }
 }

@@ -66,3 +66,7 @@ test "every outlet stands on a counter or at the edge of the room" {
 
 expect [10_000, 10_004, 15_000, 15_004].map(time => Level.quick_wash.stars(time)) == [3, 2, 2, 1]
 expect Level.quick_wash.next() == :delicates and Level.saturday_rush.next() is none
+
+test "every race starts with the plug in the nearest free outlet" {
+  expect Run(each(Level.all).course()).next_outlet() is none
+}

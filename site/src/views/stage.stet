@@ -32,8 +32,9 @@ fn film(canvas: HTMLCanvasElement) {
 
 // The player sees the whole room while there's time to plan, and otherwise what's just ahead.
 fn wanted_camera(size: Vector) -> Camera {
-  match game.phase {
-    :ready | :paused => Camera.overview(size, game.run.course.room.size)
-    :running | :over => Camera.close_up(size, game.run.washer.pose.place(Vector(0.9, 0.0)) - 0.3)
-  }
+  overview = Camera.overview(size, game.run.course.room.size)
+  if game.phase is :ready | :paused { return overview }
+
+  ahead = game.run.washer.pose.place(Vector(1.0, 0.0))
+  Camera.close_up(size, ahead + (overview.focus - ahead) * 0.2)
 }
