@@ -22,3 +22,11 @@ main {
   background: var(--night);
   outline: none;
 }
+
+kbd.shortcut kbd {
+  border: 1.5px solid #21303f80;
+  border-radius: 5px;
+  background: #fff;
+  color: var(--ink);
+  font-weight: 700;
+}

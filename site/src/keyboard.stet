@@ -19,8 +19,8 @@ var listener = shortcuts.Listener()
 var held: List<F64> = []
 
 pub fn press(event: KeyEvent) {
-  // Outside a race, Space is left to press whichever button has the focus.
-  if event.key == " " and game.phase != :running { return }
+  // While the race is waiting, Space is left to press whichever button has the focus.
+  if event.key == " " and game.phase is :ready | :paused { return }
 
   order = @listener.press(event, commands) else return
   if event.repeat { return }

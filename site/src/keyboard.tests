@@ -30,7 +30,7 @@ test "P pauses and resumes, the plug can't be moved meanwhile, and R starts over
   wait(3s)
   tab.press("p")
   (time, slack) = (seconds_shown(tab), gauge(tab, "Cord left"))
-  tab.press("space")
+  tab.click("Move the plug")
   wait(1s)
   expect seconds_shown(tab) == time and gauge(tab, "Cord left") == slack
   tab.press("p")

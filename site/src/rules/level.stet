@@ -3,7 +3,7 @@ import ./layouts
 
 // A finish within `par_ms` earns all three stars.
 pub table Level | title: Str      | par_ms: Int | blurb: Str {
-  quick_wash    | "Quick Wash"    | 10_000      | "A straight dash to the checkered floor."
+  quick_wash    | "Quick Wash"    | 10_000      | "Shake the washer to the finish, by drum speed alone."
   delicates     | "Delicates"     | 19_000      | "Weave through the aisles. Mats drag at your feet."
   burst_pipe    | "Burst Pipe"    | 16_000      | "Puddles give you nothing to push on."
   ironing_day   | "Ironing Day"   | 29_000      | "The irons give up their outlets only now and then."

@@ -4,6 +4,7 @@ import ../paint/brush { Brush, size_of }
 import ../paint/camera { Camera }
 import ../paint/scene
 import ../rules/vector { Vector }
+import ./coach { Coach }
 
 pub view Stage() {
   <div class="stage">
@@ -13,6 +14,7 @@ pub view Stage() {
       aria-label="The launderette"
       on.mount={await film(element)}
     ></canvas>
+    <Coach/>
   </div>
 }
 

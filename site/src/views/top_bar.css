@@ -5,3 +5,8 @@ nav { flex: 1; display: flex; gap: 4px; padding: 3px; overflow-x: auto; scrollba
 nav button { flex: none; display: grid; width: auto; padding: 4px 12px; border-radius: 10px; font-size: 0.85rem; white-space: nowrap }
 nav button:hover { background: #ffffff1a }
 nav button[aria-pressed="true"] { background: var(--cream); color: var(--ink) }
+
+.tools { display: flex; gap: 4px }
+.tool { display: grid; place-items: center; width: 38px; height: 38px; border-radius: 50%; background: #ffffff14; font-size: 1.05rem }
+.tool:hover:enabled { background: #ffffff33 }
+.tool:disabled { opacity: 0.35 }

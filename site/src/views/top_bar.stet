@@ -1,3 +1,4 @@
+import icons { Icon }
 import ../game
 import ../rules/level { Level }
 
@@ -11,5 +12,15 @@ pub view TopBar() {
         </button>
       }
     </nav>
+    <div class="tools">
+      <Tool label="Pause" disabled={game.phase != :running} on.click={game.pause()}>
+        <Icon name={icons.pause}/>
+      </Tool>
+      <Tool label="Start over" on.click={game.restart()}><Icon name={icons.undo_2}/></Tool>
+    </div>
   </header>
+}
+
+view Tool(label: Str, children: view(), ...button) {
+  <button class="plain tool" aria-label={label} title={label} ...>children()</button>
 }

@@ -1,0 +1,32 @@
+// The words that lie over the launderette.
+import widgets/shortcuts { KeyCaps }
+import ../game
+import ../rules/advice { Advice }
+import ../words
+
+pub view Coach() {
+  match game.phase {
+    :ready => <Welcome/>
+    :running => <p class="advice" role="status">
+      {words.sentence_for(Advice.on(game.run, game.dial))}
+    </p>
+    :paused => {
+      <div class="notice">
+        <h2>"Paused"</h2>
+        <button class="primary" autofocus on.click={game.toggle_pause()}>"Carry on"</button>
+      </div>
+    }
+    :over => {}
+  }
+}
+
+view Welcome() {
+  <div class="notice">
+    <h2>{game.level.title}</h2>
+    <p>{game.level.blurb}</p>
+    <p class="call">
+      "Turn the knob to start"
+      <span class="wide-only">", or hold " <KeyCaps keys="up"/></span>
+    </p>
+  </div>
+}
