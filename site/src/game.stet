@@ -1,6 +1,8 @@
 // The state of the game, and everything that the player can do to it.
+import storage
 import ./rules/drum { Dial, Spin }
 import ./rules/level { Level }
+import ./rules/records { Records, Walk }
 import ./rules/run { Run }
 import ./rules/washer { tick_ms, tick_seconds }
 
@@ -19,6 +21,11 @@ pub var dial = Dial {}
 
 // 1 while a key is turning the dial up, and -1 while one is turning it down.
 var throttle = 0.0
+
+live saved = storage.slot("records", Records {})
+pub live best: Walk? = @saved.value.best.get(@level.name)
+
+pub fn best_ms(level: Level) -> Int? { @saved.value.best.get(level.name)?.time_ms }
 
 pub fn open(level: Level) {
   @level = level
@@ -72,5 +79,11 @@ task play {
     }
   }
 
+  finish()
+}
+
+fn finish() {
+  (name, walk) = (@level.name, Walk.of(@run))
+  if @run.has_arrived() { _ = @saved.change(it => it.enter(name, walk)) }
   @phase = :over
 }

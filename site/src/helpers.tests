@@ -1,11 +1,16 @@
-import test_tabs { BrowserTab, css, open_tab, role, wait }
+import json
+import test_tabs { BrowserTab, css, open_blank_tab, role, wait }
 import ./paint/camera { Camera, Point }
 import ./rules/level { Level }
+import ./rules/records { Records, Walk }
+import ./rules/trail { Footprint, Snapshot, Trail }
 import ./rules/vector { Vector }
 
-// Fewer frames make a race quicker to test.
+// Fewer and smaller frames make a race quicker to test.
 pub fn open_game() -> BrowserTab {
-  tab = open_tab("/")
+  tab = open_blank_tab()
+  tab.resize(820, 660)
+  tab.visit("/")
   tab.set_frame_rate(10)
   tab
 }
@@ -14,6 +19,32 @@ pub fn turn_up(tab: BrowserTab, time: Duration) {
   tab.key_down("up")
   wait(time)
   tab.key_up("up")
+}
+
+// Gallops across Quick Wash, and returns just after the line.
+pub fn cross_quick_wash(tab: BrowserTab) {
+  turn_up(tab, 1s)
+  wait(3s)
+  tab.press("left")
+  for _ in 0..30 {
+    if tab.count(css(".advice")) == 0 { return }
+    tab.press("space")
+    wait(500ms)
+  }
+
+  panic("the machine didn't get across")
+}
+
+// Saves a best run of Quick Wash, as another tab would. It has one footprint, from a pivot.
+pub fn save_best(tab: BrowserTab, time_ms: Int) {
+  trail = Trail {
+    prints: [Footprint { x: 150, y: 350, foot: 0, gait: :pivot }],
+    snapshots: [Snapshot { x: 500, y: 250, degrees: 0 }],
+  }
+
+  var records = Records {}
+  records.best["quick_wash"] = Walk { time_ms, plug_changes: 7, liters_spun_out: 3.21, trail }
+  tab.store(:local, "records", json.encode(records))
 }
 
 pub fn number_in(tab: BrowserTab, target: Str) -> F64 {

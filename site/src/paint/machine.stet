@@ -4,7 +4,7 @@ import math { pi }
 import ../rules/drum { Drum, full_liters }
 import ../rules/shudder { Shudder }
 import ../rules/vector { Vector }
-import ../rules/washer { Washer, legs }
+import ../rules/washer { Pose, Washer, legs }
 import ./brush { Brush, ink }
 import ./camera { Point }
 import ./colors
@@ -60,6 +60,13 @@ pub fn paint(brush: Brush, washer: Washer, is_wincing: Bool = false) {
       :left | :right => paint_side(brush)
     }
   })
+}
+
+// The best run so far, to race against.
+pub fn paint_ghost(brush: Brush, pose: Pose) {
+  brush.pen.global_alpha = 0.33
+  paint(brush, Washer(pose))
+  brush.pen.global_alpha = 1
 }
 
 fn paint_legs(brush: Brush, washer: Washer, block: Block) {

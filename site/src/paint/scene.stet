@@ -2,6 +2,7 @@
 import ../rules/room { Piece }
 import ../rules/run { Run, drain }
 import ../rules/vector { Vector }
+import ../rules/washer { Pose }
 import ./brush { Brush }
 import ./camera { Point }
 import ./effects
@@ -12,10 +13,10 @@ import ./walls
 import ./wiring
 
 // Something that stands up from the floor, and so may hide what is behind it.
-type Figure = piece(Piece) | post(Size) | washer | spray
+type Figure = piece(Piece) | post(Size) | washer | spray | ghost(Pose)
 
 // `seconds` drives whatever moves by itself, and goes on while the run's own clock is stopped.
-pub fn paint(brush: Brush, run: Run, seconds: F64) {
+pub fn paint(brush: Brush, run: Run, ghost: Pose?, seconds: F64) {
   room = run.course.room
   walls.paint(brush, room.size, seconds)
   ground.paint(brush, run.course, run.floor)
@@ -27,11 +28,12 @@ pub fn paint(brush: Brush, run: Run, seconds: F64) {
     effects.paint_scuffs(brush, run)
   })
 
-  for (figure, _) in figures(run).sorted_by(((_, at)) => brush.camera.nearness(at)) {
+  for (figure, _) in figures(run, ghost).sorted_by(((_, at)) => brush.camera.nearness(at)) {
     match figure {
       :piece(piece) => furniture.paint(brush, piece, has_post(run, piece))
       :post(index) => wiring.paint_post(brush, run, index, height_under_post(run, index))
       :spray => effects.paint_spray(brush, run)
+      :ghost(pose) => machine.paint_ghost(brush, pose)
       :washer => machine.paint(brush, run.washer, is_wincing: is_wincing(run))
     }
   }
@@ -46,8 +48,9 @@ pub fn paint(brush: Brush, run: Run, seconds: F64) {
   }
 }
 
-fn figures(run: Run) -> List<(Figure, Vector)> {
+fn figures(run: Run, ghost: Pose?) -> List<(Figure, Vector)> {
   var all = run.course.room.pieces.map(piece => (Figure.piece(piece), piece.at))
+  if ghost is some(pose) and not run.is_over() { all.push((:ghost(pose), pose.at)) }
   all.push((:washer, run.washer.pose.at))
   all.push((:spray, run.washer.pose.place(drain)))
 

@@ -10,15 +10,15 @@ import ./washer { Pose }
 
 pub fn quick_wash() -> Course {
   pieces = along(:counter, 1.5, 0.35, 1)
-    + along(:chair, 3.0, 0.3, 4)
+    + along(:chair, 4.0, 0.3, 4)
     + along(:counter, 6.3, 0.35, 1)
-    + [piece(:plant, 0.3, 0.3), piece(:basket, 7.1, 0.35), piece(:basket, 0.35, 3.6)]
+    + [piece(:plant, 0.3, 0.3), piece(:basket, 2.2, 0.35), piece(:basket, 0.35, 3.6)]
   Course {
     room: Room { size: Vector(8.5, 4.0), pieces },
     floor: Floor { patches: [mat(3.9, 1.25, 2.4, 0.9), puddle(5.6, 3.4, 0.45)] },
     outlets: [post(1.5, 0.35), post(3.9, 4.0), post(6.3, 0.35), post(7.0, 4.0)],
     start: facing(1.0, 2.2, -15.0),
-    finish: Area.box(Vector(7.75, 2.5), 1.5, 3.0),
+    finish: Area.box(Vector(7.75, 2.0), 1.5, 4.0),
   }
 }
 

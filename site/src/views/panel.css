@@ -25,6 +25,7 @@
 }
 
 [role="timer"] { font-size: 2.7rem; font-weight: 700; line-height: 1.15; text-shadow: 0 0 14px #8ff0e466 }
+.targets { display: flex; justify-content: space-between; font-size: 0.8rem; color: #7fb8b4 }
 
 .gauges { display: grid; gap: 12px }
 .gauge { display: grid; grid-template-columns: 1fr auto; gap: 3px; font-size: 0.85rem }

@@ -14,6 +14,10 @@ pub view Panel() {
   <section class="panel" aria-label="Controls">
     <div class="display">
       <span role="timer" aria-label="Time">{words.clock(game.run.elapsed_ms)}</span>
+      <div class="targets">
+        <span>"Best {game.best_ms(game.level).map(words.clock) else "–"} "</span>
+        <span title="The time for three stars">"★★★ {words.clock(game.level.par_ms)}"</span>
+      </div>
     </div>
     <div class="dial">
       <SpeedDial/>

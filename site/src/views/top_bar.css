@@ -2,7 +2,7 @@ header { grid-area: top; display: flex; align-items: center; gap: 6px 20px; min-
 h1 { margin: 0; font-size: 1.45rem; font-weight: 800; font-style: italic; white-space: nowrap; color: var(--yellow) }
 
 nav { flex: 1; display: flex; gap: 4px; padding: 3px; overflow-x: auto; scrollbar-width: thin }
-nav button { flex: none; display: grid; width: auto; padding: 4px 12px; border-radius: 10px; font-size: 0.85rem; white-space: nowrap }
+nav button { flex: none; display: grid; width: auto; padding: 4px 12px; border-radius: 10px; font-size: 0.85rem; line-height: 1.2; text-align: center; white-space: nowrap }
 nav button:hover { background: #ffffff1a }
 nav button[aria-pressed="true"] { background: var(--cream); color: var(--ink) }
 

@@ -1,6 +1,7 @@
 import icons { Icon }
 import ../game
 import ../rules/level { Level }
+import ./stars { Stars }
 
 pub view TopBar() {
   <header>
@@ -9,6 +10,7 @@ pub view TopBar() {
       for level in Level.all {
         <button class="plain" aria-pressed={level == game.level} on.click={game.open(level)}>
           <b>{level.title}</b>
+          <Stars count={game.best_ms(level).map(time => level.stars(time)) else 0}/>
         </button>
       }
     </nav>

@@ -1,0 +1,48 @@
+// The best walk across each launderette.
+import json { Json }
+import ./run { Run }
+import ./trail { Trail }
+
+pub data Walk is Json { time_ms: Int, plug_changes: Int, liters_spun_out: F64, trail: Trail }
+
+// A walk is timed to the hundredth of a second that the clock shows, so equal times look equal.
+pub fn Walk.of(run: Run) -> Walk {
+  Walk {
+    time_ms: run.elapsed_ms.round_down(10),
+    plug_changes: run.plug_changes,
+    liters_spun_out: run.liters_spun_out(),
+    trail: run.trail,
+  }
+}
+
+// The keys are the levels' names.
+pub data Records is Json { best: Map<Text, Walk> = Map() }
+
+// Keeps a walk if it's the fastest yet, and returns the one that was best before it.
+pub fn Records.enter(edit self, level: Str, walk: Walk) -> Walk? {
+  claim identical(result, (old @best).get(level))
+  claim if result is some(earlier) and earlier.time_ms <= walk.time_ms {
+    identical(self, old self)
+  } else {
+    identical(@best.get(level), some(walk))
+  }
+
+  // No record is ever lost or made slower, here or in any other launderette.
+  claim every name, before in old @best {
+    @best.get(name) is some(now) and now.time_ms <= before.time_ms
+  }
+
+  earlier: Walk? = copy @best.get(level)
+  if not (earlier is some(best) and best.time_ms <= walk.time_ms) { @best[level] = walk }
+  earlier
+}
+
+test "a faster walk replaces the best, and a tie or a slower one doesn't" {
+  var records = Records {}, earlier = List<Int?>()
+  for plug_changes, time_ms in [9000, 9500, 9000, 8000, 8500] {
+    walk = Walk { time_ms, plug_changes, liters_spun_out: 0.0, trail: Trail {} }
+    earlier.push(records.enter("quick_wash", walk)?.plug_changes)
+  }
+
+  expect earlier == [none, 0, 0, 0, 3]
+}
