@@ -30,3 +30,5 @@ kbd.shortcut kbd {
   color: var(--ink);
   font-weight: 700;
 }
+
+dialog { border-radius: 20px; background: var(--cream); color: var(--ink) }

@@ -1,4 +1,6 @@
+import ./game
 import ./keyboard
+import ./views/finish { Finish }
 import ./views/panel { Panel }
 import ./views/stage { Stage }
 import ./views/top_bar { TopBar }
@@ -8,5 +10,6 @@ view Page() {
     <TopBar/>
     <Stage/>
     <Panel/>
+    if game.outcome is some(outcome) { <Finish outcome={outcome}/> }
   </main>
 }

@@ -14,10 +14,14 @@ const longest_frame_ms = 120.0
 
 pub type Phase = ready | running | paused | over
 
+// `earlier` is the walk that was best before this one.
+pub data Outcome { walk: Walk, has_arrived: Bool, earlier: Walk? }
+
 pub var level = Level.quick_wash
 pub var run = Run(Level.quick_wash.course())
 pub var phase = Phase.ready
 pub var dial = Dial {}
+pub var outcome: Outcome? = none
 
 // 1 while a key is turning the dial up, and -1 while one is turning it down.
 var throttle = 0.0
@@ -33,6 +37,8 @@ pub fn open(level: Level) {
   @phase = :ready
   @dial = Dial {}
   @throttle = 0.0
+  @outcome = none
+  announce.stop()
 }
 
 pub fn restart() { open(@level) }
@@ -84,6 +90,16 @@ task play {
 
 fn finish() {
   (name, walk) = (@level.name, Walk.of(@run))
-  if @run.has_arrived() { _ = @saved.change(it => it.enter(name, walk)) }
+  has_arrived = @run.has_arrived()
+  earlier = if has_arrived { @saved.change(it => it.enter(name, walk)) } else { @best }
+  announce(Outcome { walk, has_arrived, earlier })
   @phase = :over
+}
+
+// The bubbles get a moment to themselves first.
+action announce(outcome: Outcome) {
+  restart if running
+
+  await sleep(1400ms)
+  @outcome = outcome
 }

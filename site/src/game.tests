@@ -4,6 +4,7 @@ import ./helpers { cross_quick_wash, open_game, save_best, scene_color, seconds_
 with test_tabs
 
 test "crossing the line stops the clock, and the time outlasts a reload" {
+  set_time_limit(120s)
   tab = open_game()
   expect tab.texts(css(".targets")) == ["Best – ★★★ 10.00"]
   cross_quick_wash(tab)
@@ -34,6 +35,7 @@ test "a ghost stands where the best run had got to" {
 }
 
 test "saved records that can't be read don't stop a race" {
+  set_time_limit(120s)
   tab = open_game()
   tab.store(:local, "records", "not JSON")
   tab.reload()

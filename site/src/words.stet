@@ -1,6 +1,8 @@
 // How gaits and figures are put to the player.
 import ./rules/advice { Advice }
 import ./rules/gait { Gait }
+import ./rules/level { Level }
+import ./rules/records { Walk }
 
 pub table gait_name(gait: Gait) -> Str {
   :idle   => "Off"
@@ -42,4 +44,28 @@ pub fn clock(ms: Int) -> Text {
   "{whole}.{hundredths.zero_pad(2)}"
 }
 
+pub fn verdict(time_ms: Int, earlier_ms: Int?) -> Text {
+  earlier = earlier_ms else return "Across the floor!"
+  if time_ms == earlier { return "A dead heat with your best" }
+  gap = (F64((time_ms - earlier).abs()) / 1000.0).to_fixed(2)
+  if time_ms < earlier { "A new best, by {gap} s!" } else { "{gap} s behind your best" }
+}
+
+pub fn next_goal(level: Level, time_ms: Int) -> Text {
+  match level.stars(time_ms) {
+    1 => "Finish in {clock(level.two_star_ms())} for two stars."
+    2 => "Finish in {clock(level.par_ms)} for three stars."
+    else => "That's as fine a walk as any appliance has taken."
+  }
+}
+
+pub fn tally(walk: Walk) -> Text {
+  prints = walk.trail.prints.size.with_noun("footprint")
+  changes = walk.plug_changes.with_noun("plug change")
+  "{prints} · {changes} · {walk.liters_spun_out.to_fixed(1)} L spun out"
+}
+
+expect verdict(9000, 9000) == "A dead heat with your best"
+expect next_goal(:quick_wash, 20_000) == "Finish in 15.00 for two stars."
+expect next_goal(:quick_wash, 15_000) == "Finish in 10.00 for three stars."
 expect [0, 8050, 59_990, 68_250].map(clock) == ["0.00", "8.05", "59.99", "1:08.25"]

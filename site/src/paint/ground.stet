@@ -23,12 +23,12 @@ pub fn paint(brush: Brush, course: Course, floor: Floor) {
 }
 
 // Each print has the color of the gait that made it.
-pub fn paint_footprints(brush: Brush, prints: [Footprint], opacity: F64) {
+pub fn paint_footprints(brush: Brush, prints: [Footprint], radius: F64, opacity: F64) {
   brush.on_floor()
   brush.pen.global_alpha = opacity
   for print in prints {
     at = print.at()
-    brush.disc(at.x, at.y, 0.05, colors.of_gait(print.gait))
+    brush.disc(at.x, at.y, radius, colors.of_gait(print.gait))
   }
 
   brush.pen.global_alpha = 1

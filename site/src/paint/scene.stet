@@ -20,7 +20,7 @@ pub fn paint(brush: Brush, run: Run, ghost: Pose?, seconds: F64) {
   room = run.course.room
   walls.paint(brush, room.size, seconds)
   ground.paint(brush, run.course, run.floor)
-  ground.paint_footprints(brush, run.trail.prints, 0.55)
+  ground.paint_footprints(brush, run.trail.prints, 0.05, 0.55)
   ground.within_room(brush, room.size, () => {
     for piece in room.pieces { furniture.paint_shadow(brush, piece) }
     wiring.paint_reach(brush, run)

@@ -1,0 +1,75 @@
+// The finish, which shows a run's footprints beside those of the best run before it.
+import browser
+import widgets/dialog
+import ../game { Outcome }
+import ../paint/colors
+import ../paint/plan
+import ../rules/gait { Gait }
+import ../rules/records { Walk }
+import ../words
+import ./stars { Stars }
+
+pub view Finish(outcome: Outcome) {
+  <dialog.Dialog
+    class="finish"
+    aria-label="The finish"
+    on.close={game.restart()}
+    on.keydown={if event.key == "r" { game.restart() }}
+  >
+    <Verdict outcome={outcome}/>
+    <div class="walks">
+      <WalkCard title="This run" walk={outcome.walk}/>
+      if outcome.earlier is some(earlier) {
+        <WalkCard title="Best earlier run" walk={earlier}/>
+      } else {
+        <p class="nothing">"There's no earlier run yet. Next time, your best one will be here."</p>
+      }
+    </div>
+    <ul class="legend" aria-label="The colors of the footprints">
+      for gait in [Gait.creep, Gait.pivot, Gait.gallop] {
+        <li><i style.background-color={colors.of_gait(gait)}></i>{words.gait_name(gait)}</li>
+      }
+    </ul>
+    <footer>
+      <button on.click={game.restart()}>"Run it again"</button>
+      if game.level.next() is some(next) {
+        <button class="primary" on.click={game.open(next)}>"On to {next.title}"</button>
+      }
+    </footer>
+  </dialog.Dialog>
+}
+
+// This takes the focus, so that a late press of Space for the plug doesn't land on a button.
+view Verdict(outcome: Outcome) {
+  <header tabindex="-1" autofocus>
+    time_ms = outcome.walk.time_ms
+    if outcome.has_arrived {
+      <Stars count={game.level.stars(time_ms)}/>
+      <h2>{words.verdict(time_ms, outcome.earlier?.time_ms)}</h2>
+      <p>{words.next_goal(game.level, time_ms)}</p>
+    } else {
+      <h2>"The coins ran out"</h2>
+      <p>"They last five minutes, so this run doesn't count."</p>
+    }
+  </header>
+}
+
+view WalkCard(title: Str, walk: Walk) {
+  live room = game.run.course.room.size
+
+  <figure>
+    <figcaption>"{title} " <b>{words.clock(walk.time_ms)}</b></figcaption>
+    <canvas
+      role="img"
+      aria-label="{title}: footprints"
+      style.aspect-ratio={@room.x / @room.y}
+      on.mount={
+        loop {
+          plan.paint(element, game.run.course, walk.trail)
+          await Window.wait_for(["resize"])
+        }
+      }
+    ></canvas>
+    <p>{words.tally(walk)}</p>
+  </figure>
+}

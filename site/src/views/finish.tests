@@ -1,0 +1,80 @@
+import test_tabs { BrowserTab, css, role, wait }
+import ../helpers { cross_quick_wash, gauge, hex_at, open_game, save_best, seconds_shown, turn_up }
+import ../rules/vector { Vector }
+
+with test_tabs
+
+fn finish_quick_wash(tab: BrowserTab) {
+  cross_quick_wash(tab)
+  wait(1500ms)
+}
+
+// The color of a place in Quick Wash, which is 8.5 meters wide, on one of the two plans.
+fn plan_color(tab: BrowserTab, title: Str, x: F64, y: F64) -> Text {
+  canvas = role(:img, "{title}: footprints")
+  hex_at(tab, canvas, Vector(x, y) * (tab.bounding_box(canvas).width / 8.5))
+}
+
+test "a first run has nothing beside it, and leads on to the next launderette" {
+  set_time_limit(120s)
+  tab = open_game()
+  finish_quick_wash(tab)
+  tab.press("space")
+  expect tab.texts(css("dialog h2")) == ["Across the floor!"]
+  expect tab.texts(css("figcaption")) == ["This run {seconds_shown(tab).to_fixed(2)}"]
+  expect tab.name_of(css("dialog .stars")) == "3 of 3 stars"
+  spun_out = (8.0 - gauge(tab, "Water")).to_fixed(1)
+  expect tab.texts(css("figure p"))[0].ends_with(" · 2 plug changes · {spun_out} L spun out")
+
+  tab.click("On to Delicates")
+  expect tab.is_visible(role(:heading, "Delicates")) and seconds_shown(tab) == 0.0
+}
+
+test "a new best is shown beside the run that it beat, each with its own footprints" {
+  set_time_limit(120s)
+  tab = open_game()
+  save_best(tab, 12_000)
+  finish_quick_wash(tab)
+  time = seconds_shown(tab)
+  expect tab.texts(css("dialog h2")) == ["A new best, by {(12.0 - time).to_fixed(2)} s!"]
+  expect tab.texts(css("figcaption")) == ["This run {time.to_fixed(2)}", "Best earlier run 12.00"]
+  expect tab.texts(css("figure p"))[1] == "1 footprint · 7 plug changes · 3.2 L spun out"
+
+  // The saved run has one print, from a pivot. This one's back left foot stood at (0.69, 2.02).
+  expect plan_color(tab, "Best earlier run", 1.5, 3.5) == "#7d5be0"
+  expect plan_color(tab, "This run", 1.5, 3.5) != "#7d5be0"
+  expect plan_color(tab, "This run", 0.68, 2.02) == "#8b99a6"
+  expect plan_color(tab, "Best earlier run", 0.68, 2.02) != "#8b99a6"
+
+  tab.press("r")
+  expect tab.texts(css(".targets")) == ["Best {time.to_fixed(2)} ★★★ 10.00"]
+  expect seconds_shown(tab) == 0.0
+}
+
+test "a slower run leaves the best alone, and a key that was held over the line doesn't stick" {
+  set_time_limit(120s)
+  tab = open_game()
+  save_best(tab, 5000)
+  cross_quick_wash(tab)
+  tab.key_down("down")
+  wait(1500ms)
+  tab.key_up("down")
+  behind = (seconds_shown(tab) - 5.0).to_fixed(2)
+  expect tab.texts(css("dialog h2")) == ["{behind} s behind your best"]
+
+  tab.press("escape")
+  expect tab.texts(css(".targets")) == ["Best 5.00 ★★★ 10.00"]
+  turn_up(tab, 1s)
+  wait(1s)
+  expect tab.texts(css(".doing")) == ["Galloping"]
+}
+
+test "starting over just after the line keeps the record, and no finish opens on the new race" {
+  set_time_limit(120s)
+  tab = open_game()
+  cross_quick_wash(tab)
+  time = seconds_shown(tab).to_fixed(2)
+  tab.press("r")
+  wait(2s)
+  expect tab.count(css("dialog")) == 0 and tab.texts(css(".targets")) == ["Best {time} ★★★ 10.00"]
+}
