@@ -5,7 +5,7 @@ import ./layouts
 pub table Level | title: Str      | par_ms: Int | blurb: Str {
   quick_wash    | "Quick Wash"    | 10_000      | "Shake the washer to the finish, by drum speed alone."
   delicates     | "Delicates"     | 19_000      | "Weave through the aisles. Mats drag at your feet."
-  burst_pipe    | "Burst Pipe"    | 16_000      | "Puddles give you nothing to push on."
+  burst_pipe    | "Burst Pipe"    | 16_000      | "Puddles give you little to push on."
   ironing_day   | "Ironing Day"   | 29_000      | "The irons give up their outlets only now and then."
   saturday_rush | "Saturday Rush" | 34_000      | "The long way round, with everything in the way."
 }

@@ -1,9 +1,17 @@
 import icons { Icon }
 import ../game
 import ../rules/level { Level }
+import ./help { Help }
 import ./stars { Stars }
 
 pub view TopBar() {
+  var shows_help = false
+
+  fn open_help() {
+    game.pause()
+    @shows_help = true
+  }
+
   <header>
     <h1>"The Walking Washer"</h1>
     <nav aria-label="Launderettes">
@@ -19,8 +27,10 @@ pub view TopBar() {
         <Icon name={icons.pause}/>
       </Tool>
       <Tool label="Start over" on.click={game.restart()}><Icon name={icons.undo_2}/></Tool>
+      <Tool label="How to play" on.click={open_help()}><b>"?"</b></Tool>
     </div>
   </header>
+  if @shows_help { <Help on.close={@shows_help = false}/> }
 }
 
 view Tool(label: Str, children: view(), ...button) {

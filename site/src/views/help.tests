@@ -1,0 +1,16 @@
+import test_tabs { css, wait }
+import ../helpers { open_game, seconds_shown, turn_up }
+
+with test_tabs
+
+test "opening the help pauses the race, and the keys that it lists do nothing while it's open" {
+  tab = open_game()
+  turn_up(tab, 500ms)
+  tab.click("How to play")
+  time = seconds_shown(tab)
+  expect tab.has_text(css("dialog"), "Speed the drum up")
+  turn_up(tab, 500ms)
+  tab.press("r")
+  tab.click("Got it")
+  expect seconds_shown(tab) == time and tab.is_visible("Paused")
+}
