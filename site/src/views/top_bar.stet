@@ -1,6 +1,7 @@
 import icons { Icon }
 import ../game
 import ../rules/level { Level }
+import ../sound
 import ./help { Help }
 import ./stars { Stars }
 
@@ -27,6 +28,9 @@ pub view TopBar() {
         <Icon name={icons.pause}/>
       </Tool>
       <Tool label="Start over" on.click={game.restart()}><Icon name={icons.undo_2}/></Tool>
+      <Tool label={if sound.is_muted { "Unmute" } else { "Mute" }} on.click={sound.toggle()}>
+        <Icon name={if sound.is_muted { icons.volume_x } else { icons.volume_2 }}/>
+      </Tool>
       <Tool label="How to play" on.click={open_help()}><b>"?"</b></Tool>
     </div>
   </header>
