@@ -32,3 +32,7 @@ kbd.shortcut kbd {
 }
 
 dialog { border-radius: 20px; background: var(--cream); color: var(--ink) }
+
+@media (max-width: 760px) and (orientation: portrait) {
+  main { grid-template: "top" auto "stage" minmax(0, 1fr) "panel" auto / minmax(0, 1fr); gap: 6px; padding: 6px }
+}

@@ -22,3 +22,15 @@ test "the furniture and the machine stand where the rules have them" {
   expect scene_color(tab, :delicates, 3.2, 1.05, z: 0.66) == "#6d94a6"
   expect scene_color(tab, :delicates, 0.88, 0.9, z: 0.85) == "#ffffff"
 }
+
+test "the room and every control fit on the screen, from a phone to a laptop" {
+  tab = open_game()
+  for (width, height) in [(360, 640), (390, 800), (844, 390), (1366, 620), (1280, 720)] {
+    tab.resize(width, height)
+    expect not tab.overflows_horizontally(css("html, .panel"))
+    expect tab.bounding_box(css("#scene")).height > 280.0
+    for box in tab.bounding_boxes(css(".dial, .panel button, .gauge, .tool")) {
+      expect box.x + box.width <= F64(width) and box.y + box.height <= F64(height) - 6.0
+    }
+  }
+}

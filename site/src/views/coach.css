@@ -1,15 +1,21 @@
 .notice, .advice {
   position: absolute;
-  bottom: 14px;
   border-radius: 14px;
   background: var(--cream);
   box-shadow: 0 4px 18px #0006;
   color: var(--ink);
 }
 
-.notice { left: 14px; display: grid; gap: 6px; max-width: 310px; padding: 14px 16px }
+.notice { bottom: 14px; left: 14px; display: grid; gap: 6px; max-width: 310px; padding: 14px 16px }
 h2 { margin: 0; font-size: 1.3rem; font-weight: 800 }
 p { margin: 0 }
 .call { font-weight: 700; color: #11655f }
 
-.advice { inset-inline: 14px; width: fit-content; margin: auto; padding: 8px 16px; font-weight: 600; text-align: center }
+/* Most races run toward the bottom of the screen, so advice at the top hides less of the way. */
+.advice { inset: 14px 14px auto; width: fit-content; margin-left: auto; padding: 8px 16px; font-weight: 600; text-align: center }
+
+@media (max-width: 760px), (max-height: 520px) {
+  .notice { bottom: 6px; left: 6px; gap: 2px; max-width: 230px; padding: 8px 10px; font-size: 0.78rem }
+  h2 { font-size: 1rem }
+  .advice { inset: 6px 6px auto; padding: 5px 10px; font-size: 0.78rem }
+}

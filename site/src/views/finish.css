@@ -6,7 +6,7 @@ header p { margin: 4px 0 0; font-size: 0.95rem }
 
 .walks { display: grid; grid-template-columns: 1fr 1fr; gap: clamp(8px, 2vw, 20px) }
 figure { display: grid; grid-row: span 3; grid-template-rows: subgrid; gap: 6px; min-width: 0; margin: 0 }
-figcaption { display: flex; justify-content: space-between; align-items: baseline; color: var(--ink); font-size: clamp(0.75rem, 2.4vw, 1rem) }
+figcaption { display: flex; justify-content: space-between; align-items: baseline; color: var(--ink); font-size: 1rem }
 figcaption b { font-size: 1.4em }
 figure p { margin: 0; font-size: 0.85rem }
 canvas { width: 100%; border-radius: 8px; box-shadow: 0 0 0 2px var(--ink) }
@@ -17,3 +17,10 @@ canvas { width: 100%; border-radius: 8px; box-shadow: 0 0 0 2px var(--ink) }
 .legend i { display: inline-block; width: 10px; height: 10px; margin-right: 6px; border-radius: 50% }
 
 footer { justify-content: center }
+
+@media (max-width: 520px) {
+  header { font-size: 1.7rem }
+  h2 { font-size: 1.25rem }
+  .walks { grid-template-columns: 1fr }
+  figure p { font-size: 0.72rem }
+}

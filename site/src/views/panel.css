@@ -57,3 +57,35 @@
 .buttons button[aria-pressed="true"] { background: var(--yellow) }
 .buttons .plug { grid-column: 1 / -1 }
 .buttons .plug.lit { background: #4fe0a0 }
+
+@media (max-height: 715px) {
+  .panel { gap: 8px; padding: 12px }
+  .display { padding: 4px 12px }
+  [role="timer"] { font-size: 1.9rem }
+  .dial { justify-self: center; width: min(100%, 36dvh) }
+  .gauges { gap: 4px }
+}
+
+/* On a phone, the knob is under one thumb and the buttons are under the other. */
+@media (max-width: 760px) and (orientation: portrait), (max-height: 520px) {
+  .panel {
+    grid-template: "dial display" "dial buttons" "gauges gauges" / minmax(0, 1fr) minmax(0, 1fr);
+    align-items: center;
+    gap: 8px 10px;
+    width: auto;
+    padding: 10px;
+  }
+
+  .dial { grid-area: dial; justify-self: center; width: min(100%, 220px) }
+  .display { grid-area: display; padding: 4px 8px }
+  [role="timer"] { font-size: 1.6rem }
+  .targets { font-size: 0.65rem }
+  .buttons { grid-area: buttons; font-size: 0.85rem }
+  .buttons button { gap: 4px }
+  .gauges { grid-area: gauges; grid-template-columns: 1fr 1fr; gap: 10px }
+  .keys, .dial .keys { display: none }
+}
+
+@media (max-height: 520px) and (orientation: landscape) {
+  .panel { align-content: space-evenly; width: 360px }
+}

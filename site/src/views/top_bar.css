@@ -10,3 +10,15 @@ nav button[aria-pressed="true"] { background: var(--cream); color: var(--ink) }
 .tool { display: grid; place-items: center; width: 38px; height: 38px; border-radius: 50%; background: #ffffff14; font-size: 1.05rem }
 .tool:hover:enabled { background: #ffffff33 }
 .tool:disabled { opacity: 0.35 }
+
+@media (max-width: 760px) and (orientation: portrait) {
+  header { flex-wrap: wrap; justify-content: space-between; gap: 2px }
+  nav { order: 1; flex-basis: 100% }
+}
+
+@media (max-width: 1060px), (max-height: 520px) {
+  h1 { padding-left: 4px; font-size: 1.05rem }
+  nav { gap: 0 }
+  nav button { flex: 1; align-items: center; grid-template-rows: 1fr auto; padding: 3px 4px; font-size: 0.7rem; white-space: normal }
+  .tool { width: 34px; height: 34px }
+}
