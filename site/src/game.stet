@@ -2,7 +2,7 @@
 import storage
 import ./rules/drum { Dial, Spin }
 import ./rules/level { Level }
-import ./rules/records { Records, Walk }
+import ./rules/records { Outcome, Records, Walk }
 import ./rules/run { Run }
 import ./rules/washer { tick_ms, tick_seconds }
 
@@ -13,9 +13,6 @@ const rpm_a_second = 240.0
 const longest_frame_ms = 120.0
 
 pub type Phase = ready | running | paused | over
-
-// `earlier` is the walk that was best before this one.
-pub data Outcome { walk: Walk, has_arrived: Bool, earlier: Walk? }
 
 pub var level = Level.quick_wash
 pub var run = Run(Level.quick_wash.course())
@@ -89,10 +86,8 @@ task play {
 }
 
 fn finish() {
-  (name, walk) = (@level.name, Walk.of(@run))
-  has_arrived = @run.has_arrived()
-  earlier = if has_arrived { @saved.change(it => it.enter(name, walk)) } else { @best }
-  announce(Outcome { walk, has_arrived, earlier })
+  (name, ended) = (@level.name, @run)
+  announce(@saved.change(it => it.conclude(name, ended)))
   @phase = :over
 }
 

@@ -18,8 +18,21 @@ pub fn Walk.of(run: Run) -> Walk {
 // The keys are the levels' names.
 pub data Records is Json { best: Map<Text, Walk> = Map() }
 
+// `earlier` is the walk that was best before this one.
+pub data Outcome { walk: Walk, has_arrived: Bool, earlier: Walk? }
+
+pub fn Records.conclude(edit self, level: Str, run: Run) -> Outcome {
+  claim identical(result.earlier, (old @best).get(level))
+  claim identical(result.walk.trail, run.trail)
+  claim run.has_arrived() or identical(self, old self)
+
+  (walk, has_arrived) = (Walk.of(run), run.has_arrived())
+  earlier: Walk? = if has_arrived { @enter(level, walk) } else { copy @best.get(level) }
+  Outcome { walk, has_arrived, earlier }
+}
+
 // Keeps a walk if it's the fastest yet, and returns the one that was best before it.
-pub fn Records.enter(edit self, level: Str, walk: Walk) -> Walk? {
+fn Records.enter(edit self, level: Str, walk: Walk) -> Walk? {
   claim identical(result, (old @best).get(level))
   claim if result is some(earlier) and earlier.time_ms <= walk.time_ms {
     identical(self, old self)

@@ -87,6 +87,13 @@ test "the feet come down once for each turn of the drum, and the prints show the
   expect run.trail.prints.size == 24 and run.trail.prints[4..].all(print => print.gait == :creep)
 }
 
+test "once the drum has stopped, every foot takes hold again" {
+  var run = hall()
+  run.hold(:gallop, 1500)
+  for _ in 0..400 { run.tick(Dial {}) }
+  expect run.washer.feet.all(foot => not foot.is_sliding) and run.washer.velocity.length() < 1e-6
+}
+
 type Whim = walk(Gait, Spin) | jerk(Gait, Spin) | replug
 
 test "however it's driven, the machine stays on its feet and at a walking pace" (whims: [Whim; 8]) {

@@ -1,11 +1,11 @@
 // The finish, which shows a run's footprints beside those of the best run before it.
 import browser
 import widgets/dialog
-import ../game { Outcome }
+import ../game
 import ../paint/colors
 import ../paint/plan
 import ../rules/gait { Gait }
-import ../rules/records { Walk }
+import ../rules/records { Outcome, Walk }
 import ../words
 import ./stars { Stars }
 

@@ -78,3 +78,11 @@ test "starting over just after the line keeps the record, and no finish opens on
   wait(2s)
   expect tab.count(css("dialog")) == 0 and tab.texts(css(".targets")) == ["Best {time} ★★★ 10.00"]
 }
+
+test "the finish is shown even if the browser has no room to save it" {
+  set_time_limit(120s)
+  tab = open_game()
+  tab.set_storage_full(true)
+  finish_quick_wash(tab)
+  expect tab.texts(css("dialog h2")) == ["Across the floor!"]
+}
