@@ -1,12 +1,21 @@
 import ./game
 import ./keyboard
+import ./sound
 import ./views/finish { Finish }
 import ./views/panel { Panel }
 import ./views/stage { Stage }
 import ./views/top_bar { TopBar }
 
 view Page() {
-  <main class="light" on.keydown={keyboard.press(event)} on.keyup={keyboard.release(event)}>
+  <main
+    class="light"
+    on.keydown={
+      sound.allow()
+      keyboard.press(event)
+    }
+    on.keyup={keyboard.release(event)}
+    on.pointerup={sound.allow()}
+  >
     <TopBar/>
     <Stage/>
     <Panel/>

@@ -7,15 +7,21 @@ import ./game
 live muted = storage.slot("muted", false)
 pub live is_muted = @muted.value
 
-// A browser allows sound only after a click or a key press, so this is made for the first race.
 var audio: AudioContext? = none
 
 pub fn toggle() { @muted.set(not @is_muted) }
 
-task hum {
-  run while game.phase == :running and not @is_muted
+// A browser allows sound to begin only when a key is pressed, or a button or a finger is let go.
+pub action allow() {
+  restart if running
 
   if @audio is none and window.supports("AudioContext") { @audio = AudioContext() }
+  context = @audio else return
+  if context.state != :running { await context.resume() }
+}
+
+task hum {
+  run while game.phase == :running and not @is_muted
 
   // The hum is a chain of overlapping notes, so it dies away by itself when this task stops.
   loop {
@@ -55,8 +61,9 @@ task jingle {
 
 // Plays a note that slides between two pitches, and takes `swell` seconds to reach its loudness.
 fn play(from_hertz: F64, to_hertz: F64, seconds: F64, loudness: F64, swell: F64 = 0.005) {
-  if @is_muted { return }
   context = @audio else return
+  if @is_muted or context.state != :running { return }
+
   now = context.current_time
   tone = OscillatorNode(context, type: :triangle)
   tone.frequency.set_value_at_time(from_hertz, now)
