@@ -36,3 +36,5 @@ dialog { border-radius: 20px; background: var(--cream); color: var(--ink) }
 @media (max-width: 760px) and (orientation: portrait) {
   main { grid-template: "top" auto "stage" minmax(0, 1fr) "panel" auto / minmax(0, 1fr); gap: 6px; padding: 6px }
 }
+
+dialog footer button { height: 44px; padding-inline: 18px; border: 2px solid var(--ink); font-weight: 700 }

@@ -23,6 +23,22 @@ test "the furniture and the machine stand where the rules have them" {
   expect scene_color(tab, :delicates, 0.88, 0.9, z: 0.85) == "#ffffff"
 }
 
+test "an outlet's color says who holds it, and the cord runs to the machine's own" {
+  tab = open_game()
+  tab.set_frame_rate(2)
+  tab.resize(1600, 1000)
+  tab.click(css("nav button", showing: "Burst Pipe"))
+  wait(5s)
+  expect scene_color(tab, :burst_pipe, 0.0, 2.9, z: 0.98) == "#ff8a2a"
+  expect scene_color(tab, :burst_pipe, 3.2, 5.0, z: 0.98) == "#4fe0a0"
+  expect scene_color(tab, :burst_pipe, 6.0, 5.0, z: 0.98) == "#8b99a6"
+
+  // Halfway from the lid to the outlet, the cord has sagged by 15 cm, give or take a coil's 2 cm.
+  expect [0.68, 0.69, 0.7, 0.71, 0.72].any(
+    z => scene_color(tab, :burst_pipe, 0.5, 2.55, z: z) == "#ff8a2a"
+  )
+}
+
 test "the room and every control fit on the screen, from a phone to a laptop" {
   tab = open_game()
   for (width, height) in [(360, 640), (390, 800), (844, 390), (1366, 620), (1280, 720)] {
@@ -33,4 +49,11 @@ test "the room and every control fit on the screen, from a phone to a laptop" {
       expect box.x + box.width <= F64(width) and box.y + box.height <= F64(height) - 6.0
     }
   }
+}
+
+test "nothing that a person does at random breaks the page" {
+  set_time_limit(120s)
+  tab = open_game()
+  tab.set_frame_rate(2)
+  tab.run_random_steps(40)
 }

@@ -41,7 +41,9 @@ pub fn paint_bubbles(brush: Brush, at: Vector, seconds: F64) {
     drift = Vector.at_angle(F64(i) * 2.4) * (age.sqrt() * (0.3 + 2.0 * scatter(i + 100)))
     radius = (0.04 + 0.1 * scatter(i + 200)) * min(age * 6.0, 1.0)
     brush.facing_viewer(Point(at + drift, 0.85 + age * 2.2))
-    brush.disc(0.0, 0.0, radius, "hsl({i * 47} 90% 85% / {0.6 * (1.0 - age)})")
-    brush.outline(0.014, "rgb(255 255 255 / {1.0 - age})")
+    opacity = min(4.0 * (1.0 - age), 1.0)
+    brush.disc(0.0, 0.0, radius, "hsl({i * 47} 90% 85% / {0.55 * opacity})")
+    brush.outline(0.018, "hsl({i * 47} 75% 62% / {opacity})")
+    brush.disc(-0.35 * radius, -0.35 * radius, 0.22 * radius, "rgb(255 255 255 / {opacity})")
   }
 }

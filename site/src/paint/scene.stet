@@ -12,6 +12,10 @@ import ./machine
 import ./walls
 import ./wiring
 
+// Older prints than these dry up, so that a long run doesn't slow the frames. The finish has them
+// all.
+const wet_prints = 600
+
 // Something that stands up from the floor, and so may hide what is behind it.
 type Figure = piece(Piece) | post(Size) | washer | spray | ghost(Pose)
 
@@ -20,7 +24,8 @@ pub fn paint(brush: Brush, run: Run, ghost: Pose?, seconds: F64) {
   room = run.course.room
   walls.paint(brush, room.size, seconds)
   ground.paint(brush, run.course, run.floor)
-  ground.paint_footprints(brush, run.trail.prints, 0.05, 0.55)
+  prints = run.trail.prints
+  ground.paint_footprints(brush, prints[max(prints.size - wet_prints, 0)..], 0.05, 0.55)
   ground.within_room(brush, room.size, () => {
     for piece in room.pieces { furniture.paint_shadow(brush, piece) }
     wiring.paint_reach(brush, run)

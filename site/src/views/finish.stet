@@ -22,11 +22,11 @@ pub view Finish(outcome: Outcome) {
       if outcome.earlier is some(earlier) {
         <WalkCard title="Best earlier run" walk={earlier}/>
       } else {
-        <p class="nothing">"There's no earlier run yet. Next time, your best one will be here."</p>
+        <p class="nothing">"Your best earlier run goes here, once there is one."</p>
       }
     </div>
     <ul class="legend" aria-label="The colors of the footprints">
-      for gait in [Gait.creep, Gait.pivot, Gait.gallop] {
+      for gait in Gait.all {
         <li><i style.background-color={colors.of_gait(gait)}></i>{words.gait_name(gait)}</li>
       }
     </ul>

@@ -14,4 +14,4 @@ text { fill: var(--ink); font-weight: 800; text-anchor: middle; dominant-baselin
 
 .rpm { font-size: 36px }
 .unit { font-size: 11px; font-weight: 500 }
-.doing { font-size: 13px }
+.doing { font-size: 12px }
