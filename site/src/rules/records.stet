@@ -24,7 +24,13 @@ pub data Outcome { walk: Walk, has_arrived: Bool, earlier: Walk? }
 pub fn Records.conclude(edit self, level: Str, run: Run) -> Outcome {
   claim identical(result.earlier, (old @best).get(level))
   claim identical(result.walk.trail, run.trail)
-  claim run.has_arrived() or identical(self, old self)
+  claim result.walk.time_ms <= run.elapsed_ms < result.walk.time_ms + 10
+  claim if run.has_arrived()
+      and not (result.earlier is some(best) and best.time_ms <= result.walk.time_ms) {
+    identical(@best.get(level), some(result.walk))
+  } else {
+    identical(self, old self)
+  }
 
   (walk, has_arrived) = (Walk.of(run), run.has_arrived())
   earlier: Walk? = if has_arrived { @enter(level, walk) } else { copy @best.get(level) }
