@@ -22,5 +22,8 @@ footer { justify-content: center }
   header { font-size: 1.7rem }
   h2 { font-size: 1.25rem }
   .walks { grid-template-columns: 1fr }
-  figure p { font-size: 0.72rem }
+  figure p, header p { font-size: 0.72rem }
+  .finish { padding: 14px }
+  .legend { gap: 10px; font-size: 0.72rem; white-space: nowrap }
+  footer button { padding-inline: 10px; font-size: 0.85rem }
 }
