@@ -1,4 +1,4 @@
-import test_tabs { css, wait }
+import test_tabs { BrowserTab, css, wait }
 import ./helpers { cross_quick_wash, open_game, save_best, scene_color, seconds_shown, turn_up }
 
 with test_tabs
@@ -25,13 +25,35 @@ test "each launderette shows the stars that its best time has earned" {
   expect tab.name_of(css("nav button:nth-child(2) .stars")) == "0 of 3 stars"
 }
 
-test "a ghost stands where the best run had got to" {
+test "a ghost keeps pace with the best run, and the machine leaves prints where it stood" {
+  set_time_limit(120s)
   tab = open_game()
+  tab.resize(1280, 800)
+  tab.reload()
   wait(200ms)
-  bare = scene_color(tab, :quick_wash, 4.9, 2.5, z: 0.85)
+  bare = ghost_spots(tab)
   save_best(tab, 12_000)
   wait(200ms)
-  expect scene_color(tab, :quick_wash, 4.9, 2.5, z: 0.85) != bare
+  expect ghost_spots(tab).0 != bare.0 and ghost_spots(tab).1 == bare.1
+
+  // A pause brings the whole room back into view.
+  turn_up(tab, 1s)
+  wait(2s)
+  tab.press("p")
+  tab.set_frame_rate(1)
+  wait(6s)
+  expect ghost_spots(tab).0 == bare.0 and ghost_spots(tab).1 != bare.1
+
+  // The back right foot stood on a green tile, which a gray print covers by 55%.
+  expect scene_color(tab, :quick_wash, 0.82, 2.515) == "#a9bab9"
+}
+
+// The colors where the saved run's lid is at first, and where it ends up.
+fn ghost_spots(tab: BrowserTab) -> (Text, Text) {
+  (
+    scene_color(tab, :quick_wash, 4.9, 2.5, z: 0.85),
+    scene_color(tab, :quick_wash, 6.4, 2.0, z: 0.85),
+  )
 }
 
 test "saved records that can't be read don't stop a race" {

@@ -39,7 +39,7 @@ pub fn cross_quick_wash(tab: BrowserTab) {
 pub fn save_best(tab: BrowserTab, time_ms: Int) {
   trail = Trail {
     prints: [Footprint { x: 150, y: 350, foot: 0, gait: :pivot }],
-    snapshots: [Snapshot { x: 500, y: 250, degrees: 0 }],
+    snapshots: [Snapshot { x: 500, y: 250, degrees: 0 }, Snapshot { x: 650, y: 200, degrees: 0 }],
   }
 
   var records = Records {}

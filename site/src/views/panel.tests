@@ -34,3 +34,12 @@ test "a second finger can reverse the drum while the first is on the knob" {
   wait(1s)
   expect tab.texts(css(".doing")) == ["Pivoting left"]
 }
+
+test "each gauge's bar is as full as its figure says" {
+  tab = open_game()
+  [water, cord] = tab.bounding_boxes(css(".track div")) else panic("there should be two bars")
+  whole = tab.bounding_boxes(css(".track"))[0].width
+
+  // The machine starts 1.92 meters from its outlet, which leaves 36% of the cord.
+  expect water.width == whole and (cord.width / whole).is_near(0.36, 0.005)
+}
