@@ -6,6 +6,9 @@ import ./views/panel { Panel }
 import ./views/stage { Stage }
 import ./views/top_bar { TopBar }
 
+// Only the end of a run and the mute button save anything, so no other control can erase a record.
+claim never uses Storage.set except [game.finish, sound.toggle]
+
 view Page() {
   <main
     class="light"

@@ -1,8 +1,8 @@
-import json
+import json { Json }
 import test_tabs { BrowserTab, css, open_blank_tab, role, wait }
 import ./paint/camera { Camera, Point }
 import ./rules/level { Level }
-import ./rules/records { Records, Walk }
+import ./rules/records { Walk }
 import ./rules/trail { Footprint, Snapshot, Trail }
 import ./rules/vector { Vector }
 
@@ -35,6 +35,9 @@ pub fn cross_quick_wash(tab: BrowserTab) {
   panic("the machine didn't get across")
 }
 
+// The records as the browser keeps them.
+data Saved is Json { best: Map<Text, Walk> = Map() }
+
 // Saves a best run of Quick Wash, as another tab would. It has one footprint, from a pivot.
 pub fn save_best(tab: BrowserTab, time_ms: Int) {
   trail = Trail {
@@ -42,9 +45,9 @@ pub fn save_best(tab: BrowserTab, time_ms: Int) {
     snapshots: [Snapshot { x: 500, y: 250, degrees: 0 }, Snapshot { x: 650, y: 200, degrees: 0 }],
   }
 
-  var records = Records {}
-  records.best["quick_wash"] = Walk { time_ms, plug_changes: 7, liters_spun_out: 3.21, trail }
-  tab.store(:local, "records", json.encode(records))
+  var saved = Saved {}
+  saved.best["quick_wash"] = Walk { time_ms, plug_changes: 7, liters_spun_out: 3.21, trail }
+  tab.store(:local, "records", json.encode(saved))
 }
 
 pub fn number_in(tab: BrowserTab, target: Str) -> F64 {

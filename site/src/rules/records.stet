@@ -16,20 +16,36 @@ pub fn Walk.of(run: Run) -> Walk {
 }
 
 // The keys are the levels' names.
-pub data Records is Json { best: Map<Text, Walk> = Map() }
+pub type Records { pub readonly best: Map<Text, Walk> = Map() }
+  // No record is ever lost or made slower, in any launderette.
+  claim every method {
+    every name, before in old @best {
+      @best.get(name) is some(now) and now.time_ms <= before.time_ms
+    }
+  }
+
+pub Records is Json
+
+pub fn Records.new() -> Records { Records {} }
 
 // `earlier` is the walk that was best before this one.
 pub data Outcome { walk: Walk, has_arrived: Bool, earlier: Walk? }
 
 pub fn Records.conclude(edit self, level: Str, run: Run) -> Outcome {
   claim identical(result.earlier, (old @best).get(level))
-  claim identical(result.walk.trail, run.trail)
+  claim result.has_arrived == run.has_arrived()
+  claim identical(result.walk.trail, run.trail) and result.walk.plug_changes == run.plug_changes
   claim result.walk.time_ms <= run.elapsed_ms < result.walk.time_ms + 10
   claim if run.has_arrived()
       and not (result.earlier is some(best) and best.time_ms <= result.walk.time_ms) {
     identical(@best.get(level), some(result.walk))
   } else {
     identical(self, old self)
+  }
+
+  // A run in one launderette neither sets nor changes the record of another.
+  claim every other: Text {
+    other == level or identical(@best.get(other), (old @best).get(other))
   }
 
   (walk, has_arrived) = (Walk.of(run), run.has_arrived())
@@ -44,11 +60,6 @@ fn Records.enter(edit self, level: Str, walk: Walk) -> Walk? {
     identical(self, old self)
   } else {
     identical(@best.get(level), some(walk))
-  }
-
-  // No record is ever lost or made slower, here or in any other launderette.
-  claim every name, before in old @best {
-    @best.get(name) is some(now) and now.time_ms <= before.time_ms
   }
 
   earlier: Walk? = copy @best.get(level)
