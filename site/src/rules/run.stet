@@ -42,8 +42,27 @@ pub type Run {
   // The second rule: the cord never stretches past its length.
   claim @washer.pose.at.distance_to(@cord.outlets[@cord.plug].at) <= 3.0
   claim @course.room.has_space_at(@washer.pose.at)
+  claim identical(@cord.outlets, @course.outlets)
+  claim every pub method { identical(@course, old @course) }
+
+  // Nothing but a tick moves a foot, and nothing but a plug change moves the plug. So no later
+  // method can go around the rules that those two claim.
+  claim every pub method except [tick] {
+    identical(@washer, old @washer)
+      and identical(@floor, old @floor)
+      and identical(@trail, old @trail)
+      and @elapsed_ms == old @elapsed_ms
+  }
+  claim every pub method except [change_plug] {
+    identical(@cord, old @cord)
+      and @plug_changes == old @plug_changes
+      and @replugged_ms == old @replugged_ms
+  }
 
 pub fn Run.new(course: Course) -> Run {
+  claim identical(result.course, course) and identical(result.floor, course.floor)
+  claim identical(result.washer.pose, course.start) and result.elapsed_ms == 0
+
   washer = Washer(course.start)
   Run { course, floor: course.floor, washer, cord: Cord(course.outlets), trail: Trail(washer) }
 }
@@ -72,7 +91,15 @@ pub fn Run.next_outlet(self) -> Size? {
 pub fn Run.change_plug(edit self) -> Bool {
   claim is_nearest_free(old @cord, @cord.plug, @washer.pose.at, @elapsed_ms)
   claim result == (@cord.plug != old @cord.plug)
-  claim identical(@washer, old @washer) and identical(@cord.outlets, old @cord.outlets)
+  claim if result {
+    plug_changes = old @plug_changes + 1
+    identical(self, Run { ..old self, cord: @cord, plug_changes, replugged_ms: @elapsed_ms })
+  } else {
+    identical(self, old self)
+  }
+
+  // The plug goes just where the player was told that it would.
+  claim (old self).next_outlet() == if result { some(@cord.plug) } else { none }
 
   before = @cord.plug
   @cord.move_plug(@washer.pose.at, @elapsed_ms)
@@ -88,7 +115,10 @@ pub fn Run.tick(edit self, dial: Dial) {
     obeys_grip(old @washer.feet[i], @washer.feet[i], (old @washer).strains()[i], old @floor)
   }
 
-  claim identical(@cord, old @cord)
+  claim @elapsed_ms == old @elapsed_ms + tick_ms
+
+  // No footprint is ever lost or moved.
+  claim every i, print in old @trail.prints { @trail.prints.get(i) == print }
 
   has_power = @has_power()
   angle_before = @washer.drum.angle
