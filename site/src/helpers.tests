@@ -66,6 +66,14 @@ pub fn hex_at(tab: BrowserTab, canvas: Str, at: Vector) -> Text {
   "#{color.r.hex(2)}{color.g.hex(2)}{color.b.hex(2)}"
 }
 
+// Waits until the whole room is in view, and large enough to read small things from. The race has
+// to be waiting or paused.
+pub fn survey(tab: BrowserTab) {
+  tab.set_frame_rate(1)
+  tab.resize(1600, 1000)
+  wait(6s)
+}
+
 // The color of a point in the room, while the whole room is in view.
 pub fn scene_color(tab: BrowserTab, level: Level, x: F64, y: F64, z: F64 = 0.0) -> Text {
   box = tab.bounding_box(css("#scene"))

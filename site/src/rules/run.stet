@@ -45,6 +45,9 @@ pub type Run {
   claim identical(@cord.outlets, @course.outlets)
   claim every pub method { identical(@course, old @course) }
 
+  // The floor has one patch more than the course's for each liter that has been spilled.
+  claim @floor.patches.size == @course.floor.patches.size + @liters_spilled
+
   // Nothing but a tick moves a foot, and nothing but a plug change moves the plug. So no later
   // method can go around the rules that those two claim.
   claim every pub method except [tick] {
@@ -116,6 +119,15 @@ pub fn Run.tick(edit self, dial: Dial) {
   }
 
   claim @elapsed_ms == old @elapsed_ms + tick_ms
+
+  // A puddle is added just when one more whole liter has spun out than lies on the floor, and
+  // nothing else about the floor changes.
+  claim if @liters_spun_out() >= F64(old @liters_spilled + 1) {
+    area = Area.circle(@washer.pose.place(drain), spill_radius)
+    identical(@floor.patches, old @floor.patches + [Patch { surface: :puddle, area }])
+  } else {
+    identical(@floor, old @floor)
+  }
 
   // No footprint is ever lost or moved.
   claim every i, print in old @trail.prints { @trail.prints.get(i) == print }

@@ -80,6 +80,26 @@ test "each liter that spins out becomes a puddle behind the machine" {
   expect run.floor.surface_at(run.washer.pose.place(Vector(-0.7, 0.0))) == :puddle
 }
 
+test "there's a puddle for every whole liter, each where the machine's back then was" {
+  var run = hall(), backs = List<Vector>()
+  while run.washer.drum.liters > 0.5 {
+    run.hold(:pivot, tick_ms)
+    if run.washer.drum.liters <= F64(7 - backs.size) {
+      pose = run.washer.pose
+      backs.push(pose.at - Vector(pose.heading.cos(), pose.heading.sin()) * 0.75)
+    }
+
+    expect run.floor.patches.size == backs.size
+  }
+
+  expect backs.size == 7
+  for i, patch in run.floor.patches {
+    expect patch.surface == :puddle and patch.area.center.distance_to(backs[i]) < 1e-9
+    expect patch.area.has(backs[i] + Vector(0.23, 0.0))
+    expect not patch.area.has(backs[i] + Vector(0.25, 0.0))
+  }
+}
+
 test "the feet come down once for each turn of the drum, and the prints show the gait" {
   var run = hall()
   run.hold(:creep, 4400)

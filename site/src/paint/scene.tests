@@ -1,0 +1,46 @@
+import test_tabs { BrowserTab, wait }
+import ../helpers { open_game, scene_color, survey }
+import ../twin { Twin }
+
+with test_tabs
+
+// Quick Wash, paused after two spills and then a plug change.
+fn pause_halfway() -> Twin {
+  var twin = Twin(open_game(), :quick_wash)
+  twin.play(:faster, 1s)
+  twin.play(:resting, 3s)
+  twin.change_plug()
+  twin.play(:resting, 4s)
+  twin.change_plug()
+  twin.tab.press("p")
+  survey(twin.tab)
+  twin
+}
+
+fn color_at(tab: BrowserTab, at: Vector, z: F64 = 0.0) -> Text {
+  scene_color(tab, :quick_wash, at.x, at.y, z: z)
+}
+
+test "every spilled puddle is drawn, until the race starts over" {
+  set_time_limit(120s)
+  Twin { tab, run, .. } = pause_halfway()
+  spills = run.floor.patches[run.course.floor.patches.size..].map(patch => patch.area.center)
+  expect spills.map(at => color_at(tab, at)) == ["#8fd3f2", "#8fd3f2"]
+
+  tab.press("r")
+  wait(2s)
+  expect spills.all(at => color_at(tab, at) is "#f4ead3" | "#cfe3d0")
+}
+
+test "the machine, its one outlet and the ring that the cord reaches are drawn where they now are" {
+  set_time_limit(120s)
+  Twin { tab, run, .. } = pause_halfway()
+  expect color_at(tab, run.washer.pose.place(Vector(-0.15, 0.0)), z: 0.85) == "#ffffff"
+  expect run.cord.outlets.map(outlet => color_at(tab, outlet.at, z: 0.98))
+    == ["#4fe0a0", "#4fe0a0", "#4fe0a0", "#ff8a2a"]
+
+  // The ring is dashed, so only some of its points are painted.
+  expect [230.0, 232.0, 234.0].any(degrees => {
+    color_at(tab, Vector(7.0, 4.0) + Vector.at_angle(degrees.to_radians()) * 3.0) == "#ff8a2a"
+  })
+}
