@@ -15,6 +15,9 @@ pub fn open_game() -> BrowserTab {
   tab
 }
 
+// Painting takes most of a test's time, so a long race is played in a tiny window.
+pub fn shrink(tab: BrowserTab) { tab.resize(200, 200) }
+
 pub fn turn_up(tab: BrowserTab, time: Duration) {
   tab.key_down("up")
   wait(time)
@@ -36,9 +39,16 @@ pub fn cross_quick_wash(tab: BrowserTab) {
 }
 
 // The records as the browser keeps them.
-data Saved is Json { best: Map<Text, Walk> = Map() }
+pub data Saved is Json { best: Map<Text, Walk> = Map() }
 
-// Saves a best run of Quick Wash, as another tab would. It has one footprint, from a pivot.
+// Saves these records as another tab would.
+pub fn Saved.store(self, tab: BrowserTab) { tab.store(:local, "records", json.encode(self)) }
+
+pub fn Saved.read(tab: BrowserTab) -> Saved? {
+  json.try_decode<Saved>(try tab.stored(:local, "records"))
+}
+
+// Saves a best run of Quick Wash. It has one footprint, from a pivot.
 pub fn save_best(tab: BrowserTab, time_ms: Int) {
   trail = Trail {
     prints: [Footprint { x: 150, y: 350, foot: 0, gait: :pivot }],
@@ -47,7 +57,7 @@ pub fn save_best(tab: BrowserTab, time_ms: Int) {
 
   var saved = Saved {}
   saved.best["quick_wash"] = Walk { time_ms, plug_changes: 7, liters_spun_out: 3.21, trail }
-  tab.store(:local, "records", json.encode(saved))
+  saved.store(tab)
 }
 
 pub fn number_in(tab: BrowserTab, target: Str) -> F64 {

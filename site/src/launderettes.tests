@@ -1,0 +1,93 @@
+// Each launderette has a record, a ghost and a finish of its own.
+import test_tabs { BrowserTab, css, role, wait }
+import ./helpers { Saved, hex_at, open_game, scene_color, shrink, survey }
+import ./rules/level { Level }
+import ./rules/records { Walk }
+import ./rules/trail { Footprint, Snapshot, Trail }
+import ./rules/vector { Vector }
+import ./twin { Twin }
+
+with test_tabs
+
+// A place for each launderette's saved run. They're all clear of the furniture in every room.
+fn spot(level: Level) -> Vector { Vector(3.9 + F64(Int(level)), 1.5) }
+
+// Each launderette's best is a minute and as many seconds as its place in the list, from zero.
+fn slow_records() -> Saved {
+  var saved = Saved {}
+  for i, level in Level.all {
+    (x, y) = (390 + 100 * i, 150)
+    trail = Trail {
+      prints: [Footprint { x, y, foot: 0, gait: :whirl }],
+      snapshots: [Snapshot { x, y, degrees: 0 }],
+    }
+
+    saved.best[level.name] = Walk {
+      time_ms: 60_000 + 1000 * i,
+      plug_changes: i,
+      liters_spun_out: 0.0,
+      trail,
+    }
+  }
+
+  saved
+}
+
+// The launderettes whose saved print is on one of the finish's plans.
+fn printed_on(tab: BrowserTab, title: Str, room: Vector) -> List<Level> {
+  canvas = role(:img, "{title}: footprints")
+  scale = tab.bounding_box(canvas).width / room.x
+  Level.all.filter(level => hex_at(tab, canvas, spot(level) * scale) == "#2b8fd6")
+}
+
+test "a finish is set beside its own launderette's best, and replaces that record alone" {
+  set_time_limit(5m)
+  level = each(Level.all)
+  tab = open_game()
+  var saved = slow_records()
+  saved.store(tab)
+  var twin = Twin(tab, level)
+  shrink(tab)
+  twin.cross(level)
+  tab.resize(1280, 800)
+  wait(1500ms)
+
+  run = twin.run
+  time_ms = run.elapsed_ms / 10 * 10
+  time = (F64(time_ms) / 1000.0).to_fixed(2)
+  expect tab.texts(css("figcaption")) == ["This run {time}", "Best earlier run 1:0{Int(level)}.00"]
+  expect tab.name_of(css("dialog .stars")) == "3 of 3 stars"
+  expect tab.texts(css("dialog header p")) == ["That's as fine a walk as any appliance has taken."]
+  expect printed_on(tab, "Best earlier run", run.course.room.size) == [level]
+  expect printed_on(tab, "This run", run.course.room.size).is_empty()
+  onward = ["On to Delicates", "On to Burst Pipe", "On to Ironing Day", "On to Saturday Rush"]
+  expect tab.texts(css("dialog .primary")).first() == onward.get(Int(level))
+
+  saved.best[level.name] = Walk {
+    time_ms,
+    plug_changes: run.plug_changes,
+    liters_spun_out: 8.0 - run.washer.drum.liters,
+    trail: run.trail,
+  }
+
+  expect Saved.read(tab) == saved
+}
+
+fn lid_colors(tab: BrowserTab, room: Level) -> List<Text> {
+  Level.all.map(level => scene_color(tab, room, spot(level).x, spot(level).y, z: 0.85))
+}
+
+test "each launderette shows its own best time and ghost, and no other's" {
+  set_time_limit(120s)
+  level = each(Level.all)
+  tab = open_game()
+  tab.click(css("nav button", showing: level.title))
+  survey(tab)
+  bare = lid_colors(tab, level)
+
+  slow_records().store(tab)
+  wait(1s)
+  haunted = lid_colors(tab, level)
+  expect Level.all.filter(other => haunted[Int(other)] != bare[Int(other)]) == [level]
+  expect tab.texts(css(".targets"))[0].starts_with("Best 1:0{Int(level)}.00 ")
+}
