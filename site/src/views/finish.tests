@@ -1,5 +1,7 @@
 import test_tabs { BrowserTab, css, role, wait }
-import ../helpers { cross_quick_wash, gauge, hex_at, open_game, save_best, seconds_shown, turn_up }
+import ../helpers {
+  Saved, cross_quick_wash, gauge, hex_at, open_game, save_best, seconds_shown, shrink, turn_up,
+}
 import ../rules/vector { Vector }
 
 with test_tabs
@@ -85,4 +87,40 @@ test "the finish is shown even if the browser has no room to save it" {
   tab.set_storage_full(true)
   finish_quick_wash(tab)
   expect tab.texts(css("dialog h2")) == ["Across the floor!"]
+}
+
+test "a run whose coins run out gets a warning, and then no star, no praise and no record" {
+  set_time_limit(5m)
+  tab = open_game()
+  save_best(tab, 12_000)
+  before = Saved.read(tab)
+  shrink(tab)
+  turn_up(tab, 100ms)
+  wait(279_800ms)
+  expect not tab.has_text(role(:status), "The coins are running out")
+  wait(100ms)
+  expect tab.has_text(role(:status), "The coins are running out")
+  wait(22s)
+
+  expect tab.texts(css("dialog header > *"))
+    == ["The coins ran out", "They last five minutes, so this run doesn't count."]
+  expect tab.count(css("dialog .stars")) == 0
+  expect tab.texts(css("figcaption")) == ["This run 5:00.00", "Best earlier run 12.00"]
+  expect before is not none and Saved.read(tab) == before
+}
+
+test "a slow finish gets the stars for its own time, and not for the record's" {
+  set_time_limit(120s)
+  (delay, stars, goal) =
+    each((3s, 2, "Finish in 10.00 for three stars."), (8s, 1, "Finish in 15.00 for two stars."))
+  tab = open_game()
+  save_best(tab, 5000)
+  shrink(tab)
+
+  // A tap starts the clock, and is too short to turn the knob.
+  tab.press("up")
+  wait(delay)
+  finish_quick_wash(tab)
+  expect tab.name_of(css("dialog .stars")) == "{stars} of 3 stars"
+  expect tab.count(css("dialog .earned")) == stars and tab.texts(css("dialog header p")) == [goal]
 }
