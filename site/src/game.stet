@@ -40,16 +40,18 @@ pub fn open(level: Level) {
 
 pub fn restart() { open(@level) }
 
+// Starts the race, or carries on with one that's paused.
+pub fn start() {
+  if @phase != :over { @phase = :running }
+}
+
 pub fn set_speed(speed: F64) {
   if @phase == :over { return }
   @dial.turn_to(speed)
-  if speed > 0.0 { @phase = :running }
+  if speed > 0.0 { start() }
 }
 
-pub fn set_throttle(throttle: F64) {
-  @throttle = throttle
-  if throttle > 0.0 and @phase != :over { @phase = :running }
-}
+pub fn set_throttle(throttle: F64) { @throttle = throttle }
 
 pub fn set_spin(spin: Spin) { @dial.spin = spin }
 

@@ -46,6 +46,7 @@ pub fn release(event: KeyEvent) {
 fn hold(throttle: F64) {
   @held.push(throttle)
   game.set_throttle(throttle)
+  if throttle > 0.0 { game.start() }
 }
 
 fn let_go(throttle: F64) {

@@ -54,3 +54,23 @@ test "leaving the tab with a key held pauses the race and lets the key go" {
   wait(2s)
   expect seconds_shown(tab) > 1.5 and gauge(tab, "Water") == 8.0
 }
+
+test "letting go of one of two held keys doesn't start a race that's waiting" {
+  tab = open_game()
+  tab.key_down("up")
+  wait(500ms)
+  tab.key_down("down")
+  tab.click(each("Pause", "How to play", "Start over"))
+  time = seconds_shown(tab)
+  tab.key_up("down")
+  wait(500ms)
+  expect seconds_shown(tab) == time
+}
+
+test "pressing up carries on with a paused race" {
+  tab = open_game()
+  turn_up(tab, 500ms)
+  tab.press("p")
+  turn_up(tab, 500ms)
+  expect seconds_shown(tab) > 0.5
+}
