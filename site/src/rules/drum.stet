@@ -18,7 +18,7 @@ pub table Spin     | sign: F64 {
 }
 
 // What the player is asking of the drum. `speed` is in turns a minute.
-pub data Dial { speed: F64 = 0.0, spin: Spin = :clockwise }
+pub data Dial { speed: F64 = 0.0, spin: Spin = :clockwise } where 0.0 <= speed <= top_speed
 
 pub fn Dial.turn_to(edit self, speed: F64) { @speed = speed.clamp(0.0, top_speed) }
 
@@ -38,10 +38,22 @@ pub fn Drum.strength_of(self, gait: Gait) -> F64 { gait.strength(@rpm.abs() / @t
 
 pub fn Drum.best_speed_for(self, gait: Gait) -> F64 { gait.middle() * @tuning() }
 
+pub fn Drum.liters_spun_out(self) -> F64 { full_liters - @liters }
+
 pub fn Drum.liters_a_second(self) -> F64 { @liters * wringing * (@rpm / top_speed).powi(2) }
+
+// The limit on speed leaves room for rounding.
+pub spec fn is_in_range(drum: Drum) -> Bool {
+  -400.0 <= drum.rpm <= 400.0 and 0.0 <= drum.liters <= 8.0
+}
 
 // The motor chases the dial. Without power, the drum coasts.
 pub fn Drum.turn(edit self, dial: Dial, has_power: Bool, seconds: F64) {
+  proved require is_in_range(self) and 0.0 <= seconds <= 0.01
+
+  // Water only ever leaves the load, and only a little at a time.
+  claim is_in_range(self) and old @liters - 0.1 <= @liters <= old @liters
+
   (wanted, rate) = if has_power {
     (dial.speed * dial.spin.sign, rpm_gained_a_second)
   } else {
@@ -49,6 +61,8 @@ pub fn Drum.turn(edit self, dial: Dial, has_power: Bool, seconds: F64) {
   }
 
   @rpm += (wanted - @rpm).clamp(-rate * seconds, rate * seconds)
+  prove -400.0 <= @rpm <= 400.0
+  prove 0.0 <= (@rpm / top_speed).powi(2) <= 2.0
   @angle = (@angle + @rpm / 60.0 * tau * seconds).floor_mod(tau)
-  @liters -= @liters_a_second() * seconds
+  @liters = max(@liters - @liters_a_second() * seconds, 0.0)
 }

@@ -45,7 +45,9 @@ pub type Run {
   claim identical(@cord.outlets, @course.outlets)
   claim every pub method { identical(@course, old @course) }
 
-  // The floor has one patch more than the course's for each liter that has been spilled.
+  // The floor has one patch more than the course's for each whole liter that has spun out.
+  claim drum.is_in_range(@washer.drum) and 0 <= @liters_spilled <= 8
+  claim F64(@liters_spilled) <= full_liters - @washer.drum.liters < F64(@liters_spilled + 1)
   claim @floor.patches.size == @course.floor.patches.size + @liters_spilled
 
   // Nothing but a tick moves a foot, and nothing but a plug change moves the plug. So no later
@@ -80,7 +82,7 @@ pub fn Run.is_recent(self, moment_ms: Int?, within_ms: Int) -> Bool {
 
 pub fn Run.has_power(self) -> Bool { not @is_recent(@replugged_ms, restart_ms) }
 
-pub fn Run.liters_spun_out(self) -> F64 { full_liters - @washer.drum.liters }
+pub fn Run.liters_spun_out(self) -> F64 { @washer.drum.liters_spun_out() }
 
 pub fn Run.slack(self) -> F64 { cord.length - @washer.pose.at.distance_to(@cord.anchor()) }
 
@@ -119,6 +121,7 @@ pub fn Run.tick(edit self, dial: Dial) {
   }
 
   claim @elapsed_ms == old @elapsed_ms + tick_ms
+  claim @washer.drum.liters <= old @washer.drum.liters
 
   // A puddle is added just when one more whole liter has spun out than lies on the floor, and
   // nothing else about the floor changes.
@@ -136,10 +139,10 @@ pub fn Run.tick(edit self, dial: Dial) {
   angle_before = @washer.drum.angle
   @elapsed_ms += tick_ms
   @washer.shuffle(@floor)
-  @washer.drum.turn(dial, has_power, tick_seconds)
   @washer.pose.heading += @washer.turning * tick_seconds
   @rebound()
   @move_cabinet()
+  @spin_out(dial, has_power)
 
   // The angle wraps around as the lump passes the bottom, which is when the feet come down hardest.
   if (@washer.drum.angle - angle_before).abs() > pi {
@@ -148,10 +151,17 @@ pub fn Run.tick(edit self, dial: Dial) {
   }
 
   if @elapsed_ms % snapshot_ms == 0 { @trail.snap(@washer.pose) }
-  if @liters_spun_out() >= F64(@liters_spilled + 1) { @spill() }
 }
 
-fn Run.spill(edit self) {
+fn Run.spin_out(edit self, dial: Dial, has_power: Bool) {
+  spec before = @washer.drum.liters_spun_out()
+  @washer.drum.turn(dial, has_power, tick_seconds)
+  prove before <= @washer.drum.liters_spun_out()
+  prove @washer.drum.liters_spun_out() <= before + 0.5
+  prove F64(@liters_spilled + 1) + 0.75 < F64(@liters_spilled + 2)
+  prove @washer.drum.liters_spun_out() < F64(@liters_spilled + 2)
+  if @washer.drum.liters_spun_out() < F64(@liters_spilled + 1) { return }
+
   area = Area.circle(@washer.pose.place(drain), spill_radius)
   @floor.patches.push(Patch { surface: :puddle, area })
   @liters_spilled += 1

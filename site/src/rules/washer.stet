@@ -56,6 +56,14 @@ pub fn Washer.new(pose: Pose) -> Washer {
 
 fn Washer.kilograms(self) -> F64 { empty_kilograms + @drum.liters }
 
+// The machine loses a kilogram for each liter that spins out.
+pub proof fn lightens(wet: Washer, drier: Washer) {
+  require 0.0 <= drier.drum.liters <= wet.drum.liters <= 8.0
+
+  spec liters_lost = wet.drum.liters - drier.drum.liters
+  claim (wet.kilograms() - drier.kilograms() - liters_lost).abs() <= 1e-9
+}
+
 // What each leg is doing to its foot at this moment.
 pub fn Washer.strains(self) -> [Strain; 4] {
   shake = Shudder.of(@drum)

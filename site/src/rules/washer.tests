@@ -65,3 +65,66 @@ test "no surface can strand it, since it can still turn and back away" {
   expect pace(:pivot, :clockwise, surface, liters: liters).degrees > 15.0
   expect pace(:creep, :counterclockwise, surface, liters: liters).meters < -0.04
 }
+
+fn standing(drum: Drum = Drum {}, degrees: F64 = 0.0) -> Washer {
+  Washer { ..Washer(Pose { at: Vector {}, heading: degrees.to_radians() }), drum }
+}
+
+test "at rest, each foot bears a quarter of the machine and of the water that's left in it" {
+  (liters, newtons) = each((8.0, 142.1), (3.0, 129.85), (0.0, 122.5))
+  expect standing(drum: Drum { liters })
+    .strains()
+    .all(strain => strain.weight.is_near(newtons, 1e-9))
+}
+
+test "a push that a soaking machine's feet hold slides those of a dry one" {
+  (liters, slides) = each((8.0, false), (0.0, true))
+  var washer = standing(drum: Drum { liters })
+
+  // Each leg then pushes with 105 N. Tile grips with 113.7 N, or with 98 N once the load is dry.
+  washer.pose.at.x = 0.000525
+  washer.shuffle(Floor {})
+  expect washer.feet.all(foot => foot.is_sliding == slides)
+}
+
+test "the same pull from its legs does more to a lighter machine" {
+  (liters, kilograms) = each((8.0, 58.0), (0.0, 50.0))
+  var washer = Washer {
+    ..standing(drum: Drum { liters }),
+    velocity: Vector(0.01, 0.0),
+    turning: 0.01,
+  }
+
+  washer.shuffle(Floor {})
+
+  // The four legs resist with 96 N and 12 N m in all, for 4 ms.
+  expect washer.velocity.x.is_near(0.01 - 96.0 * 0.004 / kilograms, 1e-9)
+  expect washer.turning.is_near(0.01 - 12.0 * 0.004 / (kilograms * 0.06), 1e-9)
+}
+
+test "each leg pushes its own foot toward its own corner of the cabinet" {
+  (moved, degrees) = (each(0..4), each(0.0, 130.0))
+  var washer = standing(degrees: degrees)
+  washer.feet[moved] = Foot(washer.feet[moved].at + Vector(0.001, -0.002))
+  for i, strain in washer.strains() {
+    expect strain.push.distance_to(if i == moved { Vector(-200.0, 400.0) } else { Vector {} })
+      < 1e-6
+  }
+}
+
+// The weights on the feet, clockwise from the front left, as shares of their weight at rest.
+fn shares(gait: Gait, lump_degrees: F64) -> List<F64> {
+  washer = standing(drum: Drum { rpm: gait.middle(), angle: lump_degrees.to_radians() })
+  washer.strains().map(strain => (strain.weight / 142.1).round_to(2))
+}
+
+test "the lump lifts the feet from above, presses them from below, and leans on those beside it" {
+  expect shares(:creep, 180.0) == [0.1, 0.1, 0.1, 0.1]
+  expect shares(:creep, 0.0) == [1.9, 1.9, 1.9, 1.9]
+  expect shares(:pivot, 90.0) == [0.7, 1.3, 1.3, 0.7]
+}
+
+test "a gallop rocks the machine onto its back feet, and takes it right off the floor" {
+  expect shares(:gallop, 90.0) == [0.75, 0.75, 1.25, 1.25]
+  expect shares(:gallop, 180.0) == [0.0, 0.0, 0.0, 0.0]
+}
