@@ -1,4 +1,4 @@
-import ./vector { Vector }
+import ./vector { Vector, is_indoors }
 
 // A part of the floor: a rectangle that reaches `half` from its center, and then `rounding` further
 // all the way around. That covers both boxes and circles.
@@ -22,6 +22,41 @@ pub fn Area.outward(self, point: Vector) -> Vector {
 pub fn Area.gap_to(self, point: Vector) -> F64 { @outward(point).length() - @rounding }
 
 pub fn Area.has(self, point: Vector) -> Bool { @gap_to(point) <= 0.0 }
+
+// A puddle has just the points within its radius.
+pub proof fn circle_has(center: Vector, radius: F64, point: Vector) {
+  require is_indoors(center) and is_indoors(point) and 0.0 <= radius <= 100.0
+
+  spec has = Area.circle(center, radius).has(point)
+  claim if center.distance_to(point) <= radius - 1e-6 { has }
+  claim if center.distance_to(point) >= radius + 1e-6 { not has }
+}
+
+// A mat, or a finish, has just the points between its sides.
+pub proof fn box_has(center: Vector, width: F64, depth: F64, point: Vector) {
+  require is_indoors(center) and is_indoors(point)
+  require 0.0 <= width <= 100.0 and 0.0 <= depth <= 100.0
+
+  spec has = Area.box(center, width, depth).has(point)
+  spec x = (point.x - center.x).abs()
+  spec y = (point.y - center.y).abs()
+  claim if x <= width / 2.0 and y <= depth / 2.0 { has }
+  claim if x >= width / 2.0 + 1e-6 or y >= depth / 2.0 + 1e-6 { not has }
+
+  spec outward = Area.box(center, width, depth).outward(point)
+  prove outward.x.abs() <= 300.0 and outward.y.abs() <= 300.0
+  if x >= width / 2.0 + 1e-6 {
+    prove outward.x.abs() >= 5e-7
+    prove outward.x * outward.x >= 1e-13
+    prove outward.length() >= 1e-7
+  }
+
+  if y >= depth / 2.0 + 1e-6 {
+    prove outward.y.abs() >= 5e-7
+    prove outward.y * outward.y >= 1e-13
+    prove outward.length() >= 1e-7
+  }
+}
 
 expect Area.box(Vector(1.0, 1.0), 4.0, 2.0).gap_to(Vector(6.0, 6.0)) == 5.0
 expect Area.box(Vector(1.0, 1.0), 4.0, 2.0).has(Vector(-0.9, 1.9))

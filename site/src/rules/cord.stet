@@ -23,6 +23,10 @@ pub fn Cord.reaches(self, point: Vector) -> Bool { point.distance_to(@anchor()) 
 
 // A neighbor never pulls the machine's plug. It waits until the machine has moved on.
 pub fn Cord.holder(self, index: Size, time_ms: Int) -> Holder {
+  require index < @outlets.size
+
+  claim (result == :neighbor) == (index != @plug and @outlets[index].is_wanted(time_ms))
+
   if index == @plug { return :washer }
   if @outlets[index].is_wanted(time_ms) { :neighbor } else { :nobody }
 }
@@ -37,6 +41,12 @@ pub proof fn holds_exactly_one(cord: Cord, time_ms: Int) {
 // machine's own outlet, so that counts too, and it wins a tie.
 pub fn Cord.nearest_free(self, from: Vector, time_ms: Int) -> Size {
   claim is_nearest_free(self, result, from, time_ms)
+
+  // Of two others that are equally near, it takes the first.
+  claim result == @plug or every i in 0..result {
+    @outlets[i].is_wanted(time_ms)
+      or not (from.distance_to(@outlets[i].at) <= from.distance_to(@outlets[result].at))
+  }
 
   var nearest = @plug
   for index, outlet in @outlets {

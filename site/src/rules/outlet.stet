@@ -11,6 +11,10 @@ const resting_ms = 4000
 pub data Outlet { at: Vector, neighbor: Appliance? = none }
 
 pub fn Outlet.is_wanted(self, time_ms: Int) -> Bool {
+  claim if time_ms >= 0 {
+    result == (@neighbor == :radio or (@neighbor == :iron and time_ms % 9000 < 5000))
+  }
+
   match @neighbor {
     none => false
     some(:radio) => true

@@ -11,6 +11,18 @@ pub fn Vector.length(self) -> F64 { (@x * @x + @y * @y).sqrt() }
 
 pub fn Vector.distance_to(self, other: Vector) -> F64 { (other - self).length() }
 
+// The cord's claims all measure with `distance_to`, so this holds it to Pythagoras.
+pub proof fn distance_is_straight(a: Vector, b: Vector) {
+  require is_indoors(a) and is_indoors(b)
+
+  spec distance = a.distance_to(b)
+  spec squares = (b.x - a.x) * (b.x - a.x) + (b.y - a.y) * (b.y - a.y)
+  claim distance >= 0.0 and (distance * distance - squares).abs() <= 1e-9
+}
+
+// A proof about rounding needs a range, and this one is far larger than any launderette.
+pub spec fn is_indoors(place: Vector) -> Bool { place.x.abs() <= 100.0 and place.y.abs() <= 100.0 }
+
 pub fn Vector.angle(self) -> F64 { @y.atan2(@x) }
 
 pub fn Vector.dot(self, other: Vector) -> F64 { @x * other.x + @y * other.y }
