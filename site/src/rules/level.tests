@@ -40,6 +40,16 @@ test "every outlet stands on a counter or at the edge of the room" {
   }
 }
 
+// The scene paints every puddle over every mat, so such a mat would grip where it looks wet.
+test "no mat is laid over a puddle" {
+  patches = each(Level.all).course().floor.patches
+  for i, puddle in patches {
+    if puddle.surface != :puddle { continue }
+    mats = patches[i..].filter(patch => patch.surface == :mat)
+    expect mats.all(mat => mat.area.gap_to(puddle.area.center) >= puddle.area.rounding)
+  }
+}
+
 expect [10_000, 10_004, 15_000, 15_004].map(time => Level.quick_wash.stars(time)) == [3, 2, 2, 1]
 expect Level.quick_wash.next() == :delicates and Level.saturday_rush.next() is none
 

@@ -63,6 +63,26 @@ test "a machine that has galloped into a corner can back out" {
   expect run.washer.pose.at.length() > 1.1
 }
 
+test "a wall, or the end of the cord, turns back a quarter of the speed toward it and leaves the rest" {
+  (at, velocity, after) = each(
+    (Vector(0.401, 2.0), Vector(-1.0, 0.5), Vector(0.25, 0.5)),
+    (Vector(3.999, 2.0), Vector(1.0, 0.5), Vector(-0.25, 0.5)),
+  )
+  var run = Run { ..hall(), washer: Washer { ..Washer(Pose { at, heading: 0.0 }), velocity } }
+  run.rebound()
+  expect run.washer.velocity.distance_to(after) < 0.01
+}
+
+test "the run is over just as the middle of the machine crosses the line" {
+  var run = Run(Course { ..hall().course, finish: Area.box(Vector(3.0, 2.0), 2.0, 4.0) })
+  for _ in 0..500 {
+    run.hold(:gallop, tick_ms)
+    expect run.is_over() == (run.washer.pose.at.x >= 2.0)
+  }
+
+  expect run.has_arrived()
+}
+
 test "the run is over when five minutes are up" {
   var run = Run { ..hall(), elapsed_ms: 299_992 }
   run.tick(Dial {})
@@ -105,6 +125,19 @@ test "the feet come down once for each turn of the drum, and the prints show the
   run.hold(:creep, 4400)
   expect run.stomps == 5 and run.trail.snapshots.size == 45
   expect run.trail.prints.size == 24 and run.trail.prints[4..].all(print => print.gait == :creep)
+}
+
+test "a run's trail replays where the machine was at each tenth of a second" {
+  var run = hall(), poses = List<Pose>()
+  for _ in 0..20 {
+    poses.push(run.washer.pose)
+    run.hold(:gallop, 100)
+  }
+
+  for i, pose in poses {
+    ghost = run.trail.pose_at(i * 100) else panic("the trail is empty")
+    expect ghost.at.distance_to(pose.at) < 0.008 and ghost.heading.is_near(pose.heading, 0.009)
+  }
 }
 
 test "once the drum has stopped, every foot takes hold again" {
