@@ -1,5 +1,7 @@
 import test_tabs { BrowserTab, css, wait }
-import ./helpers { cross_quick_wash, open_game, save_best, scene_color, seconds_shown, turn_up }
+import ./helpers {
+  Saved, cross_quick_wash, gauge, open_game, save_best, scene_color, seconds_shown, shrink, turn_up,
+}
 
 with test_tabs
 
@@ -63,4 +65,44 @@ test "saved records that can't be read don't stop a race" {
   tab.reload()
   cross_quick_wash(tab)
   expect tab.texts(css(".targets")) == ["Best {seconds_shown(tab).to_fixed(2)} ★★★ 10.00"]
+}
+
+test "no control restarts a finished run, which would then be set beside itself" {
+  set_time_limit(120s)
+  tab = open_game()
+  cross_quick_wash(tab)
+  (time, slack) = (seconds_shown(tab), gauge(tab, "Cord left"))
+  for key in ["p", "p", "up", "space"] { tab.press(key) }
+  tab.point_at("Drum speed", 0.0, -100.0)
+  tab.pointer_down()
+  tab.pointer_up()
+  wait(2s)
+  expect tab.texts(css("figcaption")) == ["This run {time.to_fixed(2)}"]
+  expect gauge(tab, "Cord left") == slack
+}
+
+test "of two tabs that race at once, the later to finish is set beside the other and keeps its record" {
+  set_time_limit(120s)
+  (quick, slow) = (open_game(), open_game())
+  shrink(quick)
+  shrink(slow)
+  slow.press("up")
+  cross_quick_wash(quick)
+  expect seconds_shown(slow) >= seconds_shown(quick)
+  record = Saved.read(quick)
+  cross_quick_wash(slow)
+  wait(1500ms)
+  expect slow.texts(css("figcaption"))[1] == "Best earlier run {seconds_shown(quick).to_fixed(2)}"
+  expect record is not none and Saved.read(slow) == record
+}
+
+test "the clock keeps time at any frame rate, but a stall counts for only 0.12 seconds" {
+  (frames_a_second, seconds) = each((10, 2.0), (25, 2.0), (100, 2.0), (2, 0.48))
+  tab = open_game()
+  shrink(tab)
+  tab.set_frame_rate(frames_a_second)
+  turn_up(tab, 1s)
+  before = seconds_shown(tab)
+  wait(2s)
+  expect (seconds_shown(tab) - before).round_to(2) == seconds
 }

@@ -91,3 +91,12 @@ test "each launderette shows its own best time and ghost, and no other's" {
   expect Level.all.filter(other => haunted[Int(other)] != bare[Int(other)]) == [level]
   expect tab.texts(css(".targets"))[0].starts_with("Best 1:0{Int(level)}.00 ")
 }
+
+test "each launderette's stars go by its own target" {
+  tab = open_game()
+  var saved = slow_records()
+  for _, edit walk in saved.best { walk.time_ms = 25_000 }
+  saved.store(tab)
+  expect [1, 2, 3, 4, 5].map(n => tab.count(css("nav button:nth-child({n}) .earned")))
+    == [1, 2, 1, 3, 3]
+}
