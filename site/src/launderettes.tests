@@ -1,6 +1,7 @@
 // Each launderette has a record, a ghost and a finish of its own.
 import test_tabs { BrowserTab, css, role, wait }
 import ./helpers { Saved, hex_at, open_game, scene_color, shrink, survey }
+import ./paint/colors
 import ./rules/level { Level }
 import ./rules/records { Walk }
 import ./rules/trail { Footprint, Snapshot, Trail }
@@ -33,11 +34,27 @@ fn slow_records() -> Saved {
   saved
 }
 
-// The launderettes whose saved print is on one of the finish's plans.
-fn printed_on(tab: BrowserTab, title: Str, room: Vector) -> List<Level> {
+fn plan_colors(tab: BrowserTab, title: Str, room: Vector, places: [Vector]) -> List<Text> {
   canvas = role(:img, "{title}: footprints")
   scale = tab.bounding_box(canvas).width / room.x
-  Level.all.filter(level => hex_at(tab, canvas, spot(level) * scale) == "#2b8fd6")
+  places.map(place => hex_at(tab, canvas, place * scale))
+}
+
+// The launderettes whose saved print is on one of the finish's plans.
+fn printed_on(tab: BrowserTab, title: Str, room: Vector) -> List<Level> {
+  found = plan_colors(tab, title, room, Level.all.map(spot))
+  Level.all.filter(level => found[Int(level)] == "#2b8fd6")
+}
+
+// One print in 25, from end to end. No later print reaches the middle of any of them, since its
+// soft edge would change the color there.
+fn sample(prints: [Footprint]) -> List<Footprint> {
+  var clear = List<Footprint>()
+  for i, print in prints {
+    if prints[i + 1..].all(later => later.at().distance_to(print.at()) > 0.12) { clear.push(print) }
+  }
+
+  clear.chunks(25).map(chunk => chunk[chunk.size - 1])
 }
 
 test "a finish is set beside its own launderette's best, and replaces that record alone" {
@@ -60,6 +77,9 @@ test "a finish is set beside its own launderette's best, and replaces that recor
   expect tab.texts(css("dialog header p")) == ["That's as fine a walk as any appliance has taken."]
   expect printed_on(tab, "Best earlier run", run.course.room.size) == [level]
   expect printed_on(tab, "This run", run.course.room.size).is_empty()
+  prints = sample(run.trail.prints)
+  expect plan_colors(tab, "This run", run.course.room.size, prints.map(print => print.at()))
+    == prints.map(print => "{colors.of_gait(print.gait)}")
   onward = ["On to Delicates", "On to Burst Pipe", "On to Ironing Day", "On to Saturday Rush"]
   expect tab.texts(css("dialog .primary")).first() == onward.get(Int(level))
 

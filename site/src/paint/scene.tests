@@ -1,5 +1,5 @@
-import test_tabs { BrowserTab, wait }
-import ../helpers { open_game, scene_color, survey }
+import test_tabs { BrowserTab, css, wait }
+import ../helpers { open_game, scene_color, shrink, survey }
 import ../twin { Twin }
 
 with test_tabs
@@ -32,15 +32,41 @@ test "every spilled puddle is drawn, until the race starts over" {
   expect spills.all(at => color_at(tab, at) is "#f4ead3" | "#cfe3d0")
 }
 
-test "the machine, its one outlet and the ring that the cord reaches are drawn where they now are" {
+test "the machine, its one outlet, the cord and its reach are drawn where they now are" {
   set_time_limit(120s)
   Twin { tab, run, .. } = pause_halfway()
   expect color_at(tab, run.washer.pose.place(Vector(-0.15, 0.0)), z: 0.85) == "#ffffff"
   expect run.cord.outlets.map(outlet => color_at(tab, outlet.at, z: 0.98))
     == ["#4fe0a0", "#4fe0a0", "#4fe0a0", "#ff8a2a"]
 
+  // Halfway from the lid to the outlet, the cord has sagged by 15 cm, give or take a coil's 2 cm.
+  middle = (machine.socket(run.washer) + Point(Vector(7.0, 4.0), 0.85)) / 2.0
+  expect [0.13, 0.14, 0.15, 0.16, 0.17].any(
+    sag => color_at(tab, middle.on_floor(), z: middle.z - sag) == "#ff8a2a"
+  )
+
   // The ring is dashed, so only some of its points are painted.
   expect [230.0, 232.0, 234.0].any(degrees => {
     color_at(tab, Vector(7.0, 4.0) + Vector.at_angle(degrees.to_radians()) * 3.0) == "#ff8a2a"
   })
+}
+
+test "an iron's outlet is drawn as free only while the iron rests" {
+  set_time_limit(120s)
+  (time, color) = each((4900ms, "#8b99a6"), (5s, "#4fe0a0"), (9s, "#8b99a6"))
+  tab = open_game()
+  tab.click(css("nav button", showing: "Ironing Day"))
+  shrink(tab)
+  tab.press("up")
+  wait(time)
+  tab.press("p")
+  survey(tab)
+  expect scene_color(tab, :ironing_day, 4.55, 3.0, z: 0.98) == color
+}
+
+test "the finish's checks begin at the line that the rules have" {
+  tab = open_game()
+  survey(tab)
+  expect color_at(tab, Vector(6.95, 3.1)) is "#f4ead3" | "#cfe3d0"
+  expect color_at(tab, Vector(7.05, 3.1)) is "#ffffff" | "#34465a"
 }
