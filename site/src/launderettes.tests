@@ -120,3 +120,11 @@ test "each launderette's stars go by its own target" {
   expect [1, 2, 3, 4, 5].map(n => tab.count(css("nav button:nth-child({n}) .earned")))
     == [1, 2, 1, 3, 3]
 }
+
+test "starting over stays in the same launderette" {
+  tab = open_game()
+  tab.click(css("nav button", showing: "Burst Pipe"))
+  tab.press("up")
+  tab.press("r")
+  expect tab.texts(css(".notice h2")) == ["Burst Pipe"]
+}

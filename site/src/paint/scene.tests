@@ -21,6 +21,8 @@ fn color_at(tab: BrowserTab, at: Vector, z: F64 = 0.0) -> Text {
   scene_color(tab, :quick_wash, at.x, at.y, z: z)
 }
 
+fn is_bare(tab: BrowserTab, at: Vector) -> Bool { color_at(tab, at) is "#f4ead3" | "#cfe3d0" }
+
 test "every spilled puddle is drawn, until the race starts over" {
   set_time_limit(120s)
   Twin { tab, run, .. } = pause_halfway()
@@ -29,7 +31,7 @@ test "every spilled puddle is drawn, until the race starts over" {
 
   tab.press("r")
   wait(2s)
-  expect spills.all(at => color_at(tab, at) is "#f4ead3" | "#cfe3d0")
+  expect spills.all(at => is_bare(tab, at))
 }
 
 test "the machine, its one outlet, the cord and its reach are drawn where they now are" {
@@ -51,6 +53,29 @@ test "the machine, its one outlet, the cord and its reach are drawn where they n
   })
 }
 
+test "the room has the prints that the machine made on its way" {
+  set_time_limit(120s)
+  Twin { tab, run, .. } = pause_halfway()
+  places = run.trail.prints
+    .filter(print => print.gait == :gallop and print.foot == 2 and print.x < 400)
+    .map(print => print.at())
+  expect places.size > 10 and not places.any(at => is_bare(tab, at))
+}
+
+test "a foot has a white scuff round it only while it slides" {
+  set_time_limit(120s)
+  (time, slides, color) = each((0s, false, "#acbfb3"), (1s, true, "#efeee9"))
+  var twin = Twin(open_game(), :quick_wash)
+  twin.play(:faster, time)
+  twin.tab.press("p")
+  survey(twin.tab)
+
+  // This is just to the left of the back right foot, on a tile in the machine's shadow.
+  foot = twin.run.washer.feet[2]
+  expect foot.is_sliding == slides
+  expect color_at(twin.tab, foot.at + Vector(-0.065, 0.055)) == color
+}
+
 test "an iron's outlet is drawn as free only while the iron rests" {
   set_time_limit(120s)
   (time, color) = each((4900ms, "#8b99a6"), (5s, "#4fe0a0"), (9s, "#8b99a6"))
@@ -67,6 +92,6 @@ test "an iron's outlet is drawn as free only while the iron rests" {
 test "the finish's checks begin at the line that the rules have" {
   tab = open_game()
   survey(tab)
-  expect color_at(tab, Vector(6.95, 3.1)) is "#f4ead3" | "#cfe3d0"
+  expect is_bare(tab, Vector(6.95, 3.1))
   expect color_at(tab, Vector(7.05, 3.1)) is "#ffffff" | "#34465a"
 }

@@ -14,6 +14,9 @@ test "without power the drum coasts down, whatever the dial says" {
   var drum = Drum { rpm: 200.0 }
   drum.run_for(1, Dial { speed: 300.0 }, has_power: false)
   expect drum.rpm.is_near(140.0, 1e-6)
+
+  // It makes 2⅚ turns meanwhile, and loses 8 × 0.14 × (170 / 380)² liters.
+  expect drum.angle.to_degrees().is_near(300.0, 2.0) and drum.liters.is_near(7.78, 0.01)
 }
 
 test "a still drum keeps its water, and a faster one loses more" {

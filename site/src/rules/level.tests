@@ -25,6 +25,11 @@ test "every launderette can be crossed in time for three stars" {
   expect run.has_arrived() and level.stars(run.elapsed_ms) == 3
 }
 
+test "each launderette has a room of its own" {
+  size = each(Level.all).course().room.size
+  expect Level.all.count(level => level.course().room.size == size) == 1
+}
+
 test "no finish can be reached without a plug change" {
   course = each(Level.all).course()
   expect course.finish.gap_to(course.outlets[0].at) > 3.0

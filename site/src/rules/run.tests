@@ -1,5 +1,5 @@
 import ./area { Area }
-import ./drum { Spin }
+import ./drum { Drum, Spin }
 import ./gait { Gait }
 import ./outlet { Outlet }
 import ./room { Piece, Room }
@@ -45,6 +45,17 @@ test "a plug change cuts the power for a moment, and one that moves nothing does
   expect run.change_plug() and not run.change_plug()
   run.hold(:gallop, 400)
   expect run.washer.drum.rpm.is_near(rpm - 24.0, 1e-6) and run.has_power()
+}
+
+test "no knock, tug or spill disturbs the drum" {
+  var run = hall(degrees: -40.0), alone = Drum {}
+  for _ in 0..2500 {
+    run.tick(Dial { speed: 240.0 })
+    alone.turn(Dial { speed: 240.0 }, true, 0.004)
+    expect run.washer.drum == alone
+  }
+
+  expect run.bumped_ms is not none and run.tugged_ms is not none and run.floor.patches.size == 3
 }
 
 test "furniture stops the machine, which can back away from it" {
