@@ -153,9 +153,12 @@ pub fn Run.tick(edit self, dial: Dial) {
   if @elapsed_ms % snapshot_ms == 0 { @trail.snap(@washer.pose) }
 }
 
+// Turns the drum for a tick, and spills a puddle if that completes a liter.
 fn Run.spin_out(edit self, dial: Dial, has_power: Bool) {
   spec before = @washer.drum.liters_spun_out()
   @washer.drum.turn(dial, has_power, tick_seconds)
+
+  // A tick spins out far less than a liter, so one puddle is always enough.
   prove before <= @washer.drum.liters_spun_out()
   prove @washer.drum.liters_spun_out() <= before + 0.5
   prove F64(@liters_spilled + 1) + 0.75 < F64(@liters_spilled + 2)
