@@ -124,3 +124,16 @@ test "a slow finish gets the stars for its own time, and not for the record's" {
   expect tab.name_of(css("dialog .stars")) == "{stars} of 3 stars"
   expect tab.count(css("dialog .earned")) == stars and tab.texts(css("dialog header p")) == [goal]
 }
+
+test "a late press on the knob doesn't throw the finish away" {
+  set_time_limit(120s)
+  tab = open_game()
+  shrink(tab)
+  cross_quick_wash(tab)
+  tab.resize(1280, 800)
+  tab.point_at("Drum speed", 70.0, -70.0)
+  wait(1500ms)
+  tab.pointer_down()
+  tab.pointer_up()
+  expect tab.texts(css("dialog h2")) == ["Across the floor!"]
+}
