@@ -2,6 +2,7 @@ import test_tabs { BrowserTab, css, role, wait }
 import ../helpers {
   Saved, cross_quick_wash, gauge, hex_at, open_game, save_best, seconds_shown, shrink, turn_up,
 }
+import ../keyboard
 import ../rules/vector { Vector }
 
 with test_tabs
@@ -136,4 +137,34 @@ test "a late press on the knob doesn't throw the finish away" {
   tab.pointer_down()
   tab.pointer_up()
   expect tab.texts(css("dialog h2")) == ["Across the floor!"]
+}
+
+test "the finish outlasts a press anywhere around it, and every key that isn't a way out" {
+  set_time_limit(120s)
+  tab = open_game()
+  shrink(tab)
+  finish_quick_wash(tab)
+  for command in keyboard.commands {
+    for modifier in ["", "shift+", "alt+", "ctrl+"] {
+      keys = "{modifier}{command.keys}"
+      if keys != "r" { tab.press(keys) }
+      expect (keys, tab.count(css("dialog"))) == (keys, 1)
+    }
+  }
+
+  tab.resize(1280, 800)
+  box = tab.bounding_box(css("dialog"))
+  for x in [-20.0, box.width / 2.0, box.width + 20.0] {
+    for y in [-20.0, box.height / 2.0, box.height + 20.0] {
+      tab.point_at(css("dialog"), x, y)
+      tab.pointer_down()
+      tab.pointer_up()
+      tab.finger_down(css("dialog"), x, y)
+      tab.finger_up()
+      expect tab.count(css("dialog")) == 1
+    }
+  }
+
+  tab.click("Run it again")
+  expect tab.count(css("dialog")) == 0 and seconds_shown(tab) == 0.0
 }
