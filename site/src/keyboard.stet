@@ -3,6 +3,9 @@ import ./game
 
 pub type Order = faster | slower | left | right | plug | pause | restart
 
+// No key leaves a dialog, so the finish listens for this one itself.
+pub const restart_keys: shortcuts.Keys = "r"
+
 pub const commands: List<Command<Order>> = [
   Command { id: :faster, label: "Speed the drum up", keys: "up" },
   Command { id: :slower, label: "Slow the drum down", keys: "down" },
@@ -10,7 +13,7 @@ pub const commands: List<Command<Order>> = [
   Command { id: :right, label: "Spin it right", keys: "right" },
   Command { id: :plug, label: "Move the plug", keys: "space" },
   Command { id: :pause, label: "Pause", keys: "p" },
-  Command { id: :restart, label: "Start over", keys: "r" },
+  Command { id: :restart, label: "Start over", keys: restart_keys },
 ]
 
 var listener = shortcuts.Listener()

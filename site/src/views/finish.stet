@@ -1,7 +1,9 @@
 // The finish, which shows a run's footprints beside those of the best run before it.
 import browser
 import widgets/dialog
+import widgets/shortcuts
 import ../game
+import ../keyboard
 import ../paint/colors
 import ../paint/plan
 import ../rules/gait { Gait }
@@ -9,12 +11,13 @@ import ../rules/records { Outcome, Walk }
 import ../words
 import ./stars { Stars }
 
+// A press outside it does nothing, since that may be a late reach for the knob or the plug.
 pub view Finish(outcome: Outcome) {
-  <dialog.Dialog
+  <dialog.AlertDialog
     class="finish"
     aria-label="The finish"
     on.close={game.restart()}
-    on.keydown={if event.key == "r" { game.restart() }}
+    on.keydown={if shortcuts.keys_of(event) == keyboard.restart_keys { game.restart() }}
   >
     <Verdict outcome={outcome}/>
     <div class="walks">
@@ -36,7 +39,7 @@ pub view Finish(outcome: Outcome) {
         <button class="primary" on.click={game.open(next)}>"On to {next.title}"</button>
       }
     </footer>
-  </dialog.Dialog>
+  </dialog.AlertDialog>
 }
 
 // This takes the focus, so that a late press of Space for the plug doesn't land on a button.
