@@ -75,3 +75,12 @@ test "as the load dries, the bands climb and the same speed gives another gait" 
   expect readout(tab) == ["190", "Pivoting right"] and tab.texts(css(".chosen")) == ["Pivot"]
   expect (tab.attribute(css(".band-gallop path"), "d") else "").starts_with("M 5.")
 }
+
+test "a thumb keeps the knob after another finger has brushed it" {
+  tab = open_game()
+  tab.finger_down("Drum speed", -100.0, 0.0)
+  tab.finger_down("Drum speed", 0.0, -100.0, finger: 2)
+  tab.finger_up(finger: 2)
+  tab.finger_move("Drum speed", 70.0, -70.0)
+  expect setting(tab) == "253"
+}
