@@ -84,3 +84,19 @@ test "a thumb keeps the knob after another finger has brushed it" {
   tab.finger_move("Drum speed", 70.0, -70.0)
   expect setting(tab) == "253"
 }
+
+test "in whatever order fingers lift, the latest that's still on the knob turns it, and no other" {
+  set_time_limit(120s)
+  tab = open_game()
+  var down: List<Int> = [1, 2, 3]
+  for finger in down { tab.finger_down("Drum speed", -100.0, 0.0, finger: finger) }
+  for (x, y, speed) in [(0.0, -100.0, "190"), (70.0, -70.0, "253")] {
+    tab.finger_up(finger: down.remove(each(0..down.size)))
+    tab.finger_move("Drum speed", x, y, finger: down[down.size - 1])
+    for finger in down[..down.size - 1] {
+      tab.finger_move("Drum speed", -70.0, -70.0, finger: finger)
+    }
+
+    expect setting(tab) == speed
+  }
+}
