@@ -11,7 +11,8 @@ const sweep_degrees = 135.0
 const band_radius = 112.0
 
 pub view SpeedDial() {
-  var turning_pointer: Int? = none
+  // The pointers that are down on the knob. As with the keys, the latest one counts.
+  var pointers: List<Int> = []
   live drum = game.run.washer.drum
   live gait_at_dial = Gait.at_speed(game.dial.speed / @drum.tuning())
 
@@ -19,7 +20,7 @@ pub view SpeedDial() {
   task let_go {
     restart on game.phase
 
-    if game.phase != :running { @turning_pointer = none }
+    if game.phase != :running { @pointers.clear() }
   }
 
   <svg
@@ -34,12 +35,12 @@ pub view SpeedDial() {
     aria-valuetext="{game.dial.speed.round()} rpm, {words.gait_name(@gait_at_dial)}"
     on.pointerdown={
       if event.button != 0 { return }
-      @turning_pointer = event.id
+      @pointers.push(event.id)
       turn_toward(event)
     }
-    on.pointermove={if @turning_pointer == event.id { turn_toward(event) }}
-    on.pointerup={@turning_pointer = none}
-    on.pointercancel={@turning_pointer = none}
+    on.pointermove={if @pointers.last() == event.id { turn_toward(event) }}
+    on.pointerup={@pointers.retain(id => id != event.id)}
+    on.pointercancel={@pointers.retain(id => id != event.id)}
   >
     for gait in Gait.all {
       <Band gait={gait} tuning={@drum.tuning()} is_chosen={gait == @gait_at_dial}/>
