@@ -74,3 +74,13 @@ test "pressing up carries on with a paused race" {
   turn_up(tab, 500ms)
   expect seconds_shown(tab) > 0.5
 }
+
+test "letting go of a Space that was held into a pause doesn't carry on" {
+  tab = open_game()
+  turn_up(tab, 500ms)
+  tab.key_down("space")
+  tab.click("Pause")
+  tab.key_repeat("space")
+  tab.key_up("space")
+  expect tab.is_visible("Paused")
+}
