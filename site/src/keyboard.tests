@@ -84,3 +84,22 @@ test "letting go of a Space that was held into a pause doesn't carry on" {
   tab.key_up("space")
   expect tab.is_visible("Paused")
 }
+
+test "no key that was down before a pause ends it, by repeating or by being let go" {
+  set_time_limit(120s)
+  tab = open_game()
+  for key in ["up", "down", "left", "right", "space", "enter", "p"] {
+    turn_up(tab, 100ms)
+
+    // Enter and P pause the race by themselves.
+    tab.focus("Pause")
+    tab.key_down(key)
+    if tab.is_enabled("Pause") { tab.click("Pause") }
+    tab.key_repeat(key)
+    tab.key_up(key)
+    expect tab.is_visible("Paused")
+  }
+
+  tab.press(each("space", "enter"))
+  expect not tab.is_visible("Paused")
+}
