@@ -22,6 +22,9 @@ var listener = shortcuts.Listener()
 var held: List<F64> = []
 
 pub fn press(event: KeyEvent) {
+  // The focus can move while a key is held, and its repeats mustn't press the button that gets it.
+  if event.repeat and event.key is " " | "Enter" { event.prevent_default() }
+
   // While the race is waiting, Space is left to press whichever button has the focus.
   if event.key == " " and game.phase is :ready | :paused { return }
 
