@@ -14,3 +14,10 @@ test "opening the help pauses the race, and the keys that it lists do nothing wh
   tab.click("Got it")
   expect seconds_shown(tab) == time and tab.is_visible("Paused")
 }
+
+test "the help says which key moves the plug on a laptop that's zoomed to 200%" {
+  tab = open_game()
+  tab.resize(640, 400)
+  tab.press_in("How to play", "enter")
+  expect tab.has_text(css("dialog"), "Space")
+}
