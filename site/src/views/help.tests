@@ -21,3 +21,14 @@ test "the help says which key moves the plug on a laptop that's zoomed to 200%" 
   tab.press_in("How to play", "enter")
   expect tab.has_text(css("dialog"), "Space")
 }
+
+test "at every size, the help lists every key and fits the window" {
+  tab = open_game()
+  tab.press_in("How to play", "enter")
+  for (width, height) in [(320, 256), (360, 640), (640, 400), (844, 390), (1280, 720)] {
+    tab.resize(width, height)
+    expect keyboard.commands.all(command => tab.has_text(css("dialog"), command.label))
+    expect tab.texts(css("dialog kbd.shortcut")) == ["↑", "↓", "←", "→", "Space", "P", "R"]
+    expect not tab.overflows_horizontally(css("dialog"))
+  }
+}

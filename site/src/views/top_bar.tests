@@ -1,5 +1,5 @@
-import test_tabs { role, wait }
-import ../helpers { open_game }
+import test_tabs { css, role, wait }
+import ../helpers { open_game, turn_up }
 
 with test_tabs
 
@@ -9,4 +9,25 @@ test "the arrow that starts over says so when the keyboard reaches it" {
   wait(500ms)
   expect tab.is_focused(role(:button, "Start over"))
   expect tab.texts(role(:tooltip)) == ["Start over"]
+}
+
+test "every tip on the page is shown by Tab, or is in the help" {
+  tab = open_game()
+  turn_up(tab, 100ms)
+
+  // A browser shows a title only to a mouse.
+  expect tab.count(css("main [title]")) == 0
+
+  var tips = List<Text>()
+  tab.focus(css("nav button:last-child"))
+  for _ in 0..tab.count(css(".tool")) {
+    tab.press("tab")
+    wait(500ms)
+    tips += tab.texts(role(:tooltip))
+  }
+
+  expect tips == ["Pause", "Start over", "Mute", "How to play"]
+  other = tab.attribute(css("[data-tip]:not(.tool)"), "data-tip") else panic("it has no tip")
+  tab.press("enter")
+  expect tab.has_text(css("dialog"), other)
 }
