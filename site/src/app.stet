@@ -1,3 +1,4 @@
+import widgets/tooltips { Tooltips }
 import ./game
 import ./keyboard
 import ./sound
@@ -23,5 +24,6 @@ view Page() {
     <Stage/>
     <Panel/>
     if game.outcome is some(outcome) { <Finish outcome={outcome}/> }
+    <Tooltips/>
   </main>
 }

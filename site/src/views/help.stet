@@ -16,7 +16,7 @@ pub view Help(on.close) {
         <GaitNote gait={:gallop}>"It bounds ahead, and veers the way the drum spins."</GaitNote>
         <GaitNote gait={:whirl}>"It's too fast to walk, and only sheds water."</GaitNote>
       </dl>
-      <shortcuts.Sheet class="wide-only" commands={keyboard.commands}/>
+      <shortcuts.Sheet class="keys" commands={keyboard.commands}/>
     </div>
     <p>
       <b>"The load lightens. "</b>
@@ -30,6 +30,7 @@ pub view Help(on.close) {
       <b>"Feet slide only when they're pushed harder than the floor grips. "</b>
       "Tile is quickest, mats drag, and puddles give you little to push on."
     </p>
+    <p><b>"The time for three stars "</b> "is under the clock, beside your best."</p>
     <footer><button class="primary" on.click={on.close()}>"Got it"</button></footer>
   </dialog.Dialog>
 }

@@ -1,4 +1,4 @@
-import test_tabs { css, wait }
+import test_tabs { css, open_blank_tab, wait }
 import ../helpers { open_game, seconds_shown, turn_up }
 
 with test_tabs
@@ -31,4 +31,14 @@ test "at every size, the help lists every key and fits the window" {
     expect tab.texts(css("dialog kbd.shortcut")) == ["↑", "↓", "←", "→", "Space", "P", "R"]
     expect not tab.overflows_horizontally(css("dialog"))
   }
+}
+
+test "on a phone, the help leaves the keys out" {
+  tab = open_blank_tab()
+  tab.add_touch_screen()
+  tab.resize(390, 800)
+  tab.visit("/")
+  tab.tap("How to play")
+  expect tab.has_text(css("dialog"), "The load lightens")
+    and tab.texts(css("dialog kbd")).is_empty()
 }

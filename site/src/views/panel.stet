@@ -16,7 +16,7 @@ pub view Panel() {
       <span role="timer" aria-label="Time">{words.clock(game.run.elapsed_ms)}</span>
       <div class="targets">
         <span>"Best {game.best_ms(game.level).map(words.clock) else "–"} "</span>
-        <span title="The time for three stars">"★★★ {words.clock(game.level.par_ms)}"</span>
+        <span data-tip="The time for three stars">"★★★ {words.clock(game.level.par_ms)}"</span>
       </div>
     </div>
     <div class="dial">

@@ -38,5 +38,5 @@ pub view TopBar() {
 }
 
 view Tool(label: Str, children: view(), ...button) {
-  <button class="plain tool" aria-label={label} title={label} ...>children()</button>
+  <button class="plain tool" aria-label={label} data-tip={label} ...>children()</button>
 }
