@@ -131,6 +131,13 @@ test "there's a puddle for every whole liter, each where the machine's back then
   }
 }
 
+test "a liter that spins out with the machine's back to a wall wets the floor there" {
+  var run = hall()
+  while run.liters_spun_out() < 1.0 { run.hold(:creep, tick_ms, spin: :counterclockwise) }
+  expect run.washer.pose.at.x < 0.51
+  expect run.floor.surface_at(Vector(0.1, 1.0)) == :puddle
+}
+
 test "the feet come down once for each turn of the drum, and the prints show the gait" {
   var run = hall()
   run.hold(:creep, 4400)
