@@ -23,6 +23,10 @@ pub fn Piece.area(self) -> Area {
 // The floor runs from zero to `size`.
 pub data Room { size: Vector, pieces: List<Piece> = [] }
 
+pub spec fn Room.is_beyond_a_wall(self, at: Vector) -> Bool {
+  at.x < 0.0 or at.y < 0.0 or at.x > @size.x or at.y > @size.y
+}
+
 // Whether the machine can stand here.
 pub fn Room.has_space_at(self, at: Vector) -> Bool {
   washer.radius <= at.x <= @size.x - washer.radius

@@ -132,6 +132,11 @@ pub fn Run.tick(edit self, dial: Dial) {
     identical(@floor, old @floor)
   }
 
+  // No water goes through a wall.
+  claim every i in old @floor.patches.size..@floor.patches.size {
+    not @course.room.is_beyond_a_wall(@floor.patches[i].area.center)
+  }
+
   // No footprint is ever lost or moved.
   claim every i, print in old @trail.prints { @trail.prints.get(i) == print }
 
