@@ -14,9 +14,10 @@ pub fn paint_spray(brush: Brush, run: Run) {
   hose = Vector(-0.3, 0.0)
   for i in 0..drops {
     age = (F64(run.elapsed_ms) / 420.0 + scatter(i)).floor_mod(1.0)
-    landing = drain + (Vector(scatter(i + 100), scatter(i + 200)) - 0.5) * 0.55
+    target = drain + (Vector(scatter(i + 100), scatter(i + 200)) - 0.5) * 0.55
     height = (1.0 - age) * (0.27 + 1.2 * age * scatter(i + 300))
-    brush.facing_viewer(Point(run.washer.pose.place(hose + (landing - hose) * age), height))
+    below = run.course.room.landing(run.washer.pose.place(hose + (target - hose) * age))
+    brush.facing_viewer(Point(below, height))
     brush.disc(0.0, 0.0, 0.014 + 0.014 * scatter(i + 400), "#3aa5e0")
   }
 }

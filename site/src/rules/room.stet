@@ -27,6 +27,14 @@ pub spec fn Room.is_beyond_a_wall(self, at: Vector) -> Bool {
   at.x < 0.0 or at.y < 0.0 or at.x > @size.x or at.y > @size.y
 }
 
+// Where water that's thrown at `target` lands. If it meets a wall, it runs down to the floor.
+pub fn Room.landing(self, target: Vector) -> Vector {
+  claim if @size.x >= 0.0 and @size.y >= 0.0 { not @is_beyond_a_wall(result) }
+  claim if 0.0 <= target.x <= @size.x and 0.0 <= target.y <= @size.y { result == target }
+
+  Vector(max(min(target.x, @size.x), 0.0), max(min(target.y, @size.y), 0.0))
+}
+
 // Whether the machine can stand here.
 pub fn Room.has_space_at(self, at: Vector) -> Bool {
   washer.radius <= at.x <= @size.x - washer.radius

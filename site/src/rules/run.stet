@@ -50,6 +50,11 @@ pub type Run {
   claim F64(@liters_spilled) <= full_liters - @washer.drum.liters < F64(@liters_spilled + 1)
   claim @floor.patches.size == @course.floor.patches.size + @liters_spilled
 
+  // No water goes through a wall.
+  claim every i in @course.floor.patches.size..@floor.patches.size {
+    not @course.room.is_beyond_a_wall(@floor.patches[i].area.center)
+  }
+
   // Nothing but a tick moves a foot, and nothing but a plug change moves the plug. So no later
   // method can go around the rules that those two claim.
   claim every pub method except [tick] {
@@ -126,15 +131,10 @@ pub fn Run.tick(edit self, dial: Dial) {
   // A puddle is added just when one more whole liter has spun out than lies on the floor, and
   // nothing else about the floor changes.
   claim if @liters_spun_out() >= F64(old @liters_spilled + 1) {
-    area = Area.circle(@washer.pose.place(drain), spill_radius)
+    area = Area.circle(@course.room.landing(@washer.pose.place(drain)), spill_radius)
     identical(@floor.patches, old @floor.patches + [Patch { surface: :puddle, area }])
   } else {
     identical(@floor, old @floor)
-  }
-
-  // No water goes through a wall.
-  claim every i in old @floor.patches.size..@floor.patches.size {
-    not @course.room.is_beyond_a_wall(@floor.patches[i].area.center)
   }
 
   // No footprint is ever lost or moved.
@@ -170,7 +170,7 @@ fn Run.spin_out(edit self, dial: Dial, has_power: Bool) {
   prove @washer.drum.liters_spun_out() < F64(@liters_spilled + 2)
   if @washer.drum.liters_spun_out() < F64(@liters_spilled + 1) { return }
 
-  area = Area.circle(@washer.pose.place(drain), spill_radius)
+  area = Area.circle(@course.room.landing(@washer.pose.place(drain)), spill_radius)
   @floor.patches.push(Patch { surface: :puddle, area })
   @liters_spilled += 1
 }
