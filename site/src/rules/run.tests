@@ -138,6 +138,12 @@ test "a liter that spins out with the machine's back to a wall wets the floor th
   expect run.floor.surface_at(Vector(0.1, 1.0)) == :puddle
 }
 
+test "by the time that the gauge shows no water, all eight liters are on the floor" {
+  var run = hall()
+  while run.washer.drum.liters.to_fixed(1) != "0.0" { run.tick(Dial { speed: 380.0 }) }
+  expect run.floor.patches.size == 8
+}
+
 test "the feet come down once for each turn of the drum, and the prints show the gait" {
   var run = hall()
   run.hold(:creep, 4400)
