@@ -28,6 +28,22 @@ test "a still drum keeps its water, and a faster one loses more" {
   expect 0.0 < fast.liters < 2.5 and 7.0 < slow.liters < 8.0
 }
 
+type Brisk = Int where 150 <= it <= 380
+
+test "at any brisk speed the load dries out, and the gauge shows no water just when there's none" (
+  speed: Brisk,
+  spin: Spin,
+) {
+  var drum = Drum {}
+  for _ in 0..300 {
+    drum.run_for(1, Dial { speed: F64(speed), spin })
+    expect (drum.liters.to_fixed(1) == "0.0") == (drum.liters == 0.0)
+    if drum.liters == 0.0 { break }
+  }
+
+  expect drum.liters_spun_out() == 8.0
+}
+
 test "a gallop fades into a pivot as the load lightens, unless the dial follows it" {
   var drum = Drum {}
   drum.run_for(1, Dial { speed: 205.0 })
