@@ -12,6 +12,9 @@ const rpm_coasted_a_second = 60.0
 // The share of its water that the load loses in a second at top speed.
 const wringing = 0.14
 
+// Losing a share would never empty it, so these liters, too few for the gauge, all go at once.
+const last_drops = 0.05
+
 pub table Spin     | sign: F64 {
   counterclockwise | -1.0
   clockwise        | 1.0
@@ -64,5 +67,6 @@ pub fn Drum.turn(edit self, dial: Dial, has_power: Bool, seconds: F64) {
   prove -400.0 <= @rpm <= 400.0
   prove 0.0 <= (@rpm / top_speed).powi(2) <= 2.0
   @angle = (@angle + @rpm / 60.0 * tau * seconds).floor_mod(tau)
-  @liters = max(@liters - @liters_a_second() * seconds, 0.0)
+  @liters -= @liters_a_second() * seconds
+  if @liters < last_drops { @liters = 0.0 }
 }
