@@ -1,7 +1,8 @@
 // The best walk across each launderette.
 import json { Json }
 import ./run { Run }
-import ./trail { Trail }
+import ./trail { Trail, snapshot_ms }
+import ./washer { Pose }
 
 pub data Walk is Json { time_ms: Int, plug_changes: Int, liters_spun_out: F64, trail: Trail }
 
@@ -13,6 +14,16 @@ pub fn Walk.of(run: Run) -> Walk {
     liters_spun_out: run.liters_spun_out(),
     trail: run.trail,
   }
+}
+
+// Where the walk's ghost is at this time. The snapshot at the line comes sooner after the one
+// before it than the others do, so that last stretch is played faster.
+pub fn Walk.pose_at(self, time_ms: Int) -> Pose? {
+  last_stretch = @time_ms.round_down(snapshot_ms)
+  if time_ms < last_stretch { return @trail.pose_at(time_ms) }
+  if time_ms >= @time_ms { return @trail.pose_at(last_stretch + snapshot_ms) }
+
+  @trail.pose_at(last_stretch + (time_ms - last_stretch) * snapshot_ms / (@time_ms - last_stretch))
 }
 
 // The keys are the levels' names.

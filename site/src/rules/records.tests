@@ -14,7 +14,7 @@ fn dash(delay: Int, until_ms: Int = 60_000) -> Run {
 }
 
 test "the ghost of a finished run gets to the line" {
-  ghost = Walk.of(dash(22)).trail.pose_at(60_000) else panic("the trail is empty")
+  ghost = Walk.of(dash(22)).pose_at(60_000) else panic("the trail is empty")
   expect ghost.at.x >= 2.0
 }
 
@@ -23,7 +23,7 @@ test "whenever a run ends, its ghost is where the machine was, at each tenth and
   run = dash(delay)
   walk = Walk.of(run)
   for time_ms in [0, 700, walk.time_ms.round_down(100), walk.time_ms, 60_000] {
-    ghost = walk.trail.pose_at(time_ms) else panic("the trail is empty")
+    ghost = walk.pose_at(time_ms) else panic("the trail is empty")
     then = if time_ms >= walk.time_ms { run } else { dash(delay, until_ms: time_ms) }
     expect ghost.at.distance_to(then.washer.pose.at) < 0.008
   }
@@ -31,6 +31,6 @@ test "whenever a run ends, its ghost is where the machine was, at each tenth and
 
 test "the ghost glides to the line, and neither jumps there nor gets there early" {
   walk = Walk.of(dash(22))
-  xs = [1400, 1445, 1490].map(time_ms => walk.trail.pose_at(time_ms)?.at.x.round_to(3))
+  xs = [1400, 1445, 1490].map(time_ms => walk.pose_at(time_ms)?.at.x.round_to(3))
   expect walk.time_ms == 1490 and xs == [1.82, 1.915, 2.01]
 }

@@ -155,7 +155,7 @@ pub fn Run.tick(edit self, dial: Dial) {
     @trail.stamp(@washer)
   }
 
-  if @elapsed_ms % snapshot_ms == 0 { @trail.snap(@washer.pose) }
+  if @elapsed_ms % snapshot_ms == 0 or @has_arrived() { @trail.snap(@washer.pose) }
 }
 
 // Turns the drum for a tick, and spills a puddle if that completes a liter.

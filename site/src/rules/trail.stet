@@ -19,7 +19,7 @@ fn Snapshot.pose(self) -> Pose {
   Pose { at: meters(@x, @y), heading: F64(@degrees).to_radians() }
 }
 
-// There's a snapshot for the start, and one for every `snapshot_ms` after it.
+// There's a snapshot for the start, one for every `snapshot_ms` after it, and one at the line.
 pub data Trail is Json { prints: List<Footprint> = [], snapshots: List<Snapshot> = [] }
 
 pub fn Trail.new(washer: Washer) -> Trail {

@@ -23,7 +23,7 @@ fn film(canvas: HTMLCanvasElement) {
   var camera = wanted_camera(size_of(canvas))
   loop {
     brush = Brush.on_blank(canvas, camera) else return
-    ghost = game.best?.trail.pose_at(game.run.elapsed_ms)
+    ghost = game.best?.pose_at(game.run.elapsed_ms)
     scene.paint(brush, game.run, ghost, last_frame / 1000.0)
 
     // The camera trails well behind, so that it doesn't shudder with the machine.
