@@ -1,3 +1,4 @@
+import json
 import test_tabs { BrowserTab, css, wait }
 import ./helpers {
   Saved, cross_quick_wash, gauge, open_game, save_best, scene_color, seconds_shown, shrink, turn_up,
@@ -65,6 +66,24 @@ test "saved records that can't be read don't stop a race" {
   tab.reload()
   cross_quick_wash(tab)
   expect tab.texts(css(".targets")) == ["Best {seconds_shown(tab).to_fixed(2)} ★★★ 10.00"]
+}
+
+test "a damaged record costs only itself, and its text is set aside" {
+  set_time_limit(120s)
+  tab = open_game()
+  shrink(tab)
+  damaged = each(`{}`, walk_json(-Int.max_value()))
+  text = `{"best":{"quick_wash":` + damaged + `,"delicates":` + walk_json(18_000) + "}}"
+  tab.store(:local, "records", text)
+  cross_quick_wash(tab)
+  wait(1500ms)
+  expect tab.texts(css("dialog h2")) == ["Across the floor!"]
+  expect Saved.read(tab)?.best.keys().sorted() == ["delicates", "quick_wash"]
+  expect tab.stored_keys(:local).any(key => tab.stored(:local, key) == text)
+}
+
+fn walk_json(time_ms: Int) -> Text {
+  json.fill(`{"time_ms":?,"plug_changes":1,"liters_spun_out":1,"trail":{}}`, time_ms)
 }
 
 test "no control restarts a finished run, which would then be set beside itself" {
