@@ -3,6 +3,7 @@ import test_tabs { BrowserTab, css, wait }
 import ./helpers {
   Saved, cross_quick_wash, gauge, open_game, save_best, scene_color, seconds_shown, shrink, turn_up,
 }
+import ./rules/level { Level }
 
 with test_tabs
 
@@ -80,6 +81,31 @@ test "a damaged record costs only itself, and its text is set aside" {
   expect tab.texts(css("dialog h2")) == ["Across the floor!"]
   expect Saved.read(tab)?.best.keys().sorted() == ["delicates", "quick_wash"]
   expect tab.stored_keys(:local).any(key => tab.stored(:local, key) == text)
+}
+
+test "whichever record is damaged, and however, the others keep their stars" {
+  set_time_limit(120s)
+  tab = open_game()
+  good = walk_json(9000)
+  strange_gait = good.replace("\{}", `{"prints":[{"x":1,"y":1,"foot":0,"gait":"trot"}]}`)
+  for damaged in [
+    "null",
+    "[]",
+    `{}`,
+    good.replace("9000", `"9000"`),
+    walk_json(-10),
+    strange_gait,
+  ] {
+    for victim in Level.all {
+      entries = Level.all.map(level => {
+        "{json.quote(level.name)}:{if level == victim { damaged } else { good }}"
+      })
+
+      tab.store(:local, "records", `{"best":{` + entries.join(",") + "}}")
+      expect tab.count(css("nav .earned")) == 12
+      expect tab.count(css("nav button:nth-child({Int(victim) + 1}) .earned")) == 0
+    }
+  }
 }
 
 fn walk_json(time_ms: Int) -> Text {
