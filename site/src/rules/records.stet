@@ -35,9 +35,20 @@ pub type Records { pub readonly best: Map<Text, Walk> = Map() }
     }
   }
 
-pub Records is Json
+pub Records is Json { is_saved = true }
 
 pub fn Records.new() -> Records { Records {} }
+
+data Unread is Json { best: Map<Text, json.RawJson> = Map(), rest: json.Unknown }
+
+// Reads what was saved, less any walk that's damaged, so that it doesn't cost the others.
+pub fn Records.read(text: Str) -> Records? {
+  var saved = try json.try_decode<Unread>(text)
+  saved.best.retain(
+    (_, raw) => json.try_decode<Walk>(raw.text()) is some(walk) and walk.time_ms >= 0
+  )
+  json.try_decode<Records>(json.encode(saved))
+}
 
 // `earlier` is the walk that was best before this one.
 pub data Outcome { walk: Walk, has_arrived: Bool, earlier: Walk? }

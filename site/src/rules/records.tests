@@ -34,3 +34,12 @@ test "the ghost glides to the line, and neither jumps there nor gets there early
   xs = [1400, 1445, 1490].map(time_ms => walk.pose_at(time_ms)?.at.x.round_to(3))
   expect walk.time_ms == 1490 and xs == [1.82, 1.915, 2.01]
 }
+
+test "records read back as they were saved, even with fields that a later page has added" {
+  var records = Records()
+  for delay, level in Level.all { _ = records.conclude(level.name, dash(delay)) }
+  text = json.encode(records)
+  name = each(`"best"`, `"time_ms"`, `"gait"`)
+  expect records.best.size == 5 and Records.read(text) == records
+  expect Records.read(text.replace(name, `"later":1,` + name)) == records
+}
