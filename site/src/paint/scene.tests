@@ -95,3 +95,17 @@ test "the finish's checks begin at the line that the rules have" {
   expect is_bare(tab, Vector(6.95, 3.1))
   expect color_at(tab, Vector(7.05, 3.1)) is "#ffffff" | "#34465a"
 }
+
+test "there's spray behind the machine only while water is spinning out" {
+  set_time_limit(120s)
+  (time, sprays) = each((0s, false), (2s, true))
+  var twin = Twin(open_game(), :quick_wash)
+  twin.play(:faster, time)
+  twin.tab.press("p")
+  survey(twin.tab)
+
+  // The drops are scattered, so this looks all over a patch of the air.
+  behind = List.filled_by(10, i => twin.run.washer.pose.place(Vector(-0.5 - F64(i) / 50.0, 0.0)))
+  heights = [0.1, 0.15, 0.2, 0.25, 0.3]
+  expect behind.any(at => heights.any(z => color_at(twin.tab, at, z: z) == "#3aa5e0")) == sprays
+}

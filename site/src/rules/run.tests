@@ -1,3 +1,4 @@
+import ./advice { Advice }
 import ./area { Area }
 import ./drum { Drum, Spin }
 import ./gait { Gait }
@@ -142,6 +143,17 @@ test "by the time that the gauge shows no water, all eight liters are on the flo
   var run = hall()
   while run.washer.drum.liters.to_fixed(1) != "0.0" { run.tick(Dial { speed: 380.0 }) }
   expect run.floor.patches.size == 8
+}
+
+// It's here because only this module can put the spills where it likes.
+test "the coach speaks of a puddle once three feet are in the machine's own spills" {
+  (wet_feet, expected) = each((2, Advice.about(:idle)), (3, Advice.in_puddle))
+  var run = hall()
+  while run.floor.patches.size < wet_feet { run.tick(Dial { speed: 380.0 }) }
+
+  var floor = run.floor
+  for i in 0..wet_feet { floor.patches[i].area.center = run.washer.feet[i].at }
+  expect Advice.on(Run { ..run, floor }, Dial {}) == expected
 }
 
 test "the feet come down once for each turn of the drum, and the prints show the gait" {
