@@ -22,6 +22,18 @@ test "crossing the line stops the clock, and the time outlasts a reload" {
   expect tab.texts(css(".targets")) == ["Best – ★★★ 19.00"]
 }
 
+// A test can't kill the browser, so this undoes the save that a crash would.
+test "a new record doesn't depend on plain local storage, which a crash can roll back" {
+  set_time_limit(120s)
+  tab = open_game()
+  shrink(tab)
+  cross_quick_wash(tab)
+  time = seconds_shown(tab)
+  tab.store(:local, "records", none, is_heard: false)
+  tab.reload()
+  expect tab.texts(css(".targets")) == ["Best {time.to_fixed(2)} ★★★ 10.00"]
+}
+
 test "each launderette shows the stars that its best time has earned" {
   tab = open_game()
   save_best(tab, 12_000)
