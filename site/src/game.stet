@@ -23,7 +23,9 @@ pub var outcome: Outcome? = none
 // 1 while a key is turning the dial up, and -1 while one is turning it down.
 var throttle = 0.0
 
-live saved = storage.slot("records", Records(), from_text: Records.read)
+// `:unsent` outlasts a crash. Until a run ends, the records that an older page left stand in.
+live older = storage.slot("records", Records(), from_text: Records.read)
+live saved = storage.slot("records", @older.value, from_text: Records.read, area: :unsent)
 pub live best: Walk? = @saved.value.best.get(@level.name)
 
 pub fn best_ms(level: Level) -> Int? { @saved.value.best.get(level.name)?.time_ms }

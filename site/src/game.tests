@@ -34,6 +34,23 @@ test "a new record doesn't depend on plain local storage, which a crash can roll
   expect tab.texts(css(".targets")) == ["Best {time.to_fixed(2)} ★★★ 10.00"]
 }
 
+test "the records that an older page saved are shown, raced against and kept" {
+  set_time_limit(120s)
+  tab = open_game()
+  shrink(tab)
+  text = `{"best":{"quick_wash":` + walk_json(12_000) + `,"delicates":` + walk_json(18_000) + "}}"
+  tab.store(:local, "records", text)
+  if each(true, false) { tab.reload() }
+  tab.set_frame_rate(10)
+  expect tab.count(css("nav .earned")) == 5
+
+  cross_quick_wash(tab)
+  wait(1500ms)
+  expect tab.texts(css("figcaption"))[1] == "Best earlier run 12.00"
+  tab.reload()
+  expect tab.count(css("nav .earned")) == 6 and tab.stored(:local, "records") == text
+}
+
 test "each launderette shows the stars that its best time has earned" {
   tab = open_game()
   save_best(tab, 12_000)
@@ -75,7 +92,7 @@ fn ghost_spots(tab: BrowserTab) -> (Text, Text) {
 test "saved records that can't be read don't stop a race" {
   set_time_limit(120s)
   tab = open_game()
-  tab.store(:local, "records", "not JSON")
+  tab.store(:unsent, "records", "not JSON")
   tab.reload()
   cross_quick_wash(tab)
   expect tab.texts(css(".targets")) == ["Best {seconds_shown(tab).to_fixed(2)} ★★★ 10.00"]
@@ -87,12 +104,12 @@ test "a damaged record costs only itself, and its text is set aside" {
   shrink(tab)
   damaged = each(`{}`, walk_json(-Int.max_value()))
   text = `{"best":{"quick_wash":` + damaged + `,"delicates":` + walk_json(18_000) + "}}"
-  tab.store(:local, "records", text)
+  tab.store(:unsent, "records", text)
   cross_quick_wash(tab)
   wait(1500ms)
   expect tab.texts(css("dialog h2")) == ["Across the floor!"]
   expect Saved.read(tab)?.best.keys().sorted() == ["delicates", "quick_wash"]
-  expect tab.stored_keys(:local).any(key => tab.stored(:local, key) == text)
+  expect tab.stored_keys(:unsent).any(key => tab.stored(:unsent, key) == text)
 }
 
 test "whichever record is damaged, and however, the others keep their stars" {
@@ -113,7 +130,7 @@ test "whichever record is damaged, and however, the others keep their stars" {
         "{json.quote(level.name)}:{if level == victim { damaged } else { good }}"
       })
 
-      tab.store(:local, "records", `{"best":{` + entries.join(",") + "}}")
+      tab.store(:unsent, "records", `{"best":{` + entries.join(",") + "}}")
       expect tab.count(css("nav .earned")) == 12
       expect tab.count(css("nav button:nth-child({Int(victim) + 1}) .earned")) == 0
     }

@@ -42,10 +42,10 @@ pub fn cross_quick_wash(tab: BrowserTab) {
 pub data Saved is Json { best: Map<Text, Walk> = Map() }
 
 // Saves these records as another tab would.
-pub fn Saved.store(self, tab: BrowserTab) { tab.store(:local, "records", json.encode(self)) }
+pub fn Saved.store(self, tab: BrowserTab) { tab.store(:unsent, "records", json.encode(self)) }
 
 pub fn Saved.read(tab: BrowserTab) -> Saved? {
-  json.try_decode<Saved>(try tab.stored(:local, "records"))
+  json.try_decode<Saved>(try tab.stored(:unsent, "records"))
 }
 
 // Saves a best run of Quick Wash. It has one footprint, from a pivot.
