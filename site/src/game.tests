@@ -170,6 +170,17 @@ test "of two tabs that race at once, the later to finish is set beside the other
   expect record is not none and Saved.read(slow) == record
 }
 
+test "a tab that slept through another's record is still set beside it, and keeps it" {
+  set_time_limit(120s)
+  tab = open_game()
+  shrink(tab)
+  tab.store(:unsent, "records", `{"best":{"quick_wash":` + walk_json(5000) + "}}", is_heard: false)
+  cross_quick_wash(tab)
+  wait(1500ms)
+  expect tab.texts(css("figcaption"))[1] == "Best earlier run 5.00"
+  expect Saved.read(tab)?.best.get("quick_wash")?.time_ms == 5000
+}
+
 test "the clock keeps time at any frame rate, but a stall counts for only 0.12 seconds" {
   (frames_a_second, seconds) = each((10, 2.0), (25, 2.0), (100, 2.0), (2, 0.48))
   tab = open_game()
