@@ -15,3 +15,13 @@ test "only the outlet that a plug change would take invites the plug" {
   invited = [0, 1, 2, 3].filter(index => label(run, index) == "Plug in here")
   expect run.change_plug() and invited == [run.cord.plug]
 }
+
+test "a gallop against the cord doesn't stretch the one that's drawn" {
+  var run = Run(Level.quick_wash.course())
+  while run.elapsed_ms < 10_000 {
+    run.tick(Dial { speed: 250.0 })
+    expect (machine.socket(run.washer) - Point(run.cord.anchor(), post_height)).length() < 3.001
+  }
+
+  expect run.tugged_ms is not none
+}
