@@ -28,10 +28,11 @@ fn cabinet(washer: Washer) -> Block {
   }
 }
 
-// Where the cord leaves the lid.
+// Where the cord leaves the lid. Its length is measured to the middle of the machine, so it stays
+// over that, while the hole in the lid rocks around it.
 pub fn socket(washer: Washer) -> Point {
   block = cabinet(washer)
-  block.center + block.up
+  Point(washer.pose.at, block.center.z + block.up.z)
 }
 
 // The shadow, and chevrons on the floor that show which way it's facing.
