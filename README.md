@@ -17,7 +17,7 @@ It's written in Stet, whose pages are experimental. It has been tried only in Ch
 | move the plug | Space | Move the plug |
 | pause, or start over | P, or R | the top bar |
 
-The drum's speed picks the gait. A **creep** goes forward when the drum spins right, and backward when it spins left. A **pivot** turns on the spot. A **gallop** bounds ahead, and veers the way the drum spins. A **whirl** is too fast to walk at all. As water spins out, every gait moves up the knob, so a gallop that's left alone can fade into a pivot. Each liter lands behind you as a new puddle.
+The drum's speed picks the gait. A **creep** goes forward when the drum spins right, and backward when it spins left. A **pivot** turns on the spot. A **gallop** bounds ahead, and veers the way the drum spins. A **whirl** is too fast to walk. Near the edge of its band, each gait mixes with the next. As water spins out, every gait moves up the knob, so a gallop that's left alone can fade into a pivot. Each liter lands behind you as a new puddle.
 
 Moving the plug cuts the power for 0.4 seconds. The coins last five minutes. Best runs are kept in your browser.
 
@@ -32,23 +32,25 @@ No gait moves the machine directly. The load only throws the cabinet back and fo
 **The cord never stretches past its length.**
 - Proved: the middle of the machine is never more than 3 meters from its outlet. That's measured straight, since the cord passes over the furniture, and the formula for it is proved to agree with Pythagoras.
 - Checked at run time: the rule holds because it's checked before every move, and a move that would break it isn't made. The same check keeps the machine out of the walls and the furniture. Each layout's starting place is checked when the layout is made.
-- Only tested: where the walls and the furniture begin, and that the machine bounces off them and doesn't freeze.
+- Only tested: where the walls and the furniture begin, and that the machine bounces off them and doesn't freeze. So is that the ends of the cord that's drawn keep within the 3 meters, to a millimeter.
 
 **At a plug change, the machine takes the nearest free outlet, and it always holds exactly one.**
 - Proved: both of those, who wins a tie, and when a radio or an iron has its outlet. The cord reaches the new outlet, which is the one that the rules had picked to show the player. A plug change leaves the machine, the floor, the clock and the footprints alone, and nothing else moves the plug.
 - Only tested: the 0.4 seconds without power.
 
 **The load lightens, and each liter becomes a puddle.**
-- Proved: the water in the load never rises, or falls below zero, and the machine's mass falls by a kilogram for each liter. The floor always has one spilled puddle for each whole liter that has gone, and nothing else about it changes during a run.
-- Only tested: that water does spin out and how fast, that it lands behind the machine, that the feet then bear less, and that the gaits move up the knob.
+- Proved: the water in the load never rises, or falls below zero, and the machine's mass falls by a kilogram for each liter. The floor always has one spilled puddle for each whole liter that has gone, and nothing else about it changes during a run. No spill's middle is beyond a wall.
+- Only tested: that water does spin out and how fast, that the last liter goes too, that it lands behind the machine, that the feet then bear less, and that the gaits move up the knob.
 
 **The finish shows the best earlier run.**
 - Proved: the finish is given this run's time and footprints, and the record from before this run. No footprint is lost on the way. A finished run replaces the record just when it's faster or the first, and a run that runs out of time changes none. No run loses a record, or touches one under another name. The compiler checks that only the end of a run and the mute button save anything.
-- Only tested: just when a run has crossed the line or run out of time, that the game names the right launderette for its record and its ghost, where footprints are made, saving and reading the records, and the stars and the verdict. A browser has no lock on its storage, so of two tabs that finish within a few milliseconds, one may lose its record.
+- Only tested: just when a run has crossed the line or run out of time, that the game names the right launderette for its record and its ghost, where footprints are made, that the ghost crosses the line at its recorded time, saving and reading the records, and the stars and the verdict. A saved record that's damaged is left out, and the others are kept, unless the whole text isn't JSON.
+- Tried by hand: a new record outlasts a killed browser.
+- Not guaranteed: a browser has no lock on its storage, so of two tabs that finish within a few milliseconds, one may lose its record. That's hard to do, since a race pauses when its window loses the focus.
 
 The proofs about distance and shapes cover places up to 100 meters each way from the room's corner. No proof covers the controls or what's drawn, or says that the page can't panic.
 
-Page tests race across all five launderettes by the keys. Each has to save just the walk that the rules give for those keys, and leave the other records alone. Another waits for the coins to run out. Others read the canvases' pixels, for the puddles, the cord, the outlets, the ghost and the footprints. How each gait moves on each surface is tested too, and so is that a simple driver can earn three stars everywhere. No test listens to the sound, looks at the spray or the bubbles, or has the coach speak of a spilled puddle.
+Page tests race across all five launderettes by the keys. Each has to save just the walk that the rules give for those keys, and leave the other records alone. Another waits for the coins to run out. Others read the canvases' pixels, for the puddles, the spray, the cord, the outlets, the ghost and the footprints. How each gait moves on each surface is tested too, and so is that a simple driver can earn three stars everywhere. No test listens to the sound or looks at the bubbles.
 
 ## What the brief left open
 
@@ -56,9 +58,11 @@ Page tests race across all five launderettes by the keys. Each has to save just 
 - Pulling the plug frees the machine's own outlet. So if no free outlet is nearer than that one, the plug stays, at no cost. Of two others that are equally near, it takes the first in the layout.
 - An outlet isn't free while a radio or an iron has it. An iron wants its outlet for five seconds in every nine, but never pulls the machine's plug.
 - Pressing ↑ or turning the knob carries on with a paused race. Letting go of a key doesn't.
+- The finish stays until the player presses one of its buttons, R or Escape. A press outside it does nothing.
+- Water that meets a wall lands against it. It can run under the furniture, out of sight. The last 0.05 liters go all at once.
 
 ## The code
 
 In site/src, rules/ has the physics, the cord, the layouts and the records, with no vars or views. Start at rules/run.stet. game.stet has the state, paint/ draws on the canvas, and views/ has the markup. For a page test, twin.tests plays a race on the page and on the rules at once.
 
-It uses Stet's look, icons, dialog and shortcuts. The shortcuts widget hears only presses, so keyboard.stet also keeps track of held keys. The coach's advice isn't a toast, since it has to last as long as its cause does, and not for a set time. The speed knob is drawn by hand, since no slider has bands that move.
+It uses Stet's look, icons, dialog, tooltips and shortcuts. The shortcuts widget hears only presses, so keyboard.stet also keeps track of held keys. The coach's advice isn't a toast, since it has to last as long as its cause does, and not for a set time. The speed knob is drawn by hand, since no slider has bands that move.
