@@ -1,5 +1,5 @@
 import test_tabs { css, wait }
-import ./helpers { gauge, open_game, seconds_shown, turn_up }
+import ./helpers { gauge, open_game, seconds_shown, setting, turn_up }
 
 with test_tabs
 
@@ -102,4 +102,29 @@ test "no key that was down before a pause ends it, by repeating or by being let 
 
   tab.press(each("space", "enter"))
   expect not tab.is_visible("Paused")
+}
+
+test "a tap turns the knob by 10 rpm" {
+  tab = open_game()
+  for _ in 0..5 { tab.press("up") }
+  expect setting(tab) == "50"
+  tab.press("down")
+  expect setting(tab) == "40"
+}
+
+test "a held key turns the knob by 240 rpm a second, and a tap can't take it past the top" {
+  tab = open_game()
+  turn_up(tab, 1s)
+  expect setting(tab) == "240"
+  turn_up(tab, 1s)
+  tab.press("up")
+  expect setting(tab) == "380"
+}
+
+test "a tap of down in a pause leaves the knob alone, and the race paused" {
+  tab = open_game()
+  turn_up(tab, 1s)
+  tab.press("p")
+  tab.press("down")
+  expect setting(tab) == "240" and tab.is_visible("Paused")
 }

@@ -1,11 +1,9 @@
 import test_tabs { BrowserTab, css, wait }
-import ../helpers { open_game, seconds_shown, turn_up }
+import ../helpers { open_game, seconds_shown, setting, turn_up }
 
 with test_tabs
 
 fn readout(tab: BrowserTab) -> List<Text> { tab.texts(css(".rpm, .doing")) }
-
-fn setting(tab: BrowserTab) -> Text? { tab.attribute("Drum speed", "aria-valuenow") }
 
 test "dragging the knob starts the race and sets the speed, until it's let go" {
   tab = open_game()
