@@ -12,10 +12,12 @@ It's written in Stet, whose pages are experimental. It has been tried only in Ch
 
 | To | Keys | Pointer or finger |
 |-|-|-|
-| speed the drum up, or slow it down | hold ↑ or ↓ | turn the knob |
+| speed the drum up, or slow it down | tap or hold ↑ or ↓ | turn the knob |
 | spin it left or right | ← or → | Left or Right |
 | move the plug | Space | Move the plug |
 | pause, or start over | P, or R | the top bar |
+
+A held key turns the knob by 240 rpm a second, between 0 and 380. A press that has turned it by less than 10 rpm makes that up to 10 when the key comes up, if the race is running then.
 
 The drum's speed picks the gait. A **creep** goes forward when the drum spins right, and backward when it spins left. A **pivot** turns on the spot. A **gallop** bounds ahead, and veers the way the drum spins. A **whirl** is too fast to walk. Near the edge of its band, each gait mixes with the next. As water spins out, every gait moves up the knob, so a gallop that's left alone can fade into a pivot. Each liter lands behind you as a new puddle.
 
@@ -58,6 +60,7 @@ Page tests race across all five launderettes by the keys. Each has to save just 
 - Pulling the plug frees the machine's own outlet. So if no free outlet is nearer than that one, the plug stays, at no cost. Of two others that are equally near, it takes the first in the layout.
 - An outlet isn't free while a radio or an iron has it. An iron wants its outlet for five seconds in every nine, but never pulls the machine's plug.
 - Pressing ↑ or turning the knob carries on with a paused race. Letting go of a key doesn't.
+- If ↑ and ↓ are both down, each is made up to 10 rpm by itself. A key that was held through starting over, or through leaving the window, isn't made up.
 - The finish stays until the player presses one of its buttons, R or Escape. A press outside it does nothing.
 - Water that meets a wall lands against it. It can run under the furniture, out of sight. The last 0.05 liters go all at once.
 

@@ -9,6 +9,9 @@ import ./rules/washer { tick_ms, tick_seconds }
 // How fast a held key turns the dial.
 const rpm_a_second = 240.0
 
+// How far the quickest tap turns it.
+const tap_rpm = 10.0
+
 // A hidden tab gets no frames, so a longer gap than this counts as this.
 const longest_frame_ms = 120.0
 
@@ -23,6 +26,12 @@ pub var outcome: Outcome? = none
 // 1 while a key is turning the dial up, and -1 while one is turning it down.
 var throttle = 0.0
 
+// `owed_rpm` is how far a press still is from a whole tap.
+data Press { throttle: F64, owed_rpm: F64 = tap_rpm }
+
+// The keys that are down. The latest one turns the dial.
+var presses: List<Press> = []
+
 // `:unsent` outlasts a crash. Until a run ends, the records that an older page left stand in.
 live older = storage.slot("records", Records(), from_text: Records.read)
 live saved = storage.slot("records", @older.value, from_text: Records.read, area: :unsent)
@@ -35,9 +44,12 @@ pub fn open(level: Level) {
   @run = Run(level.course())
   @phase = :ready
   @dial = Dial {}
-  @throttle = 0.0
   @outcome = none
   announce.stop()
+
+  // A key may still be down from the last race.
+  @throttle = 0.0
+  for edit press in @presses { press.owed_rpm = 0.0 }
 }
 
 pub fn restart() { open(@level) }
@@ -53,7 +65,25 @@ pub fn set_speed(speed: F64) {
   if speed > 0.0 { start() }
 }
 
-pub fn set_throttle(throttle: F64) { @throttle = throttle }
+pub fn hold(throttle: F64) {
+  @presses.push(Press { throttle })
+  @throttle = throttle
+  if throttle > 0.0 { start() }
+}
+
+pub fn let_go(throttle: F64) {
+  if @phase == :running and @presses.last_where(it => it.throttle == throttle) is some(press) {
+    @dial.turn_to(@dial.speed + throttle * press.owed_rpm)
+  }
+
+  @presses.retain(other => other.throttle != throttle)
+  @throttle = @presses.last()?.throttle else 0.0
+}
+
+pub fn forget_presses() {
+  @presses.clear()
+  @throttle = 0.0
+}
 
 pub fn set_spin(spin: Spin) { @dial.spin = spin }
 
@@ -81,12 +111,20 @@ task play {
     last_frame = now
     while owed_ms >= F64(tick_ms) and not @run.is_over() {
       owed_ms -= F64(tick_ms)
-      @dial.turn_to(@dial.speed + @throttle * rpm_a_second * tick_seconds)
+      follow_throttle()
       @run.tick(@dial)
     }
   }
 
   finish()
+}
+
+fn follow_throttle() {
+  before = @dial.speed
+  @dial.turn_to(before + @throttle * rpm_a_second * tick_seconds)
+  if edit @presses.last() is some(press) {
+    press.owed_rpm = max(press.owed_rpm - (@dial.speed - before).abs(), 0.0)
+  }
 }
 
 fn finish() {

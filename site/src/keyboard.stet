@@ -18,9 +18,6 @@ pub const commands: List<Command<Order>> = [
 
 var listener = shortcuts.Listener()
 
-// The throttle of each key that's down. The latest one counts.
-var held: List<F64> = []
-
 pub fn press(event: KeyEvent) {
   // The focus can move while a key is held, and its repeats mustn't press the button that gets it.
   if event.repeat and event.key is " " | "Enter" { event.prevent_default() }
@@ -31,8 +28,8 @@ pub fn press(event: KeyEvent) {
   order = @listener.press(event, commands) else return
   if event.repeat { return }
   match order {
-    :faster => hold(1.0)
-    :slower => hold(-1.0)
+    :faster => game.hold(1.0)
+    :slower => game.hold(-1.0)
     :left => game.set_spin(:counterclockwise)
     :right => game.set_spin(:clockwise)
     :plug => game.change_plug()
@@ -43,29 +40,17 @@ pub fn press(event: KeyEvent) {
 
 pub fn release(event: KeyEvent) {
   match event.key {
-    "ArrowUp" => let_go(1.0)
-    "ArrowDown" => let_go(-1.0)
+    "ArrowUp" => game.let_go(1.0)
+    "ArrowDown" => game.let_go(-1.0)
     else => {}
   }
-}
-
-fn hold(throttle: F64) {
-  @held.push(throttle)
-  game.set_throttle(throttle)
-  if throttle > 0.0 { game.start() }
-}
-
-fn let_go(throttle: F64) {
-  @held.retain(other => other != throttle)
-  game.set_throttle(@held.last() else 0.0)
 }
 
 // A key that's let go in another window is never reported.
 task stop_on_leaving {
   loop {
     await Window.wait_for(["blur", "visibilitychange"])
-    @held.clear()
-    game.set_throttle(0.0)
+    game.forget_presses()
     game.pause()
   }
 }

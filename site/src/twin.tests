@@ -23,8 +23,16 @@ pub fn Twin.new(tab: BrowserTab, level: Level) -> Twin {
 
 // `time` has to be a whole number of frames.
 pub fn Twin.play(edit self, hand: Hand, time: Duration) {
+  before = @dial.speed
   @play_rules(hand, time)
+  @let_go(hand, before)
   @play_page(hand, time)
+}
+
+// A press that has turned the knob by less than 10 rpm makes that up to 10.
+fn Twin.let_go(edit self, hand: Hand, before: F64) {
+  if hand == :resting or @run.is_over() or (@dial.speed - before).abs() >= 10.0 { return }
+  @dial.turn_to(if hand == :faster { before + 10.0 } else { before - 10.0 })
 }
 
 fn Twin.play_rules(edit self, hand: Hand, time: Duration) {
@@ -61,11 +69,13 @@ pub fn Twin.cross(edit self, level: Level) {
 
       // A step in the browser is slow, so the page catches up only when the choice changes.
       var time = 0s
+      before = @dial.speed
       while time == 0s or @choose(goal) == choice {
         @play_rules(choice.hand, 100ms)
         time += 100ms
       }
 
+      @let_go(choice.hand, before)
       @play_page(choice.hand, time)
     }
   }

@@ -118,8 +118,8 @@ test "a slow finish gets the stars for its own time, and not for the record's" {
   save_best(tab, 5000)
   shrink(tab)
 
-  // A tap starts the clock, and is too short to turn the knob.
-  tab.press("up")
+  // The first tap starts the clock, and the second turns the knob back.
+  for key in ["up", "down"] { tab.press(key) }
   wait(delay)
   finish_quick_wash(tab)
   expect tab.name_of(css("dialog .stars")) == "{stars} of 3 stars"

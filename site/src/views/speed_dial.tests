@@ -51,13 +51,13 @@ test "the arrow keys turn the knob while they're held, and the later of two wins
   wait(1s)
   tab.key_down("down")
   wait(500ms)
-  expect setting(tab) == "120"
+  expect setting(tab) == "130"
   tab.key_up("down")
   wait(100ms)
   tab.key_up("up")
   tab.press("left")
   wait(1s)
-  expect readout(tab) == ["144", "Pivoting left"]
+  expect readout(tab) == ["154", "Pivoting left"]
 }
 
 test "as the load dries, the bands climb and the same speed gives another gait" {
