@@ -1,5 +1,5 @@
 import test_tabs { css, wait }
-import ../helpers { gauge, open_game, turn_up }
+import ../helpers { gauge, open_game, seconds_shown, turn_up }
 
 with test_tabs
 
@@ -42,4 +42,16 @@ test "each gauge's bar is as full as its figure says" {
 
   // The machine starts 1.92 meters from its outlet, which leaves 36% of the cord.
   expect water.width == whole and (cord.width / whole).is_near(0.36, 0.005)
+}
+
+test "a right click neither moves the plug nor reverses the drum" {
+  tab = open_game()
+  turn_up(tab, 1s)
+  wait(3500ms)
+  tab.right_click("Move the plug")
+  tab.right_click("Spin left")
+  expect seconds_shown(tab) == 4.5
+  expect (gauge(tab, "Cord left"), tab.attribute("Spin right", "aria-pressed")) == (0.0, "true")
+  tab.click("Move the plug")
+  expect gauge(tab, "Cord left") == 1.4
 }
