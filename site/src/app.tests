@@ -1,5 +1,6 @@
 import test_tabs { css, wait }
-import ./helpers { open_game, scene_color }
+import ./helpers { open_game, scene_color, turn_up }
+import ./rules/level { Level }
 
 with test_tabs
 
@@ -48,6 +49,26 @@ test "the room and every control fit on the screen, from a phone to a laptop" {
     for box in tab.bounding_boxes(css(".dial, .panel button, .gauge, .tool")) {
       expect box.x + box.width <= F64(width) and box.y + box.height <= F64(height) - 6.0
     }
+  }
+}
+
+test "a right click on any control leaves the race as it was" {
+  set_time_limit(120s)
+  tab = open_game()
+  turn_up(tab, 1s)
+  wait(3500ms)
+  tab.press(each("left", "right"))
+  var controls = Level.all.map(level => css("nav button", showing: level.title))
+  controls += ["Pause", "Start over", "Mute", "How to play"]
+  controls += ["Drum speed", "Spin left", "Spin right", "Move the plug"]
+  expect controls.size == tab.count(css("button, [role=slider]"))
+
+  before = tab.screen()
+  for control in controls {
+    // The middle of the knob is too near its hub to turn it.
+    if control == "Drum speed" { tab.point_at(control, 0.0, -100.0) }
+    tab.right_click(control)
+    expect (control, tab.screen()) == (control, before)
   }
 }
 

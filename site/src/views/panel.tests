@@ -55,3 +55,21 @@ test "a right click neither moves the plug nor reverses the drum" {
   tab.click("Move the plug")
   expect gauge(tab, "Cord left") == 1.4
 }
+
+test "a second finger or Enter works the plug and spin buttons too" {
+  is_finger = each(true, false)
+  tab = open_game()
+  turn_up(tab, 1s)
+  wait(3500ms)
+  tab.finger_down("Drum speed", 70.0, -70.0)
+  for button in ["Move the plug", "Spin left"] {
+    if is_finger {
+      tab.finger_down(button, 20.0, 20.0, finger: 2)
+      tab.finger_up(finger: 2)
+    } else {
+      tab.press_in(button, "enter")
+    }
+  }
+
+  expect (gauge(tab, "Cord left"), tab.attribute("Spin left", "aria-pressed")) == (1.4, "true")
+}
