@@ -17,7 +17,7 @@ It's written in Stet, whose pages are experimental. It has been tried only in Ch
 | move the plug | Space | Move the plug |
 | pause, or start over | P, or R | the top bar |
 
-A held key turns the knob by 240 rpm a second, between 0 and 380. A press that has turned it by less than 10 rpm makes that up to 10 when the key comes up, if the race is running then.
+A held key turns the knob by 240 rpm a second, between 0 and 380. A press that has turned it by less than 10 rpm makes that up to 10 when the key comes up, if the race is running then. Only a mouse's main button works a control.
 
 The drum's speed picks the gait. A **creep** goes forward when the drum spins right, and backward when it spins left. A **pivot** turns on the spot. A **gallop** bounds ahead, and veers the way the drum spins. A **whirl** is too fast to walk. Near the edge of its band, each gait mixes with the next. As water spins out, every gait moves up the knob, so a gallop that's left alone can fade into a pivot. Each liter lands behind you as a new puddle.
 

@@ -36,13 +36,14 @@ pub view Panel() {
 }
 
 // A browser sends no click for a second finger, and the first is often on the knob. So these
-// buttons act as soon as they're touched, and only need a click that comes from the keyboard.
+// buttons act as soon as they're touched, and only need a click that comes from the keyboard. A
+// finger is button 0, as the main button of a mouse is.
 view SpinButton(spin: Spin, side: shortcuts.Keys, children: view()) {
   <button
     class="plain"
     aria-label="Spin {side}"
     aria-pressed={game.dial.spin == spin}
-    on.pointerdown={game.set_spin(spin)}
+    on.pointerdown={if event.button == 0 { game.set_spin(spin) }}
     on.click={game.set_spin(spin)}
   >
     children()
@@ -56,7 +57,7 @@ view PlugButton() {
     class="plain plug"
     class.lit={game.phase == :running and game.run.next_outlet() is not none}
     aria-label="Move the plug"
-    on.pointerdown={game.change_plug()}
+    on.pointerdown={if event.button == 0 { game.change_plug() }}
     on.click={if event.click_count == 0 { game.change_plug() }}
   >
     <Icon name={icons.plug}/>
