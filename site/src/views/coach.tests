@@ -36,3 +36,17 @@ test "during a race, Space doesn't press the button that was last clicked" {
   tab.key_up("space")
   expect seconds_shown(tab) > 0.8
 }
+
+test "near each end of the knob, the coach says that the machine only just walks" {
+  set_time_limit(120s)
+  (held, until, sentence) = each(
+    (200ms, 2s, "Barely budging. Turn the knob up a little."),
+    (300ms, 2s, "Spin right to creep forward, or left to back up."),
+    (1200ms, 4500ms, "Nearly too fast to walk. Ease the knob down to gallop."),
+    (2s, 4500ms, "Too fast to walk! It just hums and sheds water."),
+  )
+  tab = open_game()
+  turn_up(tab, held)
+  wait(until - held)
+  expect tab.texts(role(:status)) == [sentence]
+}
