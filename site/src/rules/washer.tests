@@ -4,10 +4,10 @@ import ./floor { Patch, Surface }
 import ./gait { Gait }
 
 // How far the machine went forward in a second, and how far it turned to the right.
-data Pace { meters: F64, degrees: F64 }
+pub data Pace { meters: F64, degrees: F64 }
 
 // Runs the drum at one speed on an endless floor, with a load that never dries.
-fn pace_at(speed: F64, spin: Spin, surface: Surface, liters: F64) -> Pace {
+pub fn pace_at(speed: F64, spin: Spin, surface: Surface, liters: F64) -> Pace {
   floor = Floor { patches: [Patch { surface, area: Area.circle(Vector {}, 100.0) }] }
   var washer = Washer(Pose { at: Vector {}, heading: 0.0 })
   var meters = 0.0
