@@ -21,6 +21,8 @@ A held key turns the knob by 240 rpm a second, between 0 and 380. A press that h
 
 The drum's speed picks the gait. A **creep** goes forward when the drum spins right, and backward when it spins left. A **pivot** turns on the spot. A **gallop** bounds ahead, and veers the way the drum spins. A **whirl** is too fast to walk. Near the edge of its band, each gait mixes with the next. As water spins out, every gait moves up the knob, so a gallop that's left alone can fade into a pivot. Each liter lands behind you as a new puddle.
 
+The coach gives one piece of advice at a time, and explains the gait when nothing else needs saying. With a soaking load, it calls 40 rpm to under 55 "barely budging", and 270 to under 290 "nearly too fast to walk". Those figures rise with the gaits.
+
 Moving the plug cuts the power for 0.4 seconds. The coins last five minutes. Best runs are kept in your browser.
 
 No gait moves the machine directly. The load only throws the cabinet back and forth, and takes weight on and off its feet, and friction does the rest. The strength of that shaking is tuned for play, and isn't measured from a real machine.

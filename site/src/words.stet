@@ -23,18 +23,20 @@ pub table doing(gait: Gait, is_reversed: Bool) -> Str {
 }
 
 pub table sentence_for(advice: Advice) -> Str {
-  :move_plug      => "That's the end of the cord. Move the plug!"
-  :find_outlet    => "Out of cord, and no free outlet is nearer. Head for a green one."
-  :hurry          => "The coins are running out. They last five minutes!"
-  :back_off       => "Ouch! Slow to a pivot to turn away."
-  :in_puddle      => "Slippery! There's hardly any grip in a puddle."
-  :on_mat         => "The mat drags at your feet. Gallop to get across."
-  :follow_band    => "The load is lighter now. Turn the knob up to keep galloping."
-  :about(:idle)   => "Too slow to budge. Turn the knob up."
-  :about(:creep)  => "Spin right to creep forward, or left to back up."
-  :about(:pivot)  => "A pivot turns the way the drum spins. Go faster to gallop."
-  :about(:gallop) => "A gallop veers the way the drum spins. Reverse it to steer."
-  :about(:whirl)  => "Too fast to walk! It just hums and sheds water."
+  :move_plug       => "That's the end of the cord. Move the plug!"
+  :find_outlet     => "Out of cord, and no free outlet is nearer. Head for a green one."
+  :hurry           => "The coins are running out. They last five minutes!"
+  :back_off        => "Ouch! Slow to a pivot to turn away."
+  :in_puddle       => "Slippery! There's hardly any grip in a puddle."
+  :on_mat          => "The mat drags at your feet. Gallop to get across."
+  :follow_band     => "The load is lighter now. Turn the knob up to keep galloping."
+  :barely_budging  => "Barely budging. Turn the knob up a little."
+  :nearly_too_fast => "Nearly too fast to walk. Ease the knob down to gallop."
+  :about(:idle)    => "Too slow to budge. Turn the knob up."
+  :about(:creep)   => "Spin right to creep forward, or left to back up."
+  :about(:pivot)   => "A pivot turns the way the drum spins. Go faster to gallop."
+  :about(:gallop)  => "A gallop veers the way the drum spins. Reverse it to steer."
+  :about(:whirl)   => "Too fast to walk! It just hums and sheds water."
 }
 
 // A time such as "8.25", or "1:08.25" once it's past a minute.

@@ -12,6 +12,8 @@ pub type Advice =
   | in_puddle
   | on_mat
   | follow_band
+  | barely_budging
+  | nearly_too_fast
   | about(Gait)
 
 // Advice about a knock outlasts it, so that it doesn't flicker with each turn of the drum.
@@ -33,6 +35,10 @@ pub fn Advice.on(run: Run, dial: Dial) -> Advice {
   if gait == :gallop and speed < gait.from + 15.0 and run.liters_spun_out() > 1.0 {
     return :follow_band
   }
+
+  // A creep is too weak to walk at the bottom of its band, and a gallop lasts into the whirl's.
+  if gait == :creep and speed < gait.from + 15.0 { return :barely_budging }
+  if gait == :whirl and speed < gait.from + 20.0 { return :nearly_too_fast }
 
   :about(gait)
 }

@@ -43,7 +43,8 @@ test "all round the knob, it says that the machine walks or stands only when it 
   set_time_limit(120s)
   (run, spin) = (lightened_by(each(0.0, 4.0, 8.0)), each(Spin.all))
   for rpm in 0..=380 by 4 {
-    meters = pace_at(F64(rpm), spin, :tile, run.washer.drum.liters).meters
+    // The drum passes through every slower gait on its way up.
+    meters = pace_at(F64(rpm), spin, :tile, run.washer.drum.liters, run_up: 250).meters
     is_true = match Advice.on(run, Dial { speed: F64(rpm), spin }) {
       :about(:idle) | :about(:whirl) => meters.abs() < 0.01
       :about(:creep) => meters * spin.sign > 0.05
@@ -53,4 +54,33 @@ test "all round the knob, it says that the machine walks or stands only when it 
 
     expect (rpm, is_true) == (rpm, true)
   }
+}
+
+test "it's barely budging from 40 to 55 rpm, and nearly too fast from 270 to 290, until it dries" {
+  // Half the water raises each figure by √(20 / 16), and none by √(20 / 12).
+  (liters, speeds) = each(
+    (0.0, [39.99, 40.0, 54.99, 55.0, 269.99, 270.0, 289.99, 290.0]),
+    (4.0, [44.6, 44.8, 61.4, 61.6, 301.8, 302.0, 324.1, 324.3]),
+    (8.0, [51.6, 51.7, 71.0, 71.1, 348.5, 348.6, 374.3, 374.4]),
+  )
+  (run, spin) = (lightened_by(liters), each(Spin.all))
+  advice = speeds.map(speed => Advice.on(run, Dial { speed, spin }))
+  expect advice[..4] == [:about(:idle), :barely_budging, :barely_budging, :about(:creep)]
+  expect advice[4..] == [:about(:gallop), :nearly_too_fast, :nearly_too_fast, :about(:whirl)]
+}
+
+test "at those speeds, a mat, a puddle, the cord and the coins still come first" {
+  speed = each(48.0, 288.0)
+  expect advice_after(0, speed, 3.9, 1.25, 0.0) == :on_mat
+
+  course = Level.burst_pipe.course()
+  start = Pose { at: course.floor.patches[0].area.center, heading: 0.0 }
+  var run = Run(Course { ..course, start, outlets: course.outlets[2..] })
+  expect Advice.on(run, Dial { speed }) == :in_puddle
+  while run.elapsed_ms < 280_000 { run.tick(Dial {}) }
+  expect Advice.on(run, Dial { speed }) == :hurry
+
+  run = Run(Level.quick_wash.course())
+  while run.tugged_ms is none { run.tick(Dial { speed: 230.0 }) }
+  expect Advice.on(run, Dial { speed: speed * run.washer.drum.tuning() }) == :move_plug
 }

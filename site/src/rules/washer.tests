@@ -6,12 +6,14 @@ import ./gait { Gait }
 // How far the machine went forward in a second, and how far it turned to the right.
 pub data Pace { meters: F64, degrees: F64 }
 
-// Runs the drum at one speed on an endless floor, with a load that never dries.
-pub fn pace_at(speed: F64, spin: Spin, surface: Surface, liters: F64) -> Pace {
+// Runs the drum at one speed on an endless floor, with a load that never dries. The pace leaves
+// out the first `run_up` ticks.
+pub fn pace_at(speed: F64, spin: Spin, surface: Surface, liters: F64, run_up: Int = 0) -> Pace {
   floor = Floor { patches: [Patch { surface, area: Area.circle(Vector {}, 100.0) }] }
   var washer = Washer(Pose { at: Vector {}, heading: 0.0 })
-  var meters = 0.0
-  for _ in 0..1000 {
+  var meters = 0.0, heading = 0.0
+  for tick in 0..run_up + 1000 {
+    if tick == run_up { (meters, heading) = (0.0, washer.pose.heading) }
     washer.drum.turn(Dial { speed, spin }, true, tick_seconds)
     washer.drum.liters = liters
     washer.shuffle(floor)
@@ -20,7 +22,7 @@ pub fn pace_at(speed: F64, spin: Spin, surface: Surface, liters: F64) -> Pace {
     meters += washer.velocity.dot(Vector.at_angle(washer.pose.heading)) * tick_seconds
   }
 
-  Pace { meters: meters / 4.0, degrees: washer.pose.heading.to_degrees() / 4.0 }
+  Pace { meters: meters / 4.0, degrees: (washer.pose.heading - heading).to_degrees() / 4.0 }
 }
 
 fn pace(gait: Gait, spin: Spin, surface: Surface, liters: F64 = 8.0) -> Pace {
