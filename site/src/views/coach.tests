@@ -1,4 +1,4 @@
-import test_tabs { role, wait }
+import test_tabs { css, role, wait }
 import ../helpers { open_game, seconds_shown, turn_up }
 
 with test_tabs
@@ -49,4 +49,14 @@ test "near each end of the knob, the coach says that the machine only just walks
   turn_up(tab, held)
   wait(until - held)
   expect tab.texts(role(:status)) == [sentence]
+}
+
+test "at the end of the cord, the coach says to wait for an iron that has the nearest outlet" {
+  tab = open_game()
+  tab.click(css("nav button", showing: "Ironing Day"))
+  turn_up(tab, 1s)
+  wait(3500ms)
+  expect tab.texts(role(:status)) == ["An iron has a nearer outlet. It'll be free soon."]
+  wait(700ms)
+  expect tab.texts(role(:status)) == ["That's the end of the cord. Move the plug!"]
 }
