@@ -20,6 +20,9 @@ pub type Advice =
 const linger_ms = 1200
 
 pub fn Advice.on(run: Run, dial: Dial) -> Advice {
+  // It never sends the player off to another outlet while an iron is about to give up a nearer one.
+  claim if result is :move_plug | :find_outlet { not iron_beats_every_free_outlet(run) }
+
   if run.is_recent(run.tugged_ms, linger_ms) and run.slack() < 0.4 {
     return if run.next_outlet() is none { :find_outlet } else { :move_plug }
   }
@@ -41,6 +44,19 @@ pub fn Advice.on(run: Run, dial: Dial) -> Advice {
   if gait == :whirl and speed < gait.from + 20.0 { return :nearly_too_fast }
 
   :about(gait)
+}
+
+// The machine's own outlet counts as free.
+spec fn iron_beats_every_free_outlet(run: Run) -> Bool {
+  (from, now) = (run.washer.pose.at, run.elapsed_ms)
+  any i, iron in run.cord.outlets {
+    iron.neighbor == :iron
+      and run.cord.holder(i, now) == :neighbor
+      and every j, other in run.cord.outlets {
+        run.cord.holder(j, now) == :neighbor
+          or from.distance_to(iron.at) < from.distance_to(other.at)
+      }
+  }
 }
 
 fn is_mostly_on(run: Run, surface: Surface) -> Bool {
