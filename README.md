@@ -21,7 +21,7 @@ A held key turns the knob by 240 rpm a second, between 0 and 380. A press that h
 
 The drum's speed picks the gait. A **creep** goes forward when the drum spins right, and backward when it spins left. A **pivot** turns on the spot. A **gallop** bounds ahead, and veers the way the drum spins. A **whirl** is too fast to walk. Near the edge of its band, each gait mixes with the next. As water spins out, every gait moves up the knob, so a gallop that's left alone can fade into a pivot. Each liter lands behind you as a new puddle.
 
-The coach gives one piece of advice at a time, and explains the gait when nothing else needs saying. With a soaking load, it calls 40 rpm to under 55 "barely budging", and 270 to under 290 "nearly too fast to walk". Those figures rise with the gaits.
+The coach gives one piece of advice at a time, and explains the gait when nothing else needs saying. With a soaking load, it calls 40 rpm to under 55 "barely budging", and 270 to under 290 "nearly too fast to walk". Those figures rise with the gaits. At the end of the cord, it says if an iron has an outlet that's nearer than every free one, though the plug can still be moved at once.
 
 Moving the plug cuts the power for 0.4 seconds. The coins last five minutes. Best runs are kept in your browser.
 
@@ -40,7 +40,8 @@ No gait moves the machine directly. The load only throws the cabinet back and fo
 
 **At a plug change, the machine takes the nearest free outlet, and it always holds exactly one.**
 - Proved: both of those, who wins a tie, and when a radio or an iron has its outlet. The cord reaches the new outlet, which is the one that the rules had picked to show the player. A plug change leaves the machine, the floor, the clock and the footprints alone, and nothing else moves the plug.
-- Only tested: the 0.4 seconds without power.
+- Proved too: at the end of the cord, the coach picks the advice about an iron just when one has an outlet that's nearer than every free one, the machine's own included. It picks it at no other time.
+- Only tested: the 0.4 seconds without power, what the coach counts as the end of the cord, and the words that it shows.
 
 **The load lightens, and each liter becomes a puddle.**
 - Proved: the water in the load never rises, or falls below zero, and the machine's mass falls by a kilogram for each liter. The floor always has one spilled puddle for each whole liter that has gone, and nothing else about it changes during a run. No spill's middle is beyond a wall.

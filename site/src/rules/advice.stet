@@ -7,6 +7,7 @@ import ./run { Run, time_limit_ms }
 pub type Advice =
   | move_plug
   | find_outlet
+  | wait_for_iron
   | hurry
   | back_off
   | in_puddle
@@ -22,8 +23,10 @@ const linger_ms = 1200
 pub fn Advice.on(run: Run, dial: Dial) -> Advice {
   // It never sends the player off to another outlet while an iron is about to give up a nearer one.
   claim if result is :move_plug | :find_outlet { not iron_beats_every_free_outlet(run) }
+  claim (result == :wait_for_iron) == (is_out_of_cord(run) and iron_beats_every_free_outlet(run))
 
-  if run.is_recent(run.tugged_ms, linger_ms) and run.slack() < 0.4 {
+  if is_out_of_cord(run) {
+    if iron_has_nearer_outlet(run) { return :wait_for_iron }
     return if run.next_outlet() is none { :find_outlet } else { :move_plug }
   }
 
@@ -46,15 +49,28 @@ pub fn Advice.on(run: Run, dial: Dial) -> Advice {
   :about(gait)
 }
 
-// The machine's own outlet counts as free.
+fn is_out_of_cord(run: Run) -> Bool {
+  run.is_recent(run.tugged_ms, linger_ms) and run.slack() < 0.4
+}
+
+// An outlet that's nearer than the nearest free one must be in use.
+fn iron_has_nearer_outlet(run: Run) -> Bool {
+  from = run.washer.pose.at
+  free = run.cord.outlets[run.cord.nearest_free(from, run.elapsed_ms)]
+  run.cord.outlets.any(outlet => {
+    outlet.neighbor == :iron and from.distance_to(outlet.at) < from.distance_to(free.at)
+  })
+}
+
 spec fn iron_beats_every_free_outlet(run: Run) -> Bool {
-  (from, now) = (run.washer.pose.at, run.elapsed_ms)
-  any i, iron in run.cord.outlets {
-    iron.neighbor == :iron
-      and run.cord.holder(i, now) == :neighbor
-      and every j, other in run.cord.outlets {
-        run.cord.holder(j, now) == :neighbor
-          or from.distance_to(iron.at) < from.distance_to(other.at)
+  (cord, from, now) = (run.cord, run.washer.pose.at, run.elapsed_ms)
+  any i, outlet in cord.outlets {
+    distance = from.distance_to(outlet.at)
+    outlet.neighbor == :iron
+      and cord.holder(i, now) == :neighbor
+      and distance < from.distance_to(cord.anchor())
+      and every j, other in cord.outlets {
+        if from.distance_to(other.at) <= distance { cord.holder(j, now) == :neighbor }
       }
   }
 }

@@ -1,6 +1,7 @@
 import ./course { Course }
 import ./drum { Spin }
 import ./level { Level }
+import ./outlet { Appliance, Outlet }
 import ./vector { Vector }
 import ./washer { Pose, pace_at }
 
@@ -16,6 +17,29 @@ fn advice_after(ms: Int, speed: F64, x: F64, y: F64, degrees: F64, outlets: Size
 test "at the end of the cord, it says to move the plug only if that would help" {
   expect advice_after(5000, 230.0, 1.0, 2.2, -15.0) == :move_plug
   expect advice_after(5000, 230.0, 1.0, 2.2, -15.0, outlets: 1) == :find_outlet
+}
+
+// The advice once a gallop across Quick Wash has run out of cord, near (3.8, 2.3). The other
+// outlets are in a row ahead of it, and each is given by its x.
+fn advice_among(others: [(F64, Appliance?)], ms: Int = 4996) -> Advice {
+  course = Level.quick_wash.course()
+  row = others.map(((x, neighbor)) => Outlet { at: Vector(x, 2.3), neighbor })
+  var run = Run(Course { ..course, outlets: course.outlets[..1] + row })
+  while run.elapsed_ms < ms { run.tick(Dial { speed: 230.0 }) }
+  Advice.on(run, Dial { speed: 230.0 })
+}
+
+test "it says to wait only while an iron has an outlet that's nearer than every free one" {
+  expect advice_among([(5.0, :iron)]) == :wait_for_iron
+  expect advice_among([(6.0, none), (4.5, :radio), (5.0, :iron)]) == :wait_for_iron
+  expect advice_among([(5.0, :iron)], ms: 5000) == :move_plug
+  expect advice_among([(5.0, :iron)], ms: 9000) == :wait_for_iron
+  expect advice_among([(2.5, :iron)], ms: 2000) == :about(:gallop)
+
+  expect advice_among([(5.0, :iron), (5.0, none)]) == :move_plug
+  expect advice_among([(8.0, :iron), (8.5, none)]) == :find_outlet
+  expect advice_among([(5.0, :radio)]) == :find_outlet
+  expect advice_among([(5.0, :radio), (5.5, none), (6.0, :iron)]) == :move_plug
 }
 
 test "it tells of a wall or a mat, and otherwise of the gait" {
