@@ -25,7 +25,7 @@ pub table doing(gait: Gait, is_reversed: Bool) -> Str {
 pub table sentence_for(advice: Advice) -> Str {
   :move_plug       => "That's the end of the cord. Move the plug!"
   :find_outlet     => "Out of cord, and no free outlet is nearer. Head for a green one."
-  :wait_for_iron => "An iron has a nearer outlet. It'll be free soon."
+  :wait_for_iron   => "An iron has a nearer outlet. It'll be free soon."
   :hurry           => "The coins are running out. They last five minutes!"
   :back_off        => "Ouch! Slow to a pivot to turn away."
   :in_puddle       => "Slippery! There's hardly any grip in a puddle."

@@ -168,3 +168,13 @@ test "the finish outlasts a press anywhere around it, and every key that isn't a
   tab.click("Run it again")
   expect tab.count(css("dialog")) == 0 and seconds_shown(tab) == 0.0
 }
+
+test "a three-star run that's behind the best is told to catch its ghost" {
+  set_time_limit(120s)
+  tab = open_game()
+  save_best(tab, 8460)
+  shrink(tab)
+  finish_quick_wash(tab)
+  expect tab.texts(css("dialog header :is(h2, p)"))
+    == ["0.32 s behind your best", "Three stars. Now catch your ghost."]
+}
