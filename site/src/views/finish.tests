@@ -178,3 +178,19 @@ test "a three-star run that's behind the best is told to catch its ghost" {
   expect tab.texts(css("dialog header :is(h2, p)"))
     == ["0.32 s behind your best", "Three stars. Now catch your ghost."]
 }
+
+test "the line under three stars agrees with every kind of verdict" {
+  set_time_limit(120s)
+  praise = "That's as fine a walk as any appliance has taken."
+  (best_ms, verdict, line) = each<(Int?, Text, Text)>(
+    (8770, "0.01 s behind your best", "Three stars. Now catch your ghost."),
+    (8780, "A dead heat with your best", praise),
+    (8790, "A new best, by 0.01 s!", praise),
+    (none, "Across the floor!", praise),
+  )
+  tab = open_game()
+  if best_ms is some(time_ms) { save_best(tab, time_ms) }
+  shrink(tab)
+  finish_quick_wash(tab)
+  expect tab.texts(css("dialog header :is(h2, p)")) == [verdict, line]
+}
