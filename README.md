@@ -23,7 +23,7 @@ The drum's speed picks the gait. A **creep** goes forward when the drum spins ri
 
 The coach gives one piece of advice at a time, and explains the gait when nothing else needs saying. With a soaking load, it calls 40 rpm to under 55 "barely budging", and 270 to under 290 "nearly too fast to walk". Those figures rise with the gaits. At the end of the cord, it says if an iron has an outlet that's nearer than every free one, though the plug can still be moved at once.
 
-Moving the plug cuts the power for 0.4 seconds. The coins last five minutes. Best runs are kept in your browser.
+Moving the plug cuts the power for 0.4 seconds. The coins last five minutes. Best runs are kept in your browser, and a three-star run that's slower than the best is told to catch its ghost.
 
 No gait moves the machine directly. The load only throws the cabinet back and forth, and takes weight on and off its feet, and friction does the rest. The strength of that shaking is tuned for play, and isn't measured from a real machine.
 

@@ -49,7 +49,7 @@ view Verdict(outcome: Outcome) {
     if outcome.has_arrived {
       <Stars count={game.level.stars(time_ms)}/>
       <h2>{words.verdict(time_ms, outcome.earlier?.time_ms)}</h2>
-      <p>{words.next_goal(game.level, time_ms)}</p>
+      <p>{words.next_goal(game.level, time_ms, outcome.earlier?.time_ms)}</p>
     } else {
       <h2>"The coins ran out"</h2>
       <p>"They last five minutes, so this run doesn't count."</p>
