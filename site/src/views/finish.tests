@@ -194,3 +194,13 @@ test "the line under three stars agrees with every kind of verdict" {
   finish_quick_wash(tab)
   expect tab.texts(css("dialog header :is(h2, p)")) == [verdict, line]
 }
+
+test "both plans show the far half of an outlet that's on the room's edge" {
+  set_time_limit(120s)
+  tab = open_game()
+  save_best(tab, 8460)
+  finish_quick_wash(tab)
+  for title in ["This run", "Best earlier run"] {
+    expect [3.9, 7.0].map(x => plan_color(tab, title, x, 4.06)) == ["#ffffff", "#ffffff"]
+  }
+}
