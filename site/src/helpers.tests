@@ -74,7 +74,7 @@ pub fn gauge(tab: BrowserTab, name: Str) -> F64 {
   reading.cut(' ').0.to_float() else panic("the gauge shows no number")
 }
 
-pub fn hex_at(tab: BrowserTab, canvas: Str, at: Vector) -> Text {
+fn hex_at(tab: BrowserTab, canvas: Str, at: Vector) -> Text {
   color = tab.color_at(canvas, at.x, at.y)
   "#{color.r.hex(2)}{color.g.hex(2)}{color.b.hex(2)}"
 }
@@ -92,4 +92,11 @@ pub fn scene_color(tab: BrowserTab, level: Level, x: F64, y: F64, z: F64 = 0.0) 
   box = tab.bounding_box(css("#scene"))
   camera = Camera.overview(Vector(box.width, box.height), level.course().room.size)
   hex_at(tab, css("#scene"), camera.project(Point { x, y, z }))
+}
+
+// The colors of some places in the room, on one of the finish's plans.
+pub fn plan_colors(tab: BrowserTab, title: Str, room: Vector, places: [Vector]) -> List<Text> {
+  canvas = role(:img, "{title}: footprints")
+  scale = tab.bounding_box(canvas).width / room.x
+  places.map(place => hex_at(tab, canvas, place * scale))
 }

@@ -1,6 +1,6 @@
 // Each launderette has a record, a ghost and a finish of its own.
-import test_tabs { BrowserTab, css, role, wait }
-import ./helpers { Saved, hex_at, open_game, scene_color, shrink, survey }
+import test_tabs { BrowserTab, css, wait }
+import ./helpers { Saved, open_game, plan_colors, scene_color, shrink, survey }
 import ./paint/colors
 import ./rules/level { Level }
 import ./rules/records { Walk }
@@ -34,10 +34,14 @@ fn slow_records() -> Saved {
   saved
 }
 
-fn plan_colors(tab: BrowserTab, title: Str, room: Vector, places: [Vector]) -> List<Text> {
-  canvas = role(:img, "{title}: footprints")
-  scale = tab.bounding_box(canvas).width / room.x
-  places.map(place => hex_at(tab, canvas, place * scale))
+// Whether a plan has this outlet's white middle, and its dark ring on all four sides. On a phone
+// the ring is a pixel wide, so it's blended with what's beside it.
+fn is_whole(tab: BrowserTab, title: Str, room: Vector, outlet: Vector) -> Bool {
+  sides = [Vector(1.0, 0.0), Vector(0.0, 1.0), Vector(-1.0, 0.0), Vector(0.0, -1.0)]
+  plan_colors(tab, title, room, [outlet]) == ["#ffffff"] and sides.all(side => {
+    across = [0.11, 0.14, 0.17].map(meters => outlet + side * meters)
+    plan_colors(tab, title, room, across).any(color => "#21303f" <= color < "#909090")
+  })
 }
 
 // The launderettes whose saved print is on one of the finish's plans.
@@ -91,6 +95,14 @@ test "a finish is set beside its own launderette's best, and replaces that recor
   }
 
   expect Saved.read(tab) == saved
+
+  for width in [1280, 360] {
+    tab.resize(width, 800)
+    for title in ["This run", "Best earlier run"] {
+      places = run.course.outlets.map(outlet => outlet.at)
+      expect places.filter(at => is_whole(tab, title, run.course.room.size, at)) == places
+    }
+  }
 }
 
 fn lid_colors(tab: BrowserTab, room: Level) -> List<Text> {

@@ -1,6 +1,6 @@
 import test_tabs { BrowserTab, css, role, wait }
 import ../helpers {
-  Saved, cross_quick_wash, gauge, hex_at, open_game, save_best, seconds_shown, shrink, turn_up,
+  Saved, cross_quick_wash, gauge, open_game, plan_colors, save_best, seconds_shown, shrink, turn_up,
 }
 import ../keyboard
 import ../rules/vector { Vector }
@@ -12,10 +12,9 @@ fn finish_quick_wash(tab: BrowserTab) {
   wait(1500ms)
 }
 
-// The color of a place in Quick Wash, which is 8.5 meters wide, on one of the two plans.
+// The color of a place in Quick Wash, which is 8.5 meters by 4, on one of the two plans.
 fn plan_color(tab: BrowserTab, title: Str, x: F64, y: F64) -> Text {
-  canvas = role(:img, "{title}: footprints")
-  hex_at(tab, canvas, Vector(x, y) * (tab.bounding_box(canvas).width / 8.5))
+  plan_colors(tab, title, Vector(8.5, 4.0), [Vector(x, y)])[0]
 }
 
 test "a first run has nothing beside it, and leads on to the next launderette" {
