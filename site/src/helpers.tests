@@ -94,9 +94,9 @@ pub fn scene_color(tab: BrowserTab, level: Level, x: F64, y: F64, z: F64 = 0.0) 
   hex_at(tab, css("#scene"), camera.project(Point { x, y, z }))
 }
 
-// The colors of some places in the room, on one of the finish's plans.
+// The colors of some places in the room, on one of the finish's plans, which has a 25 cm border.
 pub fn plan_colors(tab: BrowserTab, title: Str, room: Vector, places: [Vector]) -> List<Text> {
   canvas = role(:img, "{title}: footprints")
-  scale = tab.bounding_box(canvas).width / room.x
-  places.map(place => hex_at(tab, canvas, place * scale))
+  scale = tab.bounding_box(canvas).width / (room.x + 0.5)
+  places.map(place => hex_at(tab, canvas, (place + 0.25) * scale))
 }

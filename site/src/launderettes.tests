@@ -39,7 +39,7 @@ fn slow_records() -> Saved {
 fn is_whole(tab: BrowserTab, title: Str, room: Vector, outlet: Vector) -> Bool {
   sides = [Vector(1.0, 0.0), Vector(0.0, 1.0), Vector(-1.0, 0.0), Vector(0.0, -1.0)]
   plan_colors(tab, title, room, [outlet]) == ["#ffffff"] and sides.all(side => {
-    across = [0.11, 0.14, 0.17].map(meters => outlet + side * meters)
+    across = [0.12, 0.14, 0.16].map(meters => outlet + side * meters)
     plan_colors(tab, title, room, across).any(color => "#21303f" <= color < "#909090")
   })
 }

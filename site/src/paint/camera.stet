@@ -45,9 +45,13 @@ pub fn Camera.close_up(size: Vector, focus: Vector) -> Camera {
   Camera { size, focus, scale: (size.x * size.y).sqrt() / 6.0 }
 }
 
+// A plan goes a quarter of a meter past each wall, since an outlet may stand on one.
+pub fn plan_extent(room: Vector) -> Vector { room + 0.5 }
+
 // The floor from straight above.
 pub fn Camera.plan(size: Vector, room: Vector) -> Camera {
-  scale = min(size.x / room.x, size.y / room.y)
+  extent = plan_extent(room)
+  scale = min(size.x / extent.x, size.y / extent.y)
   Camera { size, focus: room / 2.0, scale, yaw: 0.0, elevation: pi / 2.0 }
 }
 

@@ -9,6 +9,8 @@ import ./ground
 pub fn paint(canvas: HTMLCanvasElement, course: Course, trail: Trail) {
   size = course.room.size
   brush = Brush.on_blank(canvas, Camera.plan(size_of(canvas), size)) else return
+  brush.on_floor()
+  brush.rect(-1.0, -1.0, size.x + 2.0, size.y + 2.0, "#b9c9cc")  // The walls, out past the frame.
   ground.paint(brush, course, course.floor)
 
   // The floor is faded, so that the footprints stand out.

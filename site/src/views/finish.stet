@@ -4,6 +4,7 @@ import widgets/dialog
 import widgets/shortcuts
 import ../game
 import ../keyboard
+import ../paint/camera { plan_extent }
 import ../paint/colors
 import ../paint/plan
 import ../rules/gait { Gait }
@@ -58,14 +59,14 @@ view Verdict(outcome: Outcome) {
 }
 
 view WalkCard(title: Str, walk: Walk) {
-  live room = game.run.course.room.size
+  live extent = plan_extent(game.run.course.room.size)
 
   <figure>
     <figcaption>"{title} " <b>{words.clock(walk.time_ms)}</b></figcaption>
     <canvas
       role="img"
       aria-label="{title}: footprints"
-      style.aspect-ratio={@room.x / @room.y}
+      style.aspect-ratio={@extent.x / @extent.y}
       on.mount={
         loop {
           plan.paint(element, game.run.course, walk.trail)
