@@ -55,7 +55,9 @@ No gait moves the machine directly. The load only throws the cabinet back and fo
 
 The proofs about distance and shapes cover places up to 100 meters each way from the room's corner. No proof covers the controls or what's drawn, or says that the page can't panic.
 
-Page tests race across all five launderettes by the keys. Each has to save just the walk that the rules give for those keys, and leave the other records alone. Another waits for the coins to run out. Others read the canvases' pixels, for the puddles, the spray, the cord, the outlets, the ghost and the footprints. How each gait moves on each surface is tested too, and so is that a simple driver can earn three stars everywhere. No test listens to the sound or looks at the bubbles.
+Page tests race across all five launderettes by the keys. Each has to save just the walk that the rules give for those keys, and leave the other records alone. Another waits for the coins to run out. Others read the canvases' pixels, for the puddles, the spray, the cord, the outlets, the ghost and the footprints. How each gait moves on each surface is tested too, and so is that a simple driver can earn three stars everywhere. No test looks at the bubbles.
+
+No test can hear the browser, so the tests check only which notes are asked for. A race asks for the hum, the thumps, the plug's click and the tune, and a muted one asks for none.
 
 ## What the brief left open
 

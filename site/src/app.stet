@@ -10,6 +10,11 @@ import ./views/top_bar { TopBar }
 // Only the end of a run and the mute button save anything, so no other control can erase a record.
 claim never uses Storage.set except [game.finish, sound.toggle]
 
+// Every note goes through `play`, which is where muting is checked.
+claim never uses sound.Speaker except [sound.play]
+
+with sound.Speaker = sound.WebAudio {}
+
 view Page() {
   <main
     class="light"

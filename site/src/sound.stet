@@ -64,16 +64,31 @@ fn play(from_hertz: F64, to_hertz: F64, seconds: F64, loudness: F64, swell: F64 
   context = @audio else return
   if @is_muted or context.state != :running { return }
 
-  now = context.current_time
-  tone = OscillatorNode(context, type: :triangle)
-  tone.frequency.set_value_at_time(from_hertz, now)
-  tone.frequency.exponential_ramp_to_value_at_time(to_hertz, now + seconds)
-  volume = GainNode(context)
-  volume.gain.set_value_at_time(0, now)
-  volume.gain.linear_ramp_to_value_at_time(loudness, now + swell)
-  volume.gain.exponential_ramp_to_value_at_time(0.001, now + seconds)
-  tone.connect(volume)
-  volume.connect(context.destination)
-  tone.start(now)
-  tone.stop(now + seconds)
+  Speaker.start(context, Note { from_hertz, to_hertz, seconds, loudness, swell })
+}
+
+pub data Note { from_hertz: F64, to_hertz: F64, seconds: F64, loudness: F64, swell: F64 }
+
+// No test can hear the browser, so the notes go through a port, where a test can see them.
+pub port Speaker {
+  start(context: AudioContext, note: Note)
+}
+
+pub data WebAudio {}
+
+pub WebAudio is Speaker {
+  fn start(self, context: AudioContext, note: Note) {
+    now = context.current_time
+    tone = OscillatorNode(context, type: :triangle)
+    tone.frequency.set_value_at_time(note.from_hertz, now)
+    tone.frequency.exponential_ramp_to_value_at_time(note.to_hertz, now + note.seconds)
+    volume = GainNode(context)
+    volume.gain.set_value_at_time(0, now)
+    volume.gain.linear_ramp_to_value_at_time(note.loudness, now + note.swell)
+    volume.gain.exponential_ramp_to_value_at_time(0.001, now + note.seconds)
+    tone.connect(volume)
+    volume.connect(context.destination)
+    tone.start(now)
+    tone.stop(now + note.seconds)
+  }
 }
