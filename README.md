@@ -53,11 +53,11 @@ No gait moves the machine directly. The load only throws the cabinet back and fo
 - Tried by hand: a new record outlasts a killed browser.
 - Not guaranteed: a browser has no lock on its storage, so of two tabs that finish within a few milliseconds, one may lose its record. That's hard to do, since a race pauses when its window loses the focus.
 
-The proofs about distance and shapes cover places up to 100 meters each way from the room's corner. No proof covers the controls or what's drawn, or says that the page can't panic.
+The proofs about distance and shapes cover places up to 100 meters each way from the room's corner. It's proved that the scene paints bubbles only for a run that has crossed the line. No proof covers anything else that's drawn, or the controls, or says that the page can't panic.
 
-Page tests race across all five launderettes by the keys. Each has to save just the walk that the rules give for those keys, and leave the other records alone. Another waits for the coins to run out. Others read the canvases' pixels, for the puddles, the spray, the cord, the outlets, the ghost and the footprints. How each gait moves on each surface is tested too, and so is that a simple driver can earn three stars everywhere. No test looks at the bubbles.
+Page tests race across all five launderettes by the keys. Each has to save just the walk that the rules give for those keys, and leave the other records alone. Another waits for the coins to run out. Others read the canvases' pixels, for the puddles, the spray, the cord, the outlets, the ghost, the footprints and the bubbles. How each gait moves on each surface is tested too, and so is that a simple driver can earn three stars everywhere. What the coach says of each gait is tested against the machine's pace. Of a mouse's other buttons, the tests press only the right one.
 
-No test can hear the browser, so the tests check only which notes are asked for. A race asks for the hum, the thumps, the plug's click and the tune, and a muted one asks for none.
+No test can hear the browser, so the tests check only which notes are asked for. A race asks for the hum, the thumps, the plug's click and the tune, and a muted one asks for none. One whose coins run out asks for no tune.
 
 ## What the brief left open
 
@@ -73,4 +73,4 @@ No test can hear the browser, so the tests check only which notes are asked for.
 
 In site/src, rules/ has the physics, the cord, the layouts and the records, with no vars or views. Start at rules/run.stet. game.stet has the state, paint/ draws on the canvas, and views/ has the markup. For a page test, twin.tests plays a race on the page and on the rules at once.
 
-It uses Stet's look, icons, dialog, tooltips and shortcuts. The shortcuts widget hears only presses, so keyboard.stet also keeps track of held keys. The coach's advice isn't a toast, since it has to last as long as its cause does, and not for a set time. The speed knob is drawn by hand, since no slider has bands that move.
+It uses Stet's look, icons, dialog, tooltips and shortcuts. The shortcuts widget hears only presses, so keyboard.stet also listens for keys that come up, and game.stet keeps track of those that are held. The coach's advice isn't a toast, since it has to last as long as its cause does, and not for a set time. The speed knob is drawn by hand, since no slider has bands that move.

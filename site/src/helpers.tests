@@ -74,7 +74,7 @@ pub fn gauge(tab: BrowserTab, name: Str) -> F64 {
   reading.cut(' ').0.to_float() else panic("the gauge shows no number")
 }
 
-fn hex_at(tab: BrowserTab, canvas: Str, at: Vector) -> Text {
+pub fn hex_at(tab: BrowserTab, canvas: Str, at: Vector) -> Text {
   color = tab.color_at(canvas, at.x, at.y)
   "#{color.r.hex(2)}{color.g.hex(2)}{color.b.hex(2)}"
 }

@@ -21,6 +21,9 @@ type Figure = piece(Piece) | post(Size) | washer | spray | ghost(Pose)
 
 // `seconds` drives whatever moves by itself, and goes on while the run's own clock is stopped.
 pub fn paint(brush: Brush, run: Run, ghost: Pose?, seconds: F64) {
+  // Only crossing the line earns the bubbles.
+  claim before effects.paint_bubbles { run.has_arrived() }
+
   room = run.course.room
   walls.paint(brush, room.size, seconds)
   ground.paint(brush, run.course, run.floor)
