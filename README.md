@@ -17,7 +17,7 @@ It's written in Stet, whose pages are experimental. It has been tried only in Ch
 | move the plug | Space | Move the plug |
 | pause, or start over | P, or R | the top bar |
 
-A held key turns the knob by 240 rpm a second, between 0 and 380. A press that has turned it by less than 10 rpm makes that up to 10 when the key comes up, if the race is running then. Only a mouse's main button works a control.
+A held key turns the knob by 240 rpm a second, between 0 and 380. A press that has turned it by less than 10 rpm makes that up to 10 when the key comes up, if the race is running then. If ↑ and ↓ are both down, each is made up to 10 rpm by itself. A key that was held through starting over, or through leaving the window, isn't made up. Only a mouse's main button works a control.
 
 The drum's speed picks the gait. A **creep** goes forward when the drum spins right, and backward when it spins left. A **pivot** turns on the spot. A **gallop** bounds ahead, and veers the way the drum spins. A **whirl** is too fast to walk. Near the edge of its band, each gait mixes with the next. As water spins out, every gait moves up the knob, so a gallop that's left alone can fade into a pivot. Each liter lands behind you as a new puddle.
 
@@ -55,7 +55,7 @@ No gait moves the machine directly. The load only throws the cabinet back and fo
 
 The proofs about distance and shapes cover places up to 100 meters each way from the room's corner. It's proved that the scene paints bubbles only for a run that has crossed the line. No proof covers anything else that's drawn, or the controls, or says that the page can't panic.
 
-Page tests race across all five launderettes by the keys. Each has to save just the walk that the rules give for those keys, and leave the other records alone. Another waits for the coins to run out. Others read the canvases' pixels, for the puddles, the spray, the cord, the outlets, the ghost, the footprints and the bubbles. How each gait moves on each surface is tested too, and so is that a simple driver can earn three stars everywhere. What the coach says of each gait is tested against the machine's pace. Of a mouse's other buttons, the tests press only the right one.
+Page tests race across all five launderettes by the keys. Each has to save just the walk that the rules give for those keys, and leave the other records alone. Another waits for the coins to run out. Others read the canvases' pixels, for the puddles, the spray, the cord, the outlets, the ghost, the footprints and the bubbles. How each gait moves on each surface is tested too, and so is that a simple driver can earn three stars everywhere. When the coach says that the machine stands, creeps or gallops, that's tested against its pace on tile. Of a mouse's other buttons, the tests press only the right one.
 
 No test can hear the browser, so the tests check only which notes are asked for. A race asks for the hum, the thumps, the plug's click and the tune, and a muted one asks for none. One whose coins run out asks for no tune.
 
@@ -65,7 +65,6 @@ No test can hear the browser, so the tests check only which notes are asked for.
 - Pulling the plug frees the machine's own outlet. So if no free outlet is nearer than that one, the plug stays, at no cost. Of two others that are equally near, it takes the first in the layout.
 - An outlet isn't free while a radio or an iron has it. An iron wants its outlet for five seconds in every nine, but never pulls the machine's plug.
 - Pressing ↑ or turning the knob carries on with a paused race. Letting go of a key doesn't.
-- If ↑ and ↓ are both down, each is made up to 10 rpm by itself. A key that was held through starting over, or through leaving the window, isn't made up.
 - The finish stays until the player presses one of its buttons, R or Escape. A press outside it does nothing.
 - Water that meets a wall lands against it. It can run under the furniture, out of sight. The last 0.05 liters go all at once.
 

@@ -71,6 +71,7 @@ pub fn hold(throttle: F64) {
   if throttle > 0.0 { start() }
 }
 
+// A tap can fall between two frames, so what it still owes is made up here.
 pub fn let_go(throttle: F64) {
   if @phase == :running and @presses.last_where(it => it.throttle == throttle) is some(press) {
     @dial.turn_to(@dial.speed + throttle * press.owed_rpm)

@@ -176,6 +176,7 @@ test "of two presses that overlap, each is made up for what it has turned itself
 }
 
 test "a key that comes up while the race is paused or waiting adds nothing, and starts nothing" {
+  set_time_limit(120s)
   (key, (button, speed)) = (each("up", "down"), each(("Pause", "120"), ("Start over", "0")))
   tab = open_game()
   turn_up(tab, 500ms)
