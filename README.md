@@ -1,6 +1,6 @@
 # The Walking Washer
 
-A racing game in a web page. Walk a shuddering washing machine across five launderettes using only its drum, and move its plug from outlet to outlet as you go. You race the ghost of your best run, and the finish shows the two sets of footprints side by side.
+A racing game in a web page. Walk a shuddering washing machine across five launderettes using only its drum, and move its plug from outlet to outlet as you go. With three loads to choose from, that makes fifteen races. You race the ghost of your best run, and the finish shows the two sets of footprints side by side.
 
 It's written in Stet, whose pages are experimental. It has been tried only in Chromium.
 
@@ -15,13 +15,26 @@ It's written in Stet, whose pages are experimental. It has been tried only in Ch
 | speed the drum up, or slow it down | tap or hold ↑ or ↓ | turn the knob |
 | spin it left or right | ← or → | Left or Right |
 | move the plug | Space | Move the plug |
+| choose the load | L, for the next | Everyday, Towels or Duvet |
 | pause, or start over | P, or R | the top bar |
 
 A held key turns the knob by 240 rpm a second, between 0 and 380. A press that has turned it by less than 10 rpm makes that up to 10 when the key comes up, if the race is running then. If ↑ and ↓ are both down, each is made up to 10 rpm by itself. A key that was held through starting over, or through leaving the window, isn't made up. Only a mouse's main button works a control.
 
 The drum's speed picks the gait. A **creep** goes forward when the drum spins right, and backward when it spins left. A **pivot** turns on the spot. A **gallop** bounds ahead, and veers the way the drum spins. A **whirl** is too fast to walk. Near the edge of its band, each gait mixes with the next. As water spins out, every gait moves up the knob, so a gallop that's left alone can fade into a pivot. Each liter lands behind you as a new puddle.
 
-The coach gives one piece of advice at a time, and explains the gait when nothing else needs saying. With a soaking load, it calls 40 rpm to under 55 "barely budging", and 270 to under 290 "nearly too fast to walk". Those figures rise with the gaits. At the end of the cord, it says if an iron has an outlet that's nearer than every free one, though the plug can still be moved at once.
+| Load | Dry weight | Water | Sheds water | Shake | Veer |
+|-|-|-|-|-|-|
+| Everyday | 12 kg | 8 L | × 1 | × 1 | × 1 |
+| Towels | 16 kg | 16 L | × 2 | × 0.7 | × 1 |
+| Duvet | 10 kg | 10 L | × 0.5 | × 1 | × 4 |
+
+The machine weighs 38 kg, plus the load and its water. Shake scales how hard the load throws and twists the cabinet, and veer scales only the gallop's twist. Every soaking load has the same bands. Dry towels or a dry duvet can't whirl, since the knob ends first. The knob shows no band past its end, and no name that doesn't fit its band.
+
+The page opens on Everyday. Choosing a load starts the race over, and changing launderette or starting over keeps it. Each of the fifteen races has its own best time, ghost and stars, and the records from before there were loads are Everyday's. After Saturday Rush, the finish leads on to Quick Wash with the next load, until the Duvet's.
+
+The coach gives one piece of advice at a time, and explains the gait when nothing else needs saying. With a soaking load, it calls 40 rpm to under 55 "barely budging", or to under 60 for Towels, and 270 to under 290 "nearly too fast to walk". Those figures rise with the gaits. At the end of the cord, it says if an iron has an outlet that's nearer than every free one. No outlet says "Plug in here" then, and the plug button isn't lit, though it still works. On a phone, the advice has its own place above the scene.
+
+While the finish's label is off the scene, an arrow at the scene's edge points at it.
 
 Moving the plug cuts the power for 0.4 seconds. The coins last five minutes. Best runs are kept in your browser, and a three-star run that's slower than the best is told to catch its ghost.
 
