@@ -61,3 +61,17 @@ expect Level.quick_wash.next() == :delicates and Level.saturday_rush.next() is n
 test "every race starts with the plug in the nearest free outlet" {
   expect Run(each(Level.all).course()).next_outlet() is none
 }
+
+// These figures were taken before there was any other load.
+test "Everyday walks as it always has" {
+  (level, time_ms, prints, at, liters) = each(
+    (Level.quick_wash, 8000, 105, Vector(7.038547458, 2.061855411), 5.681550496),
+    (Level.delicates, 17_500, 223, Vector(8.128539635, 3.634295442), 3.808437362),
+    (Level.burst_pipe, 14_700, 189, Vector(9.512525063, 1.000905980), 4.253282616),
+    (Level.ironing_day, 27_300, 309, Vector(1.418945408, 4.610862532), 2.478540511),
+    (Level.saturday_rush, 31_600, 420, Vector(8.589661291, 6.844838923), 1.764698285),
+  )
+  run = drive(level)
+  expect (run.elapsed_ms, run.trail.prints.size) == (time_ms, prints)
+  expect run.washer.pose.at.distance_to(at) < 1e-9 and run.washer.drum.liters.is_near(liters, 1e-9)
+}
