@@ -18,7 +18,7 @@ const longest_frame_ms = 120.0
 pub type Phase = ready | running | paused | over
 
 pub var level = Level.quick_wash
-pub var run = Run(Level.quick_wash.course())
+pub var run = Run(Level.quick_wash.course(), :everyday)
 pub var phase = Phase.ready
 pub var dial = Dial {}
 pub var outcome: Outcome? = none
@@ -41,7 +41,7 @@ pub fn best_ms(level: Level) -> Int? { @saved.value.best.get(level.name)?.time_m
 
 pub fn open(level: Level) {
   @level = level
-  @run = Run(level.course())
+  @run = Run(level.course(), :everyday)
   @phase = :ready
   @dial = Dial {}
   @outcome = none

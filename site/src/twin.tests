@@ -18,7 +18,7 @@ pub table Hand | key: Str? | rpm_a_tick: F64 {
 
 pub fn Twin.new(tab: BrowserTab, level: Level) -> Twin {
   tab.click(css("nav button", showing: level.title))
-  Twin { tab, run: Run(level.course()) }
+  Twin { tab, run: Run(level.course(), :everyday) }
 }
 
 // `time` has to be a whole number of frames.

@@ -1,7 +1,8 @@
 // The washer itself. Its two knobs are its eyes, and its door is its mouth.
 import browser
 import math { pi }
-import ../rules/drum { Drum, full_liters }
+import ../rules/drum { Drum }
+import ../rules/load { Load }
 import ../rules/shudder { Shudder }
 import ../rules/vector { Vector }
 import ../rules/washer { Pose, Washer, legs }
@@ -64,9 +65,9 @@ pub fn paint(brush: Brush, washer: Washer, is_wincing: Bool = false) {
 }
 
 // The best run so far, to race against.
-pub fn paint_ghost(brush: Brush, pose: Pose) {
+pub fn paint_ghost(brush: Brush, pose: Pose, load: Load) {
   brush.pen.global_alpha = 0.33
-  paint(brush, Washer(pose))
+  paint(brush, Washer(pose, load))
   brush.pen.global_alpha = 1
 }
 
@@ -111,7 +112,7 @@ fn paint_door(brush: Brush, drum: Drum) {
   }
 
   // The water starts level with the middle of the door.
-  brim = (1.0 - drum.liters / full_liters).asin()
+  brim = (1.0 - drum.liters / drum.load.liters).asin()
   brush.pen.begin_path()
   brush.pen.arc(0, y, glass, brim, pi - brim)
   brush.fill("#4db8f08c")

@@ -41,7 +41,7 @@ pub fn paint(brush: Brush, run: Run, ghost: Pose?, seconds: F64) {
       :piece(piece) => furniture.paint(brush, piece, has_post(run, piece))
       :post(index) => wiring.paint_post(brush, run, index, height_under_post(run, index))
       :spray => effects.paint_spray(brush, run)
-      :ghost(pose) => machine.paint_ghost(brush, pose)
+      :ghost(pose) => machine.paint_ghost(brush, pose, run.load())
       :washer => machine.paint(brush, run.washer, is_wincing: is_wincing(run))
     }
   }

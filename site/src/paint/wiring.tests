@@ -1,8 +1,9 @@
 import ../rules/drum { Dial }
 import ../rules/level { Level }
+import ../rules/load { Load }
 
 test "an iron's outlet counts down to when it's free, and then to when it isn't" {
-  var run = Run(Level.ironing_day.course())
+  var run = Run(Level.ironing_day.course(), :everyday)
   expect label(run, 0) is none and label(run, 3) is none and label(run, 4) == "In use"
   expect label(run, 1) == "Free in 5 s"
   while run.elapsed_ms < 6500 { run.tick(Dial {}) }
@@ -10,14 +11,14 @@ test "an iron's outlet counts down to when it's free, and then to when it isn't"
 }
 
 test "only the outlet that a plug change would take invites the plug" {
-  var run = Run(Level.quick_wash.course())
+  var run = Run(Level.quick_wash.course(), :everyday)
   while run.slack() > 0.1 { run.tick(Dial { speed: 225.0 }) }
   invited = [0, 1, 2, 3].filter(index => label(run, index) == "Plug in here")
   expect run.change_plug() and invited == [run.cord.plug]
 }
 
 test "a gallop against the cord doesn't stretch the one that's drawn" {
-  var run = Run(Level.quick_wash.course())
+  var run = Run(Level.quick_wash.course(), each(Load.all))
   while run.elapsed_ms < 10_000 {
     run.tick(Dial { speed: 250.0 })
     expect (machine.socket(run.washer) - Point(run.cord.anchor(), post_height)).length() < 3.001

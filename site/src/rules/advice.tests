@@ -9,7 +9,7 @@ import ./washer { Pose, pace_at }
 fn advice_after(ms: Int, speed: F64, x: F64, y: F64, degrees: F64, outlets: Size = 4) -> Advice {
   course = Level.quick_wash.course()
   start = Pose { at: Vector(x, y), heading: degrees.to_radians() }
-  var run = Run(Course { ..course, start, outlets: course.outlets[..outlets] })
+  var run = Run(Course { ..course, start, outlets: course.outlets[..outlets] }, :everyday)
   while run.elapsed_ms < ms { run.tick(Dial { speed }) }
   Advice.on(run, Dial { speed })
 }
@@ -24,7 +24,7 @@ test "at the end of the cord, it says to move the plug only if that would help" 
 fn advice_among(others: [(F64, Appliance?)], ms: Int = 4996) -> Advice {
   course = Level.quick_wash.course()
   row = others.map(((x, neighbor)) => Outlet { at: Vector(x, 2.3), neighbor })
-  var run = Run(Course { ..course, outlets: course.outlets[..1] + row })
+  var run = Run(Course { ..course, outlets: course.outlets[..1] + row }, :everyday)
   while run.elapsed_ms < ms { run.tick(Dial { speed: 230.0 }) }
   Advice.on(run, Dial { speed: 230.0 })
 }
@@ -50,7 +50,7 @@ test "it tells of a wall or a mat, and otherwise of the gait" {
 
 // A machine that has whirled on the spot until this much water has gone.
 fn lightened_by(liters: F64) -> Run {
-  var run = Run(Level.quick_wash.course())
+  var run = Run(Level.quick_wash.course(), :everyday)
   while run.liters_spun_out() < liters { run.tick(Dial { speed: 380.0 }) }
   run
 }
@@ -68,7 +68,7 @@ test "all round the knob, it says that the machine walks or stands only when it 
   (run, spin) = (lightened_by(each(0.0, 4.0, 8.0)), each(Spin.all))
   for rpm in 0..=380 by 4 {
     // The drum passes through every slower gait on its way up.
-    meters = pace_at(F64(rpm), spin, :tile, run.washer.drum.liters, run_up: 250).meters
+    meters = pace_at(F64(rpm), spin, :tile, run.load(), run.washer.drum.liters, run_up: 250).meters
     is_true = match Advice.on(run, Dial { speed: F64(rpm), spin }) {
       :about(:idle) | :about(:whirl) => meters.abs() < 0.01
       :about(:creep) => meters * spin.sign > 0.05
@@ -99,12 +99,12 @@ test "at those speeds, a mat, a puddle, the cord and the coins still come first"
 
   course = Level.burst_pipe.course()
   start = Pose { at: course.floor.patches[0].area.center, heading: 0.0 }
-  var run = Run(Course { ..course, start, outlets: course.outlets[2..] })
+  var run = Run(Course { ..course, start, outlets: course.outlets[2..] }, :everyday)
   expect Advice.on(run, Dial { speed }) == :in_puddle
   while run.elapsed_ms < 280_000 { run.tick(Dial {}) }
   expect Advice.on(run, Dial { speed }) == :hurry
 
-  run = Run(Level.quick_wash.course())
+  run = Run(Level.quick_wash.course(), :everyday)
   while run.tugged_ms is none { run.tick(Dial { speed: 230.0 }) }
   expect Advice.on(run, Dial { speed: speed * run.washer.drum.tuning() }) == :move_plug
 }

@@ -6,7 +6,7 @@ import ./vector { Vector }
 // Drives like a careful player with the arrow keys, who looks ten times a second, and who can't
 // turn the dial any faster than the keys do.
 fn drive(level: Level) -> Run {
-  var run = Run(level.course()), dial = Dial {}
+  var run = Run(level.course(), :everyday), dial = Dial {}
   for (x, y) in route(level) {
     goal = Vector(x, y)
     while run.washer.pose.at.distance_to(goal) > 0.55 and not run.is_over() {
@@ -59,7 +59,7 @@ expect [10_000, 10_004, 15_000, 15_004].map(time => Level.quick_wash.stars(time)
 expect Level.quick_wash.next() == :delicates and Level.saturday_rush.next() is none
 
 test "every race starts with the plug in the nearest free outlet" {
-  expect Run(each(Level.all).course()).next_outlet() is none
+  expect Run(each(Level.all).course(), :everyday).next_outlet() is none
 }
 
 // These figures were taken before there was any other load.

@@ -7,7 +7,7 @@ import ./vector { Vector }
 // A gallop to a line that's two meters from the left wall, after standing for some ticks.
 fn dash(delay: Int, until_ms: Int = 60_000) -> Run {
   finish = Area.box(Vector(3.0, 2.0), 2.0, 4.0)
-  var run = Run(Course { ..Level.quick_wash.course(), finish })
+  var run = Run(Course { ..Level.quick_wash.course(), finish }, :everyday)
   for _ in 0..delay { run.tick(Dial {}) }
   while not run.is_over() and run.elapsed_ms < until_ms { run.tick(Dial { speed: 225.0 }) }
   run

@@ -3,9 +3,10 @@ import math { pi }
 import ./area { Area }
 import ./cord { Cord, is_nearest_free }
 import ./course { Course }
-import ./drum { Dial, full_liters }
+import ./drum { Dial }
 import ./floor { Floor, Patch }
 import ./foot { obeys_grip }
+import ./load { Load }
 import ./trail { Trail, snapshot_ms }
 import ./vector { Vector }
 import ./washer { Washer, tick_ms, tick_seconds }
@@ -45,9 +46,14 @@ pub type Run {
   claim identical(@cord.outlets, @course.outlets)
   claim every pub method { identical(@course, old @course) }
 
+  // A run keeps one load from start to end.
+  claim every pub method { @washer.drum.load == old @washer.drum.load }
+
   // The floor has one patch more than the course's for each whole liter that has spun out.
-  claim drum.is_in_range(@washer.drum) and 0 <= @liters_spilled <= 8
-  claim F64(@liters_spilled) <= full_liters - @washer.drum.liters < F64(@liters_spilled + 1)
+  claim drum.is_in_range(@washer.drum) and 0 <= @liters_spilled <= 16
+  claim F64(@liters_spilled)
+    <= @washer.drum.load.liters - @washer.drum.liters
+    < F64(@liters_spilled + 1)
   claim @floor.patches.size == @course.floor.patches.size + @liters_spilled
 
   // No water goes through a wall.
@@ -69,13 +75,16 @@ pub type Run {
       and @replugged_ms == old @replugged_ms
   }
 
-pub fn Run.new(course: Course) -> Run {
+pub fn Run.new(course: Course, load: Load) -> Run {
   claim identical(result.course, course) and identical(result.floor, course.floor)
   claim identical(result.washer.pose, course.start) and result.elapsed_ms == 0
+  claim result.load() == load and result.washer.drum.liters == load.liters
 
-  washer = Washer(course.start)
+  washer = Washer(course.start, load)
   Run { course, floor: course.floor, washer, cord: Cord(course.outlets), trail: Trail(washer) }
 }
+
+pub fn Run.load(self) -> Load { @washer.drum.load }
 
 pub fn Run.has_arrived(self) -> Bool { @course.finish.has(@washer.pose.at) }
 

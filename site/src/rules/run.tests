@@ -7,19 +7,24 @@ import ./room { Piece, Room }
 import ./washer { Pose }
 
 // A hall with outlets 4 meters apart, and a finish that only the second can reach.
-fn hall(pieces: List<Piece> = [], degrees: F64 = 0.0) -> Run {
-  Run(Course {
-    room: Room { size: Vector(9.0, 4.0), pieces },
-    floor: Floor {},
-    outlets: [Outlet { at: Vector(1.0, 2.0) }, Outlet { at: Vector(5.0, 2.0) }],
-    start: Pose { at: Vector(1.0, 1.0), heading: degrees.to_radians() },
-    finish: Area.box(Vector(8.0, 2.0), 2.0, 4.0),
-  })
+fn hall(pieces: List<Piece> = [], degrees: F64 = 0.0, load: Load = :everyday) -> Run {
+  Run(
+    Course {
+      room: Room { size: Vector(9.0, 4.0), pieces },
+      floor: Floor {},
+      outlets: [Outlet { at: Vector(1.0, 2.0) }, Outlet { at: Vector(5.0, 2.0) }],
+      start: Pose { at: Vector(1.0, 1.0), heading: degrees.to_radians() },
+      finish: Area.box(Vector(8.0, 2.0), 2.0, 4.0),
+    },
+    load,
+  )
 }
 
 fn Run.hold(edit self, gait: Gait, ms: Int, spin: Spin = :clockwise) {
+  var dial = Dial { spin }
   for _ in 0..ms / tick_ms {
-    @tick(Dial { speed: @washer.drum.best_speed_for(gait), spin })
+    dial.turn_to(@washer.drum.best_speed_for(gait))
+    @tick(dial)
   }
 }
 
@@ -49,7 +54,7 @@ test "a plug change cuts the power for a moment, and one that moves nothing does
 }
 
 test "no knock, tug or spill disturbs the drum" {
-  var run = hall(degrees: -40.0), alone = Drum {}
+  var run = hall(degrees: -40.0), alone = Drum(:everyday)
   for _ in 0..2500 {
     run.tick(Dial { speed: 240.0 })
     alone.turn(Dial { speed: 240.0 }, true, 0.004)
@@ -80,13 +85,17 @@ test "a wall, or the end of the cord, turns back a quarter of the speed toward i
     (Vector(0.401, 2.0), Vector(-1.0, 0.5), Vector(0.25, 0.5)),
     (Vector(3.999, 2.0), Vector(1.0, 0.5), Vector(-0.25, 0.5)),
   )
-  var run = Run { ..hall(), washer: Washer { ..Washer(Pose { at, heading: 0.0 }), velocity } }
+  var run = Run {
+    ..hall(),
+    washer: Washer { ..Washer(Pose { at, heading: 0.0 }, :everyday), velocity },
+  }
+
   run.rebound()
   expect run.washer.velocity.distance_to(after) < 0.01
 }
 
 test "the run is over just as the middle of the machine crosses the line" {
-  var run = Run(Course { ..hall().course, finish: Area.box(Vector(3.0, 2.0), 2.0, 4.0) })
+  var run = Run(Course { ..hall().course, finish: Area.box(Vector(3.0, 2.0), 2.0, 4.0) }, :everyday)
   for _ in 0..500 {
     run.hold(:gallop, tick_ms)
     expect run.is_over() == (run.washer.pose.at.x >= 2.0)
@@ -113,10 +122,11 @@ test "each liter that spins out becomes a puddle behind the machine" {
 }
 
 test "there's a puddle for every whole liter, each where the machine's back then was" {
-  var run = hall(), backs = List<Vector>()
+  (load, full) = each((Load.everyday, 8), (Load.towels, 16), (Load.duvet, 10))
+  var run = hall(load: load), backs = List<Vector>()
   while run.washer.drum.liters > 0.5 {
     run.hold(:pivot, tick_ms)
-    if run.washer.drum.liters <= F64(7 - backs.size) {
+    if run.washer.drum.liters <= F64(full - 1 - backs.size) {
       pose = run.washer.pose
       backs.push(pose.at - Vector(pose.heading.cos(), pose.heading.sin()) * 0.75)
     }
@@ -124,7 +134,7 @@ test "there's a puddle for every whole liter, each where the machine's back then
     expect run.floor.patches.size == backs.size
   }
 
-  expect backs.size == 7
+  expect backs.size == full - 1
   for i, patch in run.floor.patches {
     expect patch.surface == :puddle and patch.area.center.distance_to(backs[i]) < 1e-9
     expect patch.area.has(backs[i] + Vector(0.23, 0.0))
@@ -139,10 +149,11 @@ test "a liter that spins out with the machine's back to a wall wets the floor th
   expect run.floor.surface_at(Vector(0.1, 1.0)) == :puddle
 }
 
-test "by the time that the gauge shows no water, all eight liters are on the floor" {
-  var run = hall()
+test "by the time that the gauge shows no water, every liter is on the floor" {
+  (load, full) = each((Load.everyday, 8), (Load.towels, 16), (Load.duvet, 10))
+  var run = hall(load: load)
   while run.washer.drum.liters.to_fixed(1) != "0.0" { run.tick(Dial { speed: 380.0 }) }
-  expect run.floor.patches.size == 8
+  expect run.floor.patches.size == full
 }
 
 // It's here because only this module can put the spills where it likes.
@@ -177,7 +188,7 @@ test "a run's trail replays where the machine was at each tenth of a second" {
 }
 
 test "once the drum has stopped, every foot takes hold again" {
-  var run = hall()
+  var run = hall(load: each(Load.all))
   run.hold(:gallop, 1500)
   for _ in 0..400 { run.tick(Dial {}) }
   expect run.washer.feet.all(foot => not foot.is_sliding) and run.washer.velocity.length() < 1e-6
@@ -185,8 +196,11 @@ test "once the drum has stopped, every foot takes hold again" {
 
 type Whim = walk(Gait, Spin) | jerk(Gait, Spin) | replug
 
-test "however it's driven, the machine stays on its feet and at a walking pace" (whims: [Whim; 8]) {
-  var run = hall(pieces: [Piece { kind: :basket, at: Vector(2.0, 1.2) }])
+test "however it's driven, the machine stays on its feet and at a walking pace" (
+  whims: [Whim; 8],
+  load: Load,
+) {
+  var run = hall(pieces: [Piece { kind: :basket, at: Vector(2.0, 1.2) }], load: load)
   for whim in whims {
     match whim {
       :walk(gait, spin) => run.hold(gait, 1000, spin: spin)

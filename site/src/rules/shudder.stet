@@ -31,7 +31,7 @@ pub fn Shudder.of(drum: Drum) -> Shudder {
     lift: height * min(0.9 * creep + 0.9 * pivot + 1.25 * gallop + 0.1 * whirl, 1.25),
     rear: side * spin * 0.25 * gallop,
     lean: side * (0.3 * pivot + 0.1 * whirl),
-    throw: swing * (0.95 * creep * spin + 1.5 * gallop),
-    twist: swing * spin * (3.1 * pivot + 0.2 * gallop),
+    throw: swing * (0.95 * creep * spin + 1.5 * gallop) * drum.load.shake,
+    twist: swing * spin * (3.1 * pivot + 0.2 * gallop * drum.load.veer) * drum.load.shake,
   }
 }

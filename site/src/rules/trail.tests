@@ -1,5 +1,5 @@
 fn washer_at(x: F64, degrees: F64 = 0.0) -> Washer {
-  Washer(Pose { at: Vector(x, 1.0), heading: degrees.to_radians() })
+  Washer(Pose { at: Vector(x, 1.0), heading: degrees.to_radians() }, :everyday)
 }
 
 test "each foot leaves a print where it stands, but not for a tiny step" {

@@ -2,6 +2,7 @@
 import ./drum { Drum }
 import ./floor { Floor }
 import ./foot { Foot, Strain, obeys_grip }
+import ./load { Load }
 import ./shudder { Shudder }
 import ./vector { Vector }
 
@@ -12,7 +13,7 @@ pub const tick_seconds = F64(tick_ms) / 1000.0
 pub const radius = 0.4
 
 const gravity = 9.8
-const empty_kilograms = 50.0
+const empty_kilograms = 38.0
 
 // The square of how far the machine's mass is from its center, on average.
 const spread = 0.06
@@ -39,26 +40,27 @@ pub fn Pose.place(self, point: Vector) -> Vector { @at + point.rotated(@heading)
 pub data Washer {
   pose: Pose,
   feet: [Foot; 4],
+  drum: Drum,
   velocity: Vector = Vector {},
   turning: F64 = 0.0,  // In radians a second.
-  drum: Drum = Drum {},
 
   // What the lump had lent the cabinet at the last tick.
   lent_velocity: Vector = Vector {},
   lent_turning: F64 = 0.0,
 }
 
-pub fn Washer.new(pose: Pose) -> Washer {
+pub fn Washer.new(pose: Pose, load: Load) -> Washer {
   [a, b, c, d] = legs
   feet = [Foot(pose.place(a)), Foot(pose.place(b)), Foot(pose.place(c)), Foot(pose.place(d))]
-  Washer { pose, feet }
+  Washer { pose, feet, drum: Drum(load) }
 }
 
-fn Washer.kilograms(self) -> F64 { empty_kilograms + @drum.liters }
+fn Washer.kilograms(self) -> F64 { empty_kilograms + @drum.load.dry_kilograms + @drum.liters }
 
 // The machine loses a kilogram for each liter that spins out.
 pub proof fn lightens(wet: Washer, drier: Washer) {
-  require 0.0 <= drier.drum.liters <= wet.drum.liters <= 8.0
+  require drier.drum.load == wet.drum.load
+  require 0.0 <= drier.drum.liters <= wet.drum.liters <= wet.drum.load.liters
 
   spec liters_lost = wet.drum.liters - drier.drum.liters
   claim (wet.kilograms() - drier.kilograms() - liters_lost).abs() <= 1e-9

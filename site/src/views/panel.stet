@@ -3,7 +3,7 @@ import icons { Icon }
 import widgets/shortcuts { KeyCaps }
 import ../game
 import ../rules/cord
-import ../rules/drum { Spin, full_liters }
+import ../rules/drum { Spin }
 import ../words
 import ./speed_dial { SpeedDial }
 
@@ -29,7 +29,7 @@ pub view Panel() {
       <PlugButton/>
     </div>
     <div class="gauges">
-      <Gauge name="Water" unit="L" amount={@liters} full={full_liters} color="#3aa5e0"/>
+      <Gauge name="Water" unit="L" amount={@liters} full={game.run.load().liters} color="#3aa5e0"/>
       <Gauge name="Cord left" unit="m" amount={@slack} full={cord.length} color="#ff8a2a"/>
     </div>
   </section>
