@@ -1,6 +1,7 @@
 import ./course { Course }
 import ./drum { Spin }
 import ./level { Level }
+import ./load { Load }
 import ./outlet { Appliance, Outlet }
 import ./vector { Vector }
 import ./washer { Pose, pace_at }
@@ -48,10 +49,12 @@ test "it tells of a wall or a mat, and otherwise of the gait" {
   expect advice_after(1000, 140.0, 1.0, 2.0, 0.0) == :about(:pivot)
 }
 
-// A machine that has whirled on the spot until this much water has gone.
-fn lightened_by(liters: F64) -> Run {
-  var run = Run(Level.quick_wash.course(), :everyday)
+// A machine that has spun at top speed until this much water has gone. With nearly dry towels or a
+// duvet that's a gallop, so it then rests until the coach has no more to say about the cord.
+fn lightened_by(liters: F64, load: Load = :everyday) -> Run {
+  var run = Run(Level.quick_wash.course(), load)
   while run.liters_spun_out() < liters { run.tick(Dial { speed: 380.0 }) }
+  while run.is_recent(run.tugged_ms, linger_ms) { run.tick(Dial {}) }
   run
 }
 
@@ -65,7 +68,9 @@ test "it warns when the gallop is about to slip out from under the dial" {
 
 test "all round the knob, it says that the machine walks or stands only when it does" {
   set_time_limit(120s)
-  (run, spin) = (lightened_by(each(0.0, 4.0, 8.0)), each(Spin.all))
+  load = each(Load.all)
+  (run, spin) = (lightened_by(load.liters * each(0.0, 0.5, 1.0), load: load), each(Spin.all))
+  expect Advice.on(run, Dial {}) == :about(:idle)
   for rpm in 0..=380 by 4 {
     // The drum passes through every slower gait on its way up.
     meters = pace_at(F64(rpm), spin, :tile, run.load(), run.washer.drum.liters, run_up: 250).meters
@@ -91,6 +96,19 @@ test "it's barely budging from 40 to 55 rpm, and nearly too fast from 270 to 290
   advice = speeds.map(speed => Advice.on(run, Dial { speed, spin }))
   expect advice[..4] == [:about(:idle), :barely_budging, :barely_budging, :about(:creep)]
   expect advice[4..] == [:about(:gallop), :nearly_too_fast, :nearly_too_fast, :about(:whirl)]
+}
+
+test "towels are barely budging up to 60 rpm and the duvet up to 55, until they dry" {
+  // Drying out raises each figure by √2.
+  (load, liters, speeds) = each(
+    (Load.towels, 0.0, [39.99, 40.0, 59.99, 60.0]),
+    (Load.towels, 16.0, [56.5, 56.6, 84.8, 84.9]),
+    (Load.duvet, 0.0, [39.99, 40.0, 54.99, 55.0]),
+    (Load.duvet, 10.0, [56.5, 56.6, 77.7, 77.8]),
+  )
+  run = lightened_by(liters, load: load)
+  expect speeds.map(speed => Advice.on(run, Dial { speed }))
+    == [:about(:idle), :barely_budging, :barely_budging, :about(:creep)]
 }
 
 test "at those speeds, a mat, a puddle, the cord and the coins still come first" {
