@@ -1,7 +1,7 @@
 // The state of the game, and everything that the player can do to it.
 import storage
 import ./rules/drum { Dial, Spin }
-import ./rules/level { Level }
+import ./rules/race { Race }
 import ./rules/records { Outcome, Records, Walk }
 import ./rules/run { Run }
 import ./rules/washer { tick_ms, tick_seconds }
@@ -15,10 +15,12 @@ const tap_rpm = 10.0
 // A hidden tab gets no frames, so a longer gap than this counts as this.
 const longest_frame_ms = 120.0
 
+const first_race = Race { level: :quick_wash, load: :everyday }
+
 pub type Phase = ready | running | paused | over
 
-pub var level = Level.quick_wash
-pub var run = Run(Level.quick_wash.course(), :everyday)
+pub var race = first_race
+pub var run = Run(first_race.level.course(), first_race.load)
 pub var phase = Phase.ready
 pub var dial = Dial {}
 pub var outcome: Outcome? = none
@@ -35,13 +37,13 @@ var presses: List<Press> = []
 // `:unsent` outlasts a crash. Until a run ends, the records that an older page left stand in.
 live older = storage.slot("records", Records(), from_text: Records.read)
 live saved = storage.slot("records", @older.value, from_text: Records.read, area: :unsent)
-pub live best: Walk? = @saved.value.best.get(@level.name)
+pub live best: Walk? = @saved.value.of(@race)
 
-pub fn best_ms(level: Level) -> Int? { @saved.value.best.get(level.name)?.time_ms }
+pub fn best_ms(race: Race) -> Int? { @saved.value.of(race)?.time_ms }
 
-pub fn open(level: Level) {
-  @level = level
-  @run = Run(level.course(), :everyday)
+pub fn open(race: Race) {
+  @race = race
+  @run = Run(race.level.course(), race.load)
   @phase = :ready
   @dial = Dial {}
   @outcome = none
@@ -52,7 +54,7 @@ pub fn open(level: Level) {
   for edit press in @presses { press.owed_rpm = 0.0 }
 }
 
-pub fn restart() { open(@level) }
+pub fn restart() { open(@race) }
 
 // Starts the race, or carries on with one that's paused.
 pub fn start() {
@@ -129,8 +131,8 @@ fn follow_throttle() {
 }
 
 fn finish() {
-  (name, ended) = (@level.name, @run)
-  announce(@saved.change(it => it.conclude(name, ended)))
+  (level, ended) = (@race.level, @run)
+  announce(@saved.change(it => it.conclude(level, ended)))
   @phase = :over
 }
 

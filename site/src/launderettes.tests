@@ -84,8 +84,14 @@ test "a finish is set beside its own launderette's best, and replaces that recor
   prints = sample(run.trail.prints)
   expect plan_colors(tab, "This run", run.course.room.size, prints.map(print => print.at()))
     == prints.map(print => "{colors.of_gait(print.gait)}")
-  onward = ["On to Delicates", "On to Burst Pipe", "On to Ironing Day", "On to Saturday Rush"]
-  expect tab.texts(css("dialog .primary")).first() == onward.get(Int(level))
+  onward = [
+    "On to Delicates",
+    "On to Burst Pipe",
+    "On to Ironing Day",
+    "On to Saturday Rush",
+    "On to Towels",
+  ]
+  expect tab.texts(css("dialog .primary")) == [onward[Int(level)]]
 
   saved.best[level.name] = Walk {
     time_ms,

@@ -1,7 +1,7 @@
 // How gaits and figures are put to the player.
 import ./rules/advice { Advice }
 import ./rules/gait { Gait }
-import ./rules/level { Level }
+import ./rules/race { Race }
 import ./rules/records { Walk }
 
 pub table gait_name(gait: Gait) -> Str {
@@ -54,10 +54,10 @@ pub fn verdict(time_ms: Int, earlier_ms: Int?) -> Text {
   if time_ms < earlier { "A new best, by {gap} s!" } else { "{gap} s behind your best" }
 }
 
-pub fn next_goal(level: Level, time_ms: Int, earlier_ms: Int?) -> Text {
-  match level.stars(time_ms) {
-    1 => "Finish in {clock(level.two_star_ms())} for two stars."
-    2 => "Finish in {clock(level.par_ms)} for three stars."
+pub fn next_goal(race: Race, time_ms: Int, earlier_ms: Int?) -> Text {
+  match race.stars(time_ms) {
+    1 => "Finish in {clock(race.two_star_ms())} for two stars."
+    2 => "Finish in {clock(race.par_ms())} for three stars."
     3 if earlier_ms is some(earlier) and earlier < time_ms => "Three stars. Now catch your ghost."
     else => "That's as fine a walk as any appliance has taken."
   }
@@ -70,9 +70,13 @@ pub fn tally(walk: Walk) -> Text {
 }
 
 expect verdict(9000, 9000) == "A dead heat with your best"
-expect next_goal(:quick_wash, 20_000, none) == "Finish in 15.00 for two stars."
-expect next_goal(:quick_wash, 15_000, none) == "Finish in 10.00 for three stars."
-expect next_goal(:quick_wash, 12_000, 8460) == "Finish in 10.00 for three stars."
-expect next_goal(:quick_wash, 9370, 8460) == "Three stars. Now catch your ghost."
-expect next_goal(:quick_wash, 8460, 8460) == "That's as fine a walk as any appliance has taken."
 expect [0, 8050, 59_990, 68_250].map(clock) == ["0.00", "8.05", "59.99", "1:08.25"]
+
+test "the next goal is the next star, and then the ghost" {
+  race = Race { level: :quick_wash, load: :everyday }
+  expect next_goal(race, 20_000, none) == "Finish in 15.00 for two stars."
+  expect next_goal(race, 15_000, none) == "Finish in 10.00 for three stars."
+  expect next_goal(race, 12_000, 8460) == "Finish in 10.00 for three stars."
+  expect next_goal(race, 9370, 8460) == "Three stars. Now catch your ghost."
+  expect next_goal(race, 8460, 8460) == "That's as fine a walk as any appliance has taken."
+}

@@ -1,12 +1,14 @@
 import ./driver { route, steer }
 import ./drum { Dial }
+import ./load { Load }
+import ./race { Race }
 import ./run { Run }
 import ./vector { Vector }
 
 // Drives like a careful player with the arrow keys, who looks ten times a second, and who can't
 // turn the dial any faster than the keys do.
-fn drive(level: Level) -> Run {
-  var run = Run(level.course(), :everyday), dial = Dial {}
+fn drive(level: Level, load: Load) -> Run {
+  var run = Run(level.course(), load), dial = Dial {}
   for (x, y) in route(level) {
     goal = Vector(x, y)
     while run.washer.pose.at.distance_to(goal) > 0.55 and not run.is_over() {
@@ -19,10 +21,10 @@ fn drive(level: Level) -> Run {
   run
 }
 
-test "every launderette can be crossed in time for three stars" {
-  level = each(Level.all)
-  run = drive(level)
-  expect run.has_arrived() and level.stars(run.elapsed_ms) == 3
+test "every launderette can be crossed in time for three stars, with every load" {
+  (level, load) = (each(Level.all), each(Load.all))
+  run = drive(level, load)
+  expect run.has_arrived() and Race { level, load }.stars(run.elapsed_ms) == 3
 }
 
 test "each launderette has a room of its own" {
@@ -55,7 +57,6 @@ test "no mat is laid over a puddle" {
   }
 }
 
-expect [10_000, 10_004, 15_000, 15_004].map(time => Level.quick_wash.stars(time)) == [3, 2, 2, 1]
 expect Level.quick_wash.next() == :delicates and Level.saturday_rush.next() is none
 
 test "every race starts with the plug in the nearest free outlet" {
@@ -71,7 +72,7 @@ test "Everyday walks as it always has" {
     (Level.ironing_day, 27_300, 309, Vector(1.418945408, 4.610862532), 2.478540511),
     (Level.saturday_rush, 31_600, 420, Vector(8.589661291, 6.844838923), 1.764698285),
   )
-  run = drive(level)
+  run = drive(level, :everyday)
   expect (run.elapsed_ms, run.trail.prints.size) == (time_ms, prints)
   expect run.washer.pose.at.distance_to(at) < 1e-9 and run.washer.drum.liters.is_near(liters, 1e-9)
 }

@@ -7,3 +7,5 @@ pub table Load | title: Str | dry_kilograms: F64 | liters: F64 | shedding: F64 |
   towels   | "Towels"   | 16.0 | 16.0 | 2.0 | 0.7 | 1.0
   duvet    | "Duvet"    | 10.0 | 10.0 | 0.5 | 1.0 | 4.0
 }
+
+pub fn Load.next(self) -> Load? { Load.all.get(Int(self) + 1) }

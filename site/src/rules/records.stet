@@ -1,5 +1,7 @@
-// The best walk across each launderette.
+// The best walk in each race.
 import json { Json }
+import ./level { Level }
+import ./race { Race }
 import ./run { Run }
 import ./trail { Trail, snapshot_ms }
 import ./washer { Pose }
@@ -26,9 +28,9 @@ pub fn Walk.pose_at(self, time_ms: Int) -> Pose? {
   @trail.pose_at(last_stretch + (time_ms - last_stretch) * snapshot_ms / (@time_ms - last_stretch))
 }
 
-// The keys are the levels' names.
+// The keys are the races' own.
 pub type Records { pub readonly best: Map<Text, Walk> = Map() }
-  // No record is ever lost or made slower, in any launderette.
+  // No record is ever lost or made slower, in any race.
   claim every method {
     every name, before in old @best {
       @best.get(name) is some(now) and now.time_ms <= before.time_ms
@@ -38,6 +40,8 @@ pub type Records { pub readonly best: Map<Text, Walk> = Map() }
 pub Records is Json { is_saved = true }
 
 pub fn Records.new() -> Records { Records {} }
+
+pub fn Records.of(self, race: Race) -> read Walk? { @best.get(race.key()) }
 
 data Unread is Json { best: Map<Text, json.RawJson> = Map(), rest: json.Unknown }
 
@@ -53,39 +57,43 @@ pub fn Records.read(text: Str) -> Records? {
 // `earlier` is the walk that was best before this one.
 pub data Outcome { walk: Walk, has_arrived: Bool, earlier: Walk? }
 
-pub fn Records.conclude(edit self, level: Str, run: Run) -> Outcome {
-  claim identical(result.earlier, (old @best).get(level))
+// The load is taken from the run, so that no caller can enter it under another.
+pub fn Records.conclude(edit self, level: Level, run: Run) -> Outcome {
+  spec own = Race { level, load: run.load() }
+  claim identical(result.earlier, (old self).of(own))
   claim result.has_arrived == run.has_arrived()
   claim identical(result.walk.trail, run.trail) and result.walk.plug_changes == run.plug_changes
   claim result.walk.time_ms <= run.elapsed_ms < result.walk.time_ms + 10
   claim if run.has_arrived()
       and not (result.earlier is some(best) and best.time_ms <= result.walk.time_ms) {
-    identical(@best.get(level), some(result.walk))
+    identical(@of(own), some(result.walk))
   } else {
     identical(self, old self)
   }
 
-  // A run in one launderette neither sets nor changes the record of another.
+  // A run neither sets nor changes the record of another launderette or another load.
+  claim every other: Race { other == own or identical(@of(other), (old self).of(other)) }
   claim every other: Text {
-    other == level or identical(@best.get(other), (old @best).get(other))
+    other == own.key() or identical(@best.get(other), (old @best).get(other))
   }
 
+  key = Race { level, load: run.load() }.key()
   (walk, has_arrived) = (Walk.of(run), run.has_arrived())
-  earlier: Walk? = if has_arrived { @enter(level, walk) } else { copy @best.get(level) }
+  earlier: Walk? = if has_arrived { @enter(key, walk) } else { copy @best.get(key) }
   Outcome { walk, has_arrived, earlier }
 }
 
 // Keeps a walk if it's the fastest yet, and returns the one that was best before it.
-fn Records.enter(edit self, level: Str, walk: Walk) -> Walk? {
-  claim identical(result, (old @best).get(level))
+fn Records.enter(edit self, key: Str, walk: Walk) -> Walk? {
+  claim identical(result, (old @best).get(key))
   claim if result is some(earlier) and earlier.time_ms <= walk.time_ms {
     identical(self, old self)
   } else {
-    identical(@best.get(level), some(walk))
+    identical(@best.get(key), some(walk))
   }
 
-  earlier: Walk? = copy @best.get(level)
-  if not (earlier is some(best) and best.time_ms <= walk.time_ms) { @best[level] = walk }
+  earlier: Walk? = copy @best.get(key)
+  if not (earlier is some(best) and best.time_ms <= walk.time_ms) { @best[key] = walk }
   earlier
 }
 

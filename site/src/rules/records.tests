@@ -1,13 +1,13 @@
 import ./area { Area }
 import ./course { Course }
 import ./drum { Dial }
-import ./level { Level }
+import ./load { Load }
 import ./vector { Vector }
 
 // A gallop to a line that's two meters from the left wall, after standing for some ticks.
-fn dash(delay: Int, until_ms: Int = 60_000) -> Run {
+fn dash(delay: Int, until_ms: Int = 60_000, load: Load = :everyday) -> Run {
   finish = Area.box(Vector(3.0, 2.0), 2.0, 4.0)
-  var run = Run(Course { ..Level.quick_wash.course(), finish }, :everyday)
+  var run = Run(Course { ..Level.quick_wash.course(), finish }, load)
   for _ in 0..delay { run.tick(Dial {}) }
   while not run.is_over() and run.elapsed_ms < until_ms { run.tick(Dial { speed: 225.0 }) }
   run
@@ -37,9 +37,25 @@ test "the ghost glides to the line, and neither jumps there nor gets there early
 
 test "records read back as they were saved, even with fields that a later page has added" {
   var records = Records()
-  for delay, level in Level.all { _ = records.conclude(level.name, dash(delay)) }
+  for delay, level in Level.all { _ = records.conclude(level, dash(delay)) }
   text = json.encode(records)
   name = each(`"best"`, `"time_ms"`, `"gait"`)
   expect records.best.size == 5 and Records.read(text) == records
   expect Records.read(text.replace(name, `"later":1,` + name)) == records
+}
+
+test "a run is set beside its own load's record, and replaces no other" {
+  var records = Records()
+  for load in Load.all {
+    expect records.conclude(:delicates, dash(500, load: load)).earlier is none
+  }
+
+  load = each(Load.all)
+  expect records.conclude(:delicates, dash(0, load: load)).earlier == Walk.of(dash(500, load: load))
+  for other in Load.all {
+    expect records.of(Race { level: :delicates, load: other })
+      == Walk.of(dash(if other == load { 0 } else { 500 }, load: other))
+  }
+
+  expect records.best.size == 3 and Records.read(json.encode(records)) == records
 }

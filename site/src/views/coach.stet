@@ -22,8 +22,8 @@ pub view Coach() {
 
 view Welcome() {
   <div class="notice">
-    <h2>{game.level.title}</h2>
-    <p>{game.level.blurb}</p>
+    <h2>{game.race.level.title}</h2>
+    <p>{game.race.level.blurb}</p>
     <p class="call">
       "Turn the knob to start"
       <span class="wide-only">", or hold " <KeyCaps keys="up"/></span>

@@ -36,8 +36,9 @@ pub view Finish(outcome: Outcome) {
     </ul>
     <footer>
       <button on.click={game.restart()}>"Run it again"</button>
-      if game.level.next() is some(next) {
-        <button class="primary" on.click={game.open(next)}>"On to {next.title}"</button>
+      if game.race.next() is some(next) {
+        title = if next.load == game.race.load { next.level.title } else { next.load.title }
+        <button class="primary" on.click={game.open(next)}>"On to {title}"</button>
       }
     </footer>
   </dialog.AlertDialog>
@@ -48,9 +49,9 @@ view Verdict(outcome: Outcome) {
   <header tabindex="-1" autofocus>
     time_ms = outcome.walk.time_ms
     if outcome.has_arrived {
-      <Stars count={game.level.stars(time_ms)}/>
+      <Stars count={game.race.stars(time_ms)}/>
       <h2>{words.verdict(time_ms, outcome.earlier?.time_ms)}</h2>
-      <p>{words.next_goal(game.level, time_ms, outcome.earlier?.time_ms)}</p>
+      <p>{words.next_goal(game.race, time_ms, outcome.earlier?.time_ms)}</p>
     } else {
       <h2>"The coins ran out"</h2>
       <p>"They last five minutes, so this run doesn't count."</p>

@@ -15,8 +15,8 @@ pub view Panel() {
     <div class="display">
       <span role="timer" aria-label="Time">{words.clock(game.run.elapsed_ms)}</span>
       <div class="targets">
-        <span>"Best {game.best_ms(game.level).map(words.clock) else "–"} "</span>
-        <span data-tip="The time for three stars">"★★★ {words.clock(game.level.par_ms)}"</span>
+        <span>"Best {game.best_ms(game.race).map(words.clock) else "–"} "</span>
+        <span data-tip="The time for three stars">"★★★ {words.clock(game.race.par_ms())}"</span>
       </div>
     </div>
     <div class="dial">

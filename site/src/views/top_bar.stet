@@ -1,6 +1,7 @@
 import icons { Icon }
 import ../game
 import ../rules/level { Level }
+import ../rules/race { Race }
 import ../sound
 import ./help { Help }
 import ./stars { Stars }
@@ -17,9 +18,10 @@ pub view TopBar() {
     <h1>"The Walking Washer"</h1>
     <nav aria-label="Launderettes">
       for level in Level.all {
-        <button class="plain" aria-pressed={level == game.level} on.click={game.open(level)}>
+        race = Race { ..game.race, level }
+        <button class="plain" aria-pressed={race == game.race} on.click={game.open(race)}>
           <b>{level.title}</b>
-          <Stars count={game.best_ms(level).map(time => level.stars(time)) else 0}/>
+          <Stars count={game.best_ms(race).map(time => race.stars(time)) else 0}/>
         </button>
       }
     </nav>
