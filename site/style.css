@@ -33,8 +33,12 @@ kbd.shortcut kbd {
 
 dialog { border-radius: 20px; background: var(--cream); color: var(--ink) }
 
+@media (max-width: 760px) and (orientation: portrait), (max-height: 520px) {
+  main { gap: 6px; padding: 6px }
+}
+
 @media (max-width: 760px) and (orientation: portrait) {
-  main { grid-template: "top" auto "stage" minmax(0, 1fr) "panel" auto / minmax(0, 1fr); gap: 6px; padding: 6px }
+  main { grid-template: "top" auto "stage" minmax(0, 1fr) "panel" auto / minmax(0, 1fr) }
 }
 
 dialog footer button { height: 44px; padding-inline: 18px; border: 2px solid var(--ink); font-weight: 700 }

@@ -17,5 +17,5 @@ p { margin: 0 }
 @media (max-width: 760px), (max-height: 520px) {
   .notice { bottom: 6px; left: 6px; gap: 2px; max-width: 230px; padding: 8px 10px; font-size: 0.78rem }
   h2 { font-size: 1rem }
-  .advice { inset: 6px 6px auto; padding: 5px 10px; font-size: 0.78rem }
+  .advice { grid-area: advice; inset: 0; min-height: min-content; display: grid; place-items: center; width: auto; padding: 0 8px; border-radius: 10px; box-shadow: none; font-size: 0.75rem; line-height: 1.2 }
 }

@@ -1,4 +1,4 @@
-// The words that lie over the launderette.
+// The words that lie over the launderette, or above it on a phone.
 import widgets/shortcuts { KeyCaps }
 import ../game
 import ../rules/advice { Advice }

@@ -60,3 +60,23 @@ test "at the end of the cord, the coach says to wait for an iron that has the ne
   wait(700ms)
   expect tab.texts(role(:status)) == ["That's the end of the cord. Move the plug!"]
 }
+
+test "on a phone the advice covers none of the scene, which stays where it is" {
+  set_time_limit(120s)
+  (width, height) = each((390, 800), (320, 568), (844, 390), (667, 375), (568, 320))
+  tab = open_game()
+  tab.resize(width, height)
+  scene = tab.bounding_box(css("#scene"))
+  turn_up(tab, 1s)
+  for sentence in [
+    "A gallop veers the way the drum spins. Reverse it to steer.",
+    "That's the end of the cord. Move the plug!",
+  ] {
+    expect tab.texts(role(:status)) == [sentence] and tab.bounding_box(css("#scene")) == scene
+    expect not tab.bounding_box(role(:status)).overlaps(scene)
+    wait(3500ms)
+  }
+
+  tab.press("p")
+  expect tab.bounding_box(css("#scene")) == scene
+}

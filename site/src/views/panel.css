@@ -89,3 +89,8 @@
 @media (max-height: 520px) and (orientation: landscape) {
   .panel { align-content: space-evenly; width: 360px }
 }
+
+/* A small phone needs the height for the scene. */
+@media (max-width: 760px) and (max-height: 715px) and (orientation: portrait) {
+  .panel { row-gap: 5px; padding-block: 6px }
+}

@@ -1,9 +1,19 @@
-.stage {
-  grid-area: stage;
-  position: relative;
-  overflow: hidden;
+.stage { grid-area: stage; position: relative; display: grid; grid-template: "scene" minmax(0, 1fr) / minmax(0, 1fr); overflow: hidden }
+
+canvas {
+  grid-area: scene;
+  position: absolute;
+  width: 100%;
+  height: 100%;
   border-radius: 18px;
   background: radial-gradient(ellipse at 50% 40%, #2f5468, #1b3142);
 }
 
-canvas { position: absolute; inset: 0; width: 100%; height: 100% }
+/* On a phone the advice has a row of its own. That never changes height, so the scene can't jump. */
+@media (max-width: 760px), (max-height: 520px) {
+  .stage { grid-template: "advice" 2rem "scene" minmax(0, 1fr) / minmax(0, 1fr); gap: 3px }
+}
+
+@media (max-width: 660px) and (orientation: landscape) {
+  .stage { grid-template-rows: 3.7rem minmax(0, 1fr) }
+}

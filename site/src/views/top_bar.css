@@ -22,3 +22,9 @@ nav button[aria-pressed="true"] { background: var(--cream); color: var(--ink) }
   nav button { flex: 1; align-items: center; grid-template-rows: 1fr auto; padding: 3px 4px; font-size: 0.7rem; white-space: normal }
   .tool { width: 34px; height: 34px }
 }
+
+/* A small phone needs the height for the scene. */
+@media (max-width: 760px) and (max-height: 715px), (max-height: 520px) {
+  nav { padding-block: 1px }
+  nav button { padding-block: 2px; line-height: 1.1 }
+}
