@@ -60,6 +60,7 @@ test "a right click on any control leaves the race as it was" {
   tab.press(each("left", "right"))
   var controls = Level.all.map(level => css("nav button", showing: level.title))
   controls += ["Pause", "Start over", "Mute", "How to play"]
+  controls += ["Everyday", "Towels", "Duvet"]
   controls += ["Drum speed", "Spin left", "Spin right", "Move the plug"]
   expect controls.size == tab.count(css("button, [role=slider]"))
 

@@ -1,6 +1,7 @@
 // The state of the game, and everything that the player can do to it.
 import storage
 import ./rules/drum { Dial, Spin }
+import ./rules/load { Load }
 import ./rules/race { Race }
 import ./rules/records { Outcome, Records, Walk }
 import ./rules/run { Run }
@@ -55,6 +56,10 @@ pub fn open(race: Race) {
 }
 
 pub fn restart() { open(@race) }
+
+pub fn choose_load(load: Load) { open(Race { ..@race, load }) }
+
+pub fn next_load() { choose_load(@race.load.next() else :everyday) }
 
 // Starts the race, or carries on with one that's paused.
 pub fn start() {

@@ -1,7 +1,7 @@
 import widgets/shortcuts { Command }
 import ./game
 
-pub type Order = faster | slower | left | right | plug | pause | restart
+pub type Order = faster | slower | left | right | plug | next_load | pause | restart
 
 // No key leaves a dialog, so the finish listens for this one itself.
 pub const restart_keys: shortcuts.Keys = "r"
@@ -12,6 +12,7 @@ pub const commands: List<Command<Order>> = [
   Command { id: :left, label: "Spin it left", keys: "left" },
   Command { id: :right, label: "Spin it right", keys: "right" },
   Command { id: :plug, label: "Move the plug", keys: "space" },
+  Command { id: :next_load, label: "Take the next load", keys: "l" },
   Command { id: :pause, label: "Pause", keys: "p" },
   Command { id: :restart, label: "Start over", keys: restart_keys },
 ]
@@ -33,6 +34,7 @@ pub fn press(event: KeyEvent) {
     :left => game.set_spin(:counterclockwise)
     :right => game.set_spin(:clockwise)
     :plug => game.change_plug()
+    :next_load => game.next_load()
     :pause => game.toggle_pause()
     :restart => game.restart()
   }

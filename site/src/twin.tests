@@ -1,9 +1,10 @@
 // A race on the page, and the same race played on the rules alone, which says what the page should
 // be showing.
-import test_tabs { BrowserTab, css, wait }
+import test_tabs { BrowserTab, css, role, wait }
 import ./rules/driver { route, steer }
 import ./rules/drum { Dial, Spin }
 import ./rules/level { Level }
+import ./rules/load { Load }
 import ./rules/run { Run }
 import ./rules/vector { Vector }
 
@@ -16,9 +17,10 @@ pub table Hand | key: Str? | rpm_a_tick: F64 {
   resting      | none      | 0.0
 }
 
-pub fn Twin.new(tab: BrowserTab, level: Level) -> Twin {
+pub fn Twin.new(tab: BrowserTab, level: Level, load: Load = :everyday) -> Twin {
+  tab.click(role(:button, load.title))
   tab.click(css("nav button", showing: level.title))
-  Twin { tab, run: Run(level.course(), :everyday) }
+  Twin { tab, run: Run(level.course(), load) }
 }
 
 // `time` has to be a whole number of frames.

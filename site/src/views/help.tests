@@ -28,7 +28,7 @@ test "at every size, the help lists every key and fits the window" {
   for (width, height) in [(320, 256), (360, 640), (640, 400), (844, 390), (1280, 720)] {
     tab.resize(width, height)
     expect keyboard.commands.all(command => tab.has_text(css("dialog"), command.label))
-    expect tab.texts(css("dialog kbd.shortcut")) == ["↑", "↓", "←", "→", "Space", "P", "R"]
+    expect tab.texts(css("dialog kbd.shortcut")) == ["↑", "↓", "←", "→", "Space", "L", "P", "R"]
     expect not tab.overflows_horizontally(css("dialog"))
   }
 }

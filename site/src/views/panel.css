@@ -13,6 +13,11 @@
   user-select: none;
 }
 
+.loads { display: flex; align-items: center; gap: 6px }
+.segmented { flex: 1; display: flex; background: #21303f1f }
+.segmented button { flex: 1; height: 30px; min-height: 0; padding-inline: 4px; color: var(--ink); font-size: 0.85rem; font-weight: 700 }
+.segmented button[aria-pressed="true"] { background: var(--ink); color: var(--cream) }
+
 .display {
   display: grid;
   padding: 10px 16px;
@@ -58,18 +63,19 @@
 .buttons .plug { grid-column: 1 / -1 }
 .buttons .plug.lit { background: #4fe0a0 }
 
-@media (max-height: 715px) {
+@media (max-height: 760px) {
   .panel { gap: 8px; padding: 12px }
   .display { padding: 4px 12px }
   [role="timer"] { font-size: 1.9rem }
-  .dial { justify-self: center; width: min(100%, 36dvh) }
+  .dial { justify-self: center; width: min(100%, max(30dvh, 100dvh - 430px)) }
   .gauges { gap: 4px }
 }
 
-/* On a phone, the knob is under one thumb and the buttons are under the other. */
+/* On a phone, the knob is under one thumb and the buttons are under the other. The loads are
+   out of their way, since a slip onto one would start the race over. */
 @media (max-width: 760px) and (orientation: portrait), (max-height: 520px) {
   .panel {
-    grid-template: "dial display" "dial buttons" "gauges gauges" / minmax(0, 1fr) minmax(0, 1fr);
+    grid-template: "dial display" "dial buttons" "gauges gauges" "loads loads" / minmax(0, 1fr) minmax(0, 1fr);
     align-items: center;
     gap: 8px 10px;
     width: auto;
@@ -77,6 +83,7 @@
   }
 
   .dial { grid-area: dial; justify-self: center; width: min(100%, 220px) }
+  .loads { grid-area: loads }
   .display { grid-area: display; padding: 4px 8px }
   [role="timer"] { font-size: 1.6rem }
   .targets { font-size: 0.65rem }
@@ -91,6 +98,13 @@
 }
 
 /* A small phone needs the height for the scene. */
-@media (max-width: 760px) and (max-height: 715px) and (orientation: portrait) {
+@media (max-width: 760px) and (max-height: 715px) and (orientation: portrait), (max-height: 340px) {
   .panel { row-gap: 5px; padding-block: 6px }
+  .dial { max-width: 152px }
+  .display { padding-block: 1px }
+  .buttons { row-gap: 7px }
+  .buttons button { height: 40px; min-height: 0 }
+  .gauge { gap: 2px; line-height: 1.1 }
+  .track { height: 6px }
+  .segmented button { height: 26px }
 }

@@ -4,6 +4,7 @@ import widgets/shortcuts { KeyCaps }
 import ../game
 import ../rules/cord
 import ../rules/drum { Spin }
+import ../rules/load { Load }
 import ../words
 import ./speed_dial { SpeedDial }
 
@@ -12,6 +13,16 @@ pub view Panel() {
   live slack = game.run.slack()
 
   <section class="panel" aria-label="Controls">
+    <div class="loads">
+      <div class="segmented" role="group" aria-label="Load">
+        for load in Load.all {
+          <button aria-pressed={load == game.race.load} on.click={game.choose_load(load)}>
+            {load.title}
+          </button>
+        }
+      </div>
+      <span class="keys"><KeyCaps keys="l"/></span>
+    </div>
     <div class="display">
       <span role="timer" aria-label="Time">{words.clock(game.run.elapsed_ms)}</span>
       <div class="targets">
