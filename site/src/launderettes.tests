@@ -1,8 +1,10 @@
-// Each launderette has a record, a ghost and a finish of its own.
+// Each launderette has a record, a ghost and a finish of its own, for each load.
 import test_tabs { BrowserTab, css, wait }
-import ./helpers { Saved, open_game, plan_colors, scene_color, shrink, survey }
+import ./helpers { Saved, gauge, open_game, plan_colors, scene_color, shrink, survey }
 import ./paint/colors
 import ./rules/level { Level }
+import ./rules/load { Load }
+import ./rules/race { Race }
 import ./rules/records { Walk }
 import ./rules/trail { Footprint, Snapshot, Trail }
 import ./rules/vector { Vector }
@@ -13,18 +15,23 @@ with test_tabs
 // A place for each launderette's saved run. They're all clear of the furniture in every room.
 fn spot(level: Level) -> Vector { Vector(3.9 + F64(Int(level)), 1.5) }
 
-// Each launderette's best is a minute and as many seconds as its place in the list, from zero.
+// Whose spot a race's saved run is on. It's one further along for each load.
+fn spot_owner(race: Race) -> Level { Level.all[(Int(race.level) + Int(race.load)) % 5] }
+
+// Each best has a minute for each load up to its own, and as many seconds as its launderette's
+// place in the list, from zero.
 fn slow_records() -> Saved {
   var saved = Saved {}
-  for i, level in Level.all {
-    (x, y) = (390 + 100 * i, 150)
+  for race in Load.all.flat_map(load => Level.all.map(level => Race { level, load })) {
+    i = Int(race.level)
+    (x, y) = (390 + 100 * Int(spot_owner(race)), 150)
     trail = Trail {
       prints: [Footprint { x, y, foot: 0, gait: :whirl }],
       snapshots: [Snapshot { x, y, degrees: 0 }],
     }
 
-    saved.best[level.name] = Walk {
-      time_ms: 60_000 + 1000 * i,
+    saved.best[race.key()] = Walk {
+      time_ms: 60_000 * (Int(race.load) + 1) + 1000 * i,
       plug_changes: i,
       liters_spun_out: 0.0,
       trail,
@@ -61,13 +68,23 @@ fn sample(prints: [Footprint]) -> List<Footprint> {
   clear.chunks(25).map(chunk => chunk[chunk.size - 1])
 }
 
-test "a finish is set beside its own launderette's best, and replaces that record alone" {
+test "a finish is set beside its own race's best, and replaces that record alone" {
   set_time_limit(5m)
-  level = each(Level.all)
+  (level, load, onward) = each<(Level, Load, Text?)>(
+    (:quick_wash, :everyday, "On to Delicates"),
+    (:delicates, :everyday, "On to Burst Pipe"),
+    (:burst_pipe, :everyday, "On to Ironing Day"),
+    (:ironing_day, :everyday, "On to Saturday Rush"),
+    (:saturday_rush, :everyday, "On to Towels"),
+    (:quick_wash, :towels, "On to Delicates"),
+    (:saturday_rush, :towels, "On to Duvet"),
+    (:saturday_rush, :duvet, none),
+  )
+  race = Race { level, load }
   tab = open_game()
   var saved = slow_records()
   saved.store(tab)
-  var twin = Twin(tab, level)
+  var twin = Twin(tab, level, load: load)
   shrink(tab)
   twin.cross(level)
   tab.resize(1280, 800)
@@ -76,27 +93,22 @@ test "a finish is set beside its own launderette's best, and replaces that recor
   run = twin.run
   time_ms = run.elapsed_ms / 10 * 10
   time = (F64(time_ms) / 1000.0).to_fixed(2)
-  expect tab.texts(css("figcaption")) == ["This run {time}", "Best earlier run 1:0{Int(level)}.00"]
+  expect tab.texts(css("figcaption"))
+    == ["This run {time}", "Best earlier run {Int(load) + 1}:0{Int(level)}.00"]
   expect tab.name_of(css("dialog .stars")) == "3 of 3 stars"
   expect tab.texts(css("dialog header p")) == ["That's as fine a walk as any appliance has taken."]
-  expect printed_on(tab, "Best earlier run", run.course.room.size) == [level]
+  expect printed_on(tab, "Best earlier run", run.course.room.size) == [spot_owner(race)]
   expect printed_on(tab, "This run", run.course.room.size).is_empty()
   prints = sample(run.trail.prints)
   expect plan_colors(tab, "This run", run.course.room.size, prints.map(print => print.at()))
     == prints.map(print => "{colors.of_gait(print.gait)}")
-  onward = [
-    "On to Delicates",
-    "On to Burst Pipe",
-    "On to Ironing Day",
-    "On to Saturday Rush",
-    "On to Towels",
-  ]
-  expect tab.texts(css("dialog .primary")) == [onward[Int(level)]]
+  expect tab.texts(css("dialog .race")) == ["{level.title} · {load.title}"]
+  expect tab.texts(css("dialog button")) == ["Run it again"] + [onward].filter_map(it => it)
 
-  saved.best[level.name] = Walk {
+  saved.best[race.key()] = Walk {
     time_ms,
     plug_changes: run.plug_changes,
-    liters_spun_out: 8.0 - run.washer.drum.liters,
+    liters_spun_out: load.liters - run.washer.drum.liters,
     trail: run.trail,
   }
 
@@ -109,13 +121,23 @@ test "a finish is set beside its own launderette's best, and replaces that recor
       expect places.filter(at => is_whole(tab, title, run.course.room.size, at)) == places
     }
   }
+
+  button = onward else return
+  tab.click(button)
+  (title, liters) = match button {
+    "On to Towels" => ("Quick Wash", 16.0)
+    "On to Duvet" => ("Quick Wash", 10.0)
+    else => (button["On to ".size..], load.liters)
+  }
+
+  expect tab.texts(css(".notice h2")) == [title] and gauge(tab, "Water") == liters
 }
 
 fn lid_colors(tab: BrowserTab, room: Level) -> List<Text> {
   Level.all.map(level => scene_color(tab, room, spot(level).x, spot(level).y, z: 0.85))
 }
 
-test "each launderette shows its own best time and ghost, and no other's" {
+test "each race shows its own best time and ghost, and no other's" {
   set_time_limit(120s)
   level = each(Level.all)
   tab = open_game()
@@ -124,19 +146,25 @@ test "each launderette shows its own best time and ghost, and no other's" {
   bare = lid_colors(tab, level)
 
   slow_records().store(tab)
-  wait(1s)
-  haunted = lid_colors(tab, level)
-  expect Level.all.filter(other => haunted[Int(other)] != bare[Int(other)]) == [level]
-  expect tab.texts(css(".targets"))[0].starts_with("Best 1:0{Int(level)}.00 ")
+  for load in Load.all {
+    wait(1s)
+    haunted = lid_colors(tab, level)
+    expect Level.all.filter(other => haunted[Int(other)] != bare[Int(other)])
+      == [spot_owner(Race { level, load })]
+    expect tab.texts(css(".targets"))[0].starts_with("Best {Int(load) + 1}:0{Int(level)}.00 ")
+    tab.press("l")
+  }
 }
 
-test "each launderette's stars go by its own target" {
+test "each race's stars go by its own target" {
   tab = open_game()
   var saved = slow_records()
   for _, edit walk in saved.best { walk.time_ms = 25_000 }
   saved.store(tab)
-  expect [1, 2, 3, 4, 5].map(n => tab.count(css("nav button:nth-child({n}) .earned")))
-    == [1, 2, 1, 3, 3]
+  for stars in [[1, 2, 1, 3, 3], [1, 2, 2, 3, 3], [1, 2, 2, 3, 3]] {
+    expect [1, 2, 3, 4, 5].map(n => tab.count(css("nav button:nth-child({n}) .earned"))) == stars
+    tab.press("l")
+  }
 }
 
 test "starting over stays in the same launderette" {

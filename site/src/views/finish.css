@@ -1,5 +1,7 @@
 .finish { width: 900px; max-width: calc(100vw - 20px) }
 
+.race { margin: 0; font-weight: 700; text-align: center; color: #11655f }
+.race + header { margin-top: 0 }
 header { display: grid; justify-items: center; justify-content: center; gap: 2px; font-size: 2.4rem; line-height: 1.15; text-align: center; outline: none }
 h2 { margin: 0; font-size: 1.6rem; font-weight: 800 }
 header p { margin: 4px 0 0; font-size: 0.95rem }

@@ -20,6 +20,7 @@ pub view Finish(outcome: Outcome) {
     on.close={game.restart()}
     on.keydown={if shortcuts.keys_of(event) == keyboard.restart_keys { game.restart() }}
   >
+    <p class="race">"{game.race.level.title} · {game.race.load.title}"</p>
     <Verdict outcome={outcome}/>
     <div class="walks">
       <WalkCard title="This run" walk={outcome.walk}/>
