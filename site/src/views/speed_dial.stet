@@ -10,6 +10,9 @@ import ../words
 const sweep_degrees = 135.0
 const band_radius = 112.0
 
+// How much of a band each letter of its name needs, with a little to spare in a wide font.
+const letter_width = 8.4
+
 pub view SpeedDial() {
   // The pointers that are down on the knob. As with the keys, the latest one counts.
   var pointers: List<Int> = []
@@ -43,6 +46,7 @@ pub view SpeedDial() {
     on.pointercancel={@pointers.retain(id => id != event.id)}
   >
     for gait in Gait.all {
+      if gait.from * @drum.tuning() >= top_speed { continue }
       <Band gait={gait} tuning={@drum.tuning()} is_chosen={gait == @gait_at_dial}/>
     }
     <circle class="rim" r="76"/>
@@ -60,6 +64,7 @@ pub view SpeedDial() {
 view Band(gait: Gait, tuning: F64, is_chosen: Bool) {
   live from = gait.from * tuning
   live to = min(gait.to * tuning, top_speed)
+  live length = (degrees_for(@to) - degrees_for(@from)).to_radians() * band_radius
 
   <g class="band band-{gait.name}" class.chosen={is_chosen}>
     (start, end) = (place_for(@from), place_for(@to))
@@ -67,9 +72,12 @@ view Band(gait: Gait, tuning: F64, is_chosen: Bool) {
       d="M {start.x} {start.y} A {band_radius} {band_radius} 0 0 1 {end.x} {end.y}"
       stroke={colors.of_gait(gait)}
     />
-    <text y={1.0 - band_radius} transform="rotate({degrees_for((@from + @to) / 2.0)})">
-      {words.gait_name(gait)}
-    </text>
+    name = words.gait_name(gait)
+    if F64(name.size) * letter_width <= @length {
+      <text y={1.0 - band_radius} transform="rotate({degrees_for((@from + @to) / 2.0)})">
+        {name}
+      </text>
+    }
   </g>
 }
 

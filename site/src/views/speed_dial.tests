@@ -1,5 +1,5 @@
 import test_tabs { BrowserTab, css, wait }
-import ../helpers { open_game, seconds_shown, setting, turn_up }
+import ../helpers { gauge, open_game, seconds_shown, setting, shrink, turn_up }
 
 with test_tabs
 
@@ -97,4 +97,33 @@ test "in whatever order fingers lift, the latest that's still on the knob turns 
 
     expect setting(tab) == speed
   }
+}
+
+test "as towels dry, the whirl loses its name and then its band, off the end of the knob" {
+  set_time_limit(120s)
+  tab = open_game()
+  tab.click("Towels")
+  shrink(tab)
+  turn_up(tab, 2s)
+
+  // The whirl starts at about 335 rpm after 6 seconds, at 365 after 10, and at 382 in the end.
+  for (time, last_name, bands) in [(4s, "Whirl", 5), (4s, "Gallop", 5), (20s, "Gallop", 4)] {
+    wait(time)
+    expect tab.texts(css(".band text")).last() == last_name and tab.count(css(".band")) == bands
+  }
+
+  // The gallop's band stops where the knob does, 135° round.
+  expect tab.count(css(".band-whirl")) == 0 and readout(tab) == ["380", "Galloping"]
+  end = place_for(380.0)
+  expect (tab.attribute(css(".band-gallop path"), "d") else "").ends_with(" {end.x} {end.y}")
+}
+
+test "the everyday load keeps every name, even when it's dry" {
+  set_time_limit(120s)
+  tab = open_game()
+  shrink(tab)
+  turn_up(tab, 2s)
+  wait(40s)
+  expect gauge(tab, "Water") == 0.0
+  expect tab.texts(css(".band text")) == ["Off", "Creep", "Pivot", "Gallop", "Whirl"]
 }
