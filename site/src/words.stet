@@ -1,6 +1,7 @@
 // How gaits and figures are put to the player.
 import ./rules/advice { Advice }
 import ./rules/gait { Gait }
+import ./rules/load { Load }
 import ./rules/race { Race }
 import ./rules/records { Walk }
 
@@ -20,6 +21,12 @@ pub table doing(gait: Gait, is_reversed: Bool) -> Str {
   :pivot  | true  => "Pivoting left"
   :gallop | _     => "Galloping"
   :whirl  | _     => "Whirling"
+}
+
+pub table how_it_drives(load: Load) -> Str {
+  :everyday => "The everyday wash dries steadily, and veers only a little."
+  :towels   => "Towels are heavy and dry fast, so keep turning the knob up."
+  :duvet    => "The duvet dries slowly and veers hard, so keep reversing it."
 }
 
 pub table sentence_for(advice: Advice) -> Str {

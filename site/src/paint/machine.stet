@@ -105,11 +105,11 @@ fn paint_door(brush: Brush, drum: Drum) {
   brush.disc(0.0, y, 0.225, "#c3d0d8")
   brush.outline(0.016, ink)
   brush.disc(0.0, y, glass, "#27425a")
-  for i, color in ["#ffcf4d", "#ff7a8a", "#ffffff"] {
-    angle = drum.angle + pi / 2.0 + F64(i - 1) * 0.7
-    at = Vector.at_angle(angle) * 0.1
-    brush.oval(at.x, y + at.y, 0.06, 0.075, color, angle: angle)
-  }
+  brush.pen.save()
+  brush.pen.translate(0, y)
+  brush.pen.rotate(drum.angle)
+  paint_laundry(brush, drum.load)
+  brush.pen.restore()
 
   // The water starts level with the middle of the door.
   brim = (1.0 - drum.liters / drum.load.liters).asin()
@@ -117,6 +117,29 @@ fn paint_door(brush: Brush, drum: Drum) {
   brush.pen.arc(0, y, glass, brim, pi - brim)
   brush.fill("#4db8f08c")
   brush.oval(-0.07, y - 0.09, 0.055, 0.022, "#ffffff99", angle: -0.7)
+}
+
+// The lump lies at the bottom of a drum whose middle is the origin.
+fn paint_laundry(brush: Brush, load: Load) {
+  match load {
+    :everyday => for i, color in ["#ffcf4d", "#ff7a8a", "#ffffff"] {
+      angle = pi / 2.0 + F64(i - 1) * 0.7
+      at = Vector.at_angle(angle) * 0.1
+      brush.oval(at.x, at.y, 0.06, 0.075, color, angle: angle)
+    }
+    :towels => for (y, half, color) in [
+      (-0.08, 0.14, "#ff8a2a"), (-0.005, 0.155, "#ffffff"), (0.07, 0.11, "#ff8a2a"),
+    ] {
+      brush.rect(-half, y, half * 2.0, 0.07, color, corner: 0.03)
+    }
+    :duvet => {
+      brush.disc(0.0, 0.018, 0.155, "#d9b8ff")
+      for i in 0..6 {
+        at = Vector.at_angle(F64(i) * pi / 3.0) * 0.09
+        brush.disc(at.x, 0.018 + at.y, 0.022, "#7d5be0")
+      }
+    }
+  }
 }
 
 fn paint_lid(brush: Brush, drum: Drum) {

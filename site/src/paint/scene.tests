@@ -109,3 +109,18 @@ test "there's spray behind the machine only while water is spinning out" {
   heights = [0.1, 0.15, 0.2, 0.25, 0.3]
   expect behind.any(at => heights.any(z => color_at(twin.tab, at, z: z) == "#3aa5e0")) == sprays
 }
+
+test "each load has its own look in the porthole, and starts with water up to the middle" {
+  set_time_limit(120s)
+  var twin = Twin(open_game(), :delicates)
+  survey(twin.tab)
+  door = twin.run.washer.pose.place(Vector(0.29, 0.0))
+
+  // The middle of the door is 37 cm up. Below it, the water tints the glass, a towel or the duvet.
+  for (above, below) in [("#27425a", "#3b82ac"), ("#ff8a2a", "#9dd8f7"), ("#d9b8ff", "#8cb8f7")] {
+    expect [0.405, 0.35].map(z => scene_color(twin.tab, :delicates, door.x, door.y, z: z))
+      == [above, below]
+    twin.tab.press("l")
+    wait(1s)
+  }
+}

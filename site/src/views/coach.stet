@@ -24,6 +24,7 @@ view Welcome() {
   <div class="notice">
     <h2>{game.race.level.title}</h2>
     <p>{game.race.level.blurb}</p>
+    <p class="load">{words.how_it_drives(game.race.load)}</p>
     <p class="call">
       "Turn the knob to start"
       <span class="wide-only">", or hold " <KeyCaps keys="up"/></span>

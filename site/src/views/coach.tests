@@ -80,3 +80,19 @@ test "on a phone the advice covers none of the scene, which stays where it is" {
   tab.press("p")
   expect tab.bounding_box(css("#scene")) == scene
 }
+
+test "the welcome says how the chosen load drives, and the help says it of all three" {
+  sentences = [
+    "The everyday wash dries steadily, and veers only a little.",
+    "Towels are heavy and dry fast, so keep turning the knob up.",
+    "The duvet dries slowly and veers hard, so keep reversing it.",
+  ]
+  tab = open_game()
+  for sentence in sentences {
+    expect tab.texts(css(".notice .load")) == [sentence]
+    tab.press("l")
+  }
+
+  tab.click("How to play")
+  expect sentences.all(sentence => tab.has_text(css("dialog"), sentence))
+}

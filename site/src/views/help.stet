@@ -3,6 +3,7 @@ import widgets/shortcuts
 import ../keyboard
 import ../paint/colors
 import ../rules/gait { Gait }
+import ../rules/load { Load }
 import ../words
 
 pub view Help(on.close) {
@@ -18,6 +19,7 @@ pub view Help(on.close) {
       </dl>
       <shortcuts.Sheet class="keys" commands={keyboard.commands}/>
     </div>
+    <p><b>"Each load has its own records. "</b> {Load.all.map(words.how_it_drives).join(" ")}</p>
     <p>
       <b>"The load lightens. "</b>
       "As water spins out, every gait moves up the knob, and each liter leaves a puddle behind you."

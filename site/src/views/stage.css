@@ -1,4 +1,4 @@
-.stage { grid-area: stage; position: relative; display: grid; grid-template: "scene" minmax(0, 1fr) / minmax(0, 1fr); overflow: hidden }
+.stage { --advice-height: 2rem; grid-area: stage; position: relative; display: grid; grid-template: "scene" minmax(0, 1fr) / minmax(0, 1fr); overflow: hidden }
 
 canvas {
   grid-area: scene;
@@ -11,9 +11,9 @@ canvas {
 
 /* On a phone the advice has a row of its own. That never changes height, so the scene can't jump. */
 @media (max-width: 760px), (max-height: 520px) {
-  .stage { grid-template: "advice" 2rem "scene" minmax(0, 1fr) / minmax(0, 1fr); gap: 3px }
+  .stage { grid-template: "." var(--advice-height) "scene" minmax(0, 1fr) / minmax(0, 1fr); gap: 3px }
 }
 
 @media (max-width: 660px) and (orientation: landscape) {
-  .stage { grid-template-rows: 3.7rem minmax(0, 1fr) }
+  .stage { --advice-height: 3.7rem }
 }
