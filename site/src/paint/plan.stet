@@ -16,10 +16,9 @@ pub fn paint(canvas: HTMLCanvasElement, course: Course, trail: Trail) {
   // The floor is faded, so that the footprints stand out.
   brush.rect(0.0, 0.0, size.x, size.y, "#ffffff80")
   for piece in course.room.pieces { brush.area(piece.area(), "#9fb0b5", margin: -0.015) }
+  ground.paint_footprints(brush, trail.prints, 0.075, 1.0)
   for outlet in course.outlets {
     brush.disc(outlet.at.x, outlet.at.y, 0.14, "#ffffff")
     brush.outline(0.04, ink)
   }
-
-  ground.paint_footprints(brush, trail.prints, 0.075, 1.0)
 }

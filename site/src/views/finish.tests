@@ -3,6 +3,7 @@ import ../helpers {
   Saved, cross_quick_wash, gauge, open_game, plan_colors, save_best, seconds_shown, shrink, turn_up,
 }
 import ../keyboard
+import ../rules/trail { Footprint }
 import ../rules/vector { Vector }
 
 with test_tabs
@@ -202,4 +203,21 @@ test "both plans show the far half of an outlet that's on the room's edge" {
   for title in ["This run", "Best earlier run"] {
     expect [3.9, 7.0].map(x => plan_color(tab, title, x, 4.06)) == ["#ffffff", "#ffffff"]
   }
+}
+
+test "an outlet shows on top of the footprints around it" {
+  set_time_limit(120s)
+  tab = open_game()
+  save_best(tab, 8460)
+  var saved = Saved.read(tab) else panic("it wasn't saved")
+  for _, edit walk in saved.best {
+    walk.trail.prints = [400, 390, 380].map(y => Footprint { x: 390, y, foot: 0, gait: :pivot })
+  }
+
+  saved.store(tab)
+  shrink(tab)
+  finish_quick_wash(tab)
+  tab.resize(1280, 800)
+  expect [4.0, 3.93, 3.78].map(y => plan_color(tab, "Best earlier run", 3.9, y))
+    == ["#ffffff", "#ffffff", "#7d5be0"]
 }
