@@ -1,6 +1,7 @@
 // The outlets, and the cord.
 import browser
 import math { tau }
+import ../rules/advice { invited_outlet }
 import ../rules/cord { Holder }
 import ../rules/outlet { Appliance, ms_until_irons_switch }
 import ../rules/run { Run }
@@ -94,17 +95,17 @@ pub fn paint_cord(brush: Brush, run: Run) {
   brush.outline(brush.camera.scale * 0.024, if run.slack() < 0.2 { "#ff3b3b" } else { cord_color })
 }
 
-// Labels the outlet that a plug change would take, and those that someone else wants.
+// Labels the outlet that the plug is invited to, and those that someone else wants.
 pub fn paint_labels(brush: Brush, run: Run) {
   for index, outlet in run.cord.outlets {
     words = label(run, index) else continue
     brush.on_screen(brush.camera.project(Point(outlet.at, post_height + 0.22)))
-    brush.tag(words, if run.next_outlet() == index { color_of(:nobody) } else { "#dfe5ea" })
+    brush.tag(words, if invited_outlet(run) == index { color_of(:nobody) } else { "#dfe5ea" })
   }
 }
 
 fn label(run: Run, index: Size) -> Text? {
-  if run.next_outlet() == index { return "Plug in here" }
+  if invited_outlet(run) == index { return "Plug in here" }
   seconds = ms_until_irons_switch(run.elapsed_ms).ceil_div(1000)
   match (try run.cord.outlets[index].neighbor, run.cord.holder(index, run.elapsed_ms)) {
     (_, :washer) => none

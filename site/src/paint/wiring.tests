@@ -26,3 +26,16 @@ test "a gallop against the cord doesn't stretch the one that's drawn" {
 
   expect run.tugged_ms is not none
 }
+
+test "no outlet invites the plug while an iron has a nearer one, until the iron rests" {
+  var run = Run(Level.ironing_day.course(), :everyday), dial = Dial {}
+  for (until_ms, invited) in [(4500, 0), (5200, 1)] {
+    while run.elapsed_ms < until_ms {
+      dial.turn_to(min(dial.speed + 0.96, 240.0))
+      run.tick(dial)
+    }
+
+    labels = List.filled_by(run.cord.outlets.size, index => label(run, index))
+    expect run.next_outlet() is not none and labels.count(it => it == "Plug in here") == invited
+  }
+}

@@ -51,6 +51,16 @@ pub fn Advice.on(run: Run, dial: Dial) -> Advice {
   :about(gait)
 }
 
+// The outlet that the player is invited to plug into. There's none while the coach says to wait for
+// an iron, though a plug change would still work.
+pub fn invited_outlet(run: Run) -> Size? {
+  claim every dial: Dial {
+    result == if Advice.on(run, dial) == :wait_for_iron { none } else { run.next_outlet() }
+  }
+
+  if is_out_of_cord(run) and iron_has_nearer_outlet(run) { none } else { run.next_outlet() }
+}
+
 fn is_out_of_cord(run: Run) -> Bool {
   run.is_recent(run.tugged_ms, linger_ms) and run.slack() < 0.4
 }

@@ -2,6 +2,7 @@
 import icons { Icon }
 import widgets/shortcuts { KeyCaps }
 import ../game
+import ../rules/advice { invited_outlet }
 import ../rules/cord
 import ../rules/drum { Spin }
 import ../rules/load { Load }
@@ -66,7 +67,7 @@ view SpinButton(spin: Spin, side: shortcuts.Keys, children: view()) {
 view PlugButton() {
   <button
     class="plain plug"
-    class.lit={game.phase == :running and game.run.next_outlet() is not none}
+    class.lit={game.phase == :running and invited_outlet(game.run) is not none}
     aria-label="Move the plug"
     on.pointerdown={if event.button == 0 { game.change_plug() }}
     on.click={if event.click_count == 0 { game.change_plug() }}

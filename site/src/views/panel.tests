@@ -73,3 +73,19 @@ test "a second finger or Enter works the plug and spin buttons too" {
 
   expect (gauge(tab, "Cord left"), tab.attribute("Spin left", "aria-pressed")) == (1.4, "true")
 }
+
+test "the plug button isn't lit while the coach says to wait for an iron, but it still works" {
+  tab = open_game()
+  tab.click(css("nav button", showing: "Ironing Day"))
+  turn_up(tab, 1s)
+  wait(3500ms)
+  expect tab.has_text(css(".advice"), "An iron has") and tab.count(css(".plug.lit")) == 0
+  if each(true, false) {
+    wait(700ms)
+    expect tab.count(css(".plug.lit")) == 1
+  } else {
+    expect gauge(tab, "Cord left") <= 0.1
+    tab.click("Move the plug")
+    expect gauge(tab, "Cord left") == 0.4
+  }
+}
