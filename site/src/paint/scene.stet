@@ -9,6 +9,7 @@ import ./effects
 import ./furniture
 import ./ground
 import ./machine
+import ./signpost
 import ./walls
 import ./wiring
 
@@ -51,8 +52,7 @@ pub fn paint(brush: Brush, run: Run, ghost: Pose?, seconds: F64) {
     effects.paint_bubbles(brush, run.washer.pose.at, seconds)
   } else {
     wiring.paint_labels(brush, run)
-    brush.on_screen(brush.camera.project(Point(run.course.finish.center, 0.0)))
-    brush.tag("Finish", "#ffcf4d")
+    signpost.paint(brush, brush.camera.project(Point(run.course.finish.center, 0.0)))
   }
 }
 

@@ -26,5 +26,5 @@ nav button[aria-pressed="true"] { background: var(--cream); color: var(--ink) }
 /* A small phone needs the height for the scene. */
 @media (max-width: 760px) and (max-height: 715px), (max-height: 520px) {
   nav { padding-block: 1px }
-  nav button { padding-block: 2px; line-height: 1.1 }
+  nav button { padding-block: 2px; line-height: 1.1; outline-offset: -1px }
 }
