@@ -42,6 +42,8 @@ No gait moves the machine directly. The load only throws the cabinet back and fo
 
 ## The rules, and what's proved
 
+Each proof covers all three loads.
+
 **A foot slides only when the push on it beats the grip of the floor beneath it.**
 - Proved: on every tick, a foot whose push doesn't beat that grip stays exactly where it was, and it's marked as sliding just when the push does. The surface that counts is the top one under the foot, spilled puddles included. Mats and puddles cover just their own boxes and circles, to a thousandth of a millimeter. Nothing but a tick moves a foot.
 - Only tested: working out the push, the weight on each foot and the grip, and which way a sliding foot goes.
@@ -52,23 +54,23 @@ No gait moves the machine directly. The load only throws the cabinet back and fo
 - Only tested: where the walls and the furniture begin, and that the machine bounces off them and doesn't freeze. So is that the ends of the cord that's drawn keep within the 3 meters, to a millimeter.
 
 **At a plug change, the machine takes the nearest free outlet, and it always holds exactly one.**
-- Proved: both of those, who wins a tie, and when a radio or an iron has its outlet. The cord reaches the new outlet, which is the one that the rules had picked to show the player. A plug change leaves the machine, the floor, the clock and the footprints alone, and nothing else moves the plug.
-- Proved too: at the end of the cord, the coach picks the advice about an iron just when one has an outlet that's nearer than every free one, the machine's own included. It picks it at no other time.
-- Only tested: the 0.4 seconds without power, what the coach counts as the end of the cord, and the words that it shows.
+- Proved: both of those, who wins a tie, and when a radio or an iron has its outlet. The cord reaches the new outlet. A plug change leaves the machine, the floor, the clock and the footprints alone, and nothing else moves the plug.
+- Proved too: at the end of the cord, the coach picks the advice about an iron just when one has an outlet that's nearer than every free one, the machine's own included. It picks it at no other time. The rules then invite the plug to no outlet, and otherwise to just the one that a plug change would take.
+- Only tested: the 0.4 seconds without power, what the coach counts as the end of the cord, the words that it shows, and that the label and the button's light follow the invitation.
 
 **The load lightens, and each liter becomes a puddle.**
-- Proved: the water in the load never rises, or falls below zero, and the machine's mass falls by a kilogram for each liter. The floor always has one spilled puddle for each whole liter that has gone, and nothing else about it changes during a run. No spill's middle is beyond a wall.
-- Only tested: that water does spin out and how fast, that the last liter goes too, that it lands behind the machine, that the feet then bear less, and that the gaits move up the knob.
+- Proved: a run starts with the load that it's given, soaking, and keeps that load to its end. The water in the load never rises, or falls below zero, and the machine's mass falls by a kilogram for each liter. The floor always has one spilled puddle for each whole liter that has gone, and nothing else about it changes during a run. No spill's middle is beyond a wall.
+- Only tested: each load's figures, that water does spin out and how fast, that the last liter goes too, that it lands behind the machine, that the feet then bear less, and that the gaits move up the knob.
 
 **The finish shows the best earlier run.**
-- Proved: the finish is given this run's time and footprints, and the record from before this run. No footprint is lost on the way. A finished run replaces the record just when it's faster or the first, and a run that runs out of time changes none. No run loses a record, or touches one under another name. The compiler checks that only the end of a run and the mute button save anything.
-- Only tested: just when a run has crossed the line or run out of time, that the game names the right launderette for its record and its ghost, where footprints are made, that the ghost crosses the line at its recorded time, saving and reading the records, and the stars and the verdict. A saved record that's damaged is left out, and the others are kept, unless the whole text isn't JSON.
+- Proved: the finish is given this run's time and footprints, and the record from before this run for its launderette and its own load. No footprint is lost on the way. A finished run replaces the record just when it's faster or the first, and a run that runs out of time changes none. No run loses a record, or touches that of another launderette or load. No two races share a record, and Everyday's are kept under the names that they had before there were loads. The compiler checks that only the end of a run and the mute button save anything.
+- Only tested: just when a run has crossed the line or run out of time, that the game names the right launderette for its record, and the right launderette and load for its ghost, where footprints are made, that the ghost crosses the line at its recorded time, saving and reading the records, and the stars and the verdict. A saved record that's damaged is left out, and the others are kept, unless the whole text isn't JSON.
 - Tried by hand: a new record outlasts a killed browser.
 - Not guaranteed: a browser has no lock on its storage, so of two tabs that finish within a few milliseconds, one may lose its record. That's hard to do, since a race pauses when its window loses the focus.
 
 The proofs about distance and shapes cover places up to 100 meters each way from the room's corner. It's proved that the scene paints bubbles only for a run that has crossed the line. No proof covers anything else that's drawn, or the controls, or says that the page can't panic.
 
-Page tests race across all five launderettes by the keys. Each has to save just the walk that the rules give for those keys, and leave the other records alone. Another waits for the coins to run out. Others read the canvases' pixels, for the puddles, the spray, the cord, the outlets, the ghost, the footprints and the bubbles. How each gait moves on each surface is tested too, and so is that a simple driver can earn three stars everywhere. When the coach says that the machine stands, creeps or gallops, that's tested against its pace on tile. Of a mouse's other buttons, the tests press only the right one.
+Page tests race across all five launderettes by the keys with Everyday, and across two with Towels and one with the Duvet. Each has to save just the walk that the rules give for those keys, and leave the other records alone. Another waits for the coins to run out. Others read the canvases' pixels, for the puddles, the spray, the cord, the outlets, the porthole, the ghost, the footprints, the finish's arrow and the bubbles. How each gait moves on each surface is tested too, mostly with Everyday. A simple driver earns three stars in all fifteen races, and with Everyday it ends just where and when it did before there were loads. When the coach says that the machine stands, creeps or gallops, that's tested against each load's pace on tile. Of a mouse's other buttons, the tests press only the right one.
 
 No test can hear the browser, so the tests check only which notes are asked for. A race asks for the hum, the thumps, the plug's click and the tune, and a muted one asks for none. One whose coins run out asks for no tune.
 
@@ -78,11 +80,16 @@ No test can hear the browser, so the tests check only which notes are asked for.
 - Pulling the plug frees the machine's own outlet. So if no free outlet is nearer than that one, the plug stays, at no cost. Of two others that are equally near, it takes the first in the layout.
 - An outlet isn't free while a radio or an iron has it. An iron wants its outlet for five seconds in every nine, but never pulls the machine's plug.
 - Pressing ↑ or turning the knob carries on with a paused race. Letting go of a key doesn't.
-- The finish stays until the player presses one of its buttons, R or Escape. A press outside it does nothing.
+- The finish stays until the player presses one of its buttons, R or Escape. A press outside it does nothing, and nor does L.
+- Choosing the load that's in the drum already starts over too, as choosing the same launderette does.
+- The welcome says how the chosen load drives, and the help says it of all three. A full porthole has water up to its middle, with any load.
+- The finish's label counts as off the scene once any of it is, and the arrow then takes its place.
+- Pausing while the coach says to wait for an iron doesn't bring "Plug in here" back.
+- The advice has its own place in any window that's at most 760 pixels wide or 520 high.
 - Water that meets a wall lands against it. It can run under the furniture, out of sight. The last 0.05 liters go all at once.
 
 ## The code
 
-In site/src, rules/ has the physics, the cord, the layouts and the records, with no vars or views. Start at rules/run.stet. game.stet has the state, paint/ draws on the canvas, and views/ has the markup. For a page test, twin.tests plays a race on the page and on the rules at once.
+In site/src, rules/ has the physics, the loads, the cord, the layouts and the records, with no vars or views. Start at rules/run.stet. game.stet has the state, paint/ draws on the canvas, and views/ has the markup. For a page test, twin.tests plays a race on the page and on the rules at once.
 
-It uses Stet's look, icons, dialog, tooltips and shortcuts. The shortcuts widget hears only presses, so keyboard.stet also listens for keys that come up, and game.stet keeps track of those that are held. The coach's advice isn't a toast, since it has to last as long as its cause does, and not for a set time. The speed knob is drawn by hand, since no slider has bands that move.
+It uses Stet's look, icons, dialog, tooltips and shortcuts. The shortcuts widget hears only presses, so keyboard.stet also listens for keys that come up, and game.stet keeps track of those that are held. The coach's advice isn't a toast, since it has to last as long as its cause does, and not for a set time. The loads are the look's segmented buttons and not tabs, since tabs would take ← and →, which spin the drum. The speed knob is drawn by hand, since no slider has bands that move.
