@@ -8,13 +8,17 @@ It's written in Stet, whose pages are experimental. It has been tried only in Ch
     stet test           # needs Node 22.15 or later, and Chromium
     stet prove
 
+## An open question
+
+Should a press be able to choose an outlet that isn't the nearest free one? The ticket "Press an outlet to plug into it" moves the plug to whichever is pressed, but the brief says that a plug change takes the nearest free outlet, and the ticket doesn't lift that rule. So the rule stands, and a press on any other outlet does nothing, even a green one that the cord would reach.
+
 ## How to play
 
 | To | Keys | Pointer or finger |
 |-|-|-|
 | speed the drum up, or slow it down | tap or hold ↑ or ↓ | turn the knob |
 | spin it left or right | ← or → | Left or Right |
-| move the plug | Space | Move the plug |
+| move the plug | Space | Move the plug, or press the nearest free outlet |
 | choose the load | L, for the next | Everyday, Towels or Duvet |
 | pause, or start over | P, or R | the top bar |
 
@@ -33,6 +37,10 @@ The machine weighs 38 kg, plus the load and its water. Shake scales how hard the
 The page opens on Everyday. Choosing a load starts the race over, and changing launderette or starting over keeps it. Each of the fifteen races has its own best time, ghost and stars, and the records from before there were loads are Everyday's. After Saturday Rush, the finish leads on to Quick Wash with the next load, until the Duvet's.
 
 The coach gives one piece of advice at a time, and explains the gait when nothing else needs saying. With a soaking load, it calls 40 rpm to under 55 "barely budging", or to under 60 for Towels, and 270 to under 290 "nearly too fast to walk". Those figures rise with the gaits. At the end of the cord, it says if an iron has an outlet that's nearer than every free one. No outlet says "Plug in here" then, and the plug button isn't lit, though it still works. On a phone, the advice has its own place above the scene.
+
+A press is on an outlet if it lands on its socket or its label, as they were last drawn, or within 22 pixels of the socket's middle. If that fits two outlets, it's the one whose socket's middle is closer. It acts once, as the finger or the button goes down, and only while the race is running. If it's on the outlet that Space would take, it's the same plug change at the same cost. Any other press on the scene does nothing and costs nothing, and none starts or resumes a race, turns the knob or reverses the drum.
+
+The machine shows through any part of a label that covers it.
 
 While the finish's label is off the scene, an arrow at the scene's edge points at it.
 
@@ -79,6 +87,8 @@ No test can hear the browser, so the tests check only which notes are asked for.
 - The player says when to move the plug. It doesn't move by itself.
 - Pulling the plug frees the machine's own outlet. So if no free outlet is nearer than that one, the plug stays, at no cost. Of two others that are equally near, it takes the first in the layout.
 - An outlet isn't free while a radio or an iron has it. An iron wants its outlet for five seconds in every nine, but never pulls the machine's plug.
+- While the coach says to wait for an iron, a press on the nearest free outlet still works, as the plug button does.
+- Where the advice lies over the scene, a press goes through it. A finger on the scene doesn't scroll or zoom the page during a race.
 - Pressing ↑ or turning the knob carries on with a paused race. Letting go of a key doesn't.
 - The finish stays until the player presses one of its buttons, R or Escape. A press outside it does nothing, and nor does L.
 - Choosing the load that's in the drum already starts over too, as choosing the same launderette does.
