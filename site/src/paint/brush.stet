@@ -109,15 +109,32 @@ pub fn Brush.text(self, words: Str, x: F64, y: F64, size: Int, color: Str) {
   @pen.fill_text(words, x, y)
 }
 
-// A label that points down at the origin.
-pub fn Brush.tag(self, words: Str, color: Str) {
+// A label that points down at `tip`. It's measured in CSS pixels.
+pub data Tag { words: Text, tip: Vector, plate: Area }
+
+const pointer_height = 5.0
+const tag_outline = 1.5
+
+pub fn Tag.has(self, point: Vector) -> Bool {
+  offset = point - @tip
+  @plate.gap_to(point) <= tag_outline / 2.0 or offset.x.abs() <= -offset.y <= pointer_height
+}
+
+pub fn Brush.measure_tag(self, words: Str, tip: Vector) -> Tag {
   @set_font(12)
-  half = @pen.measure_text(words).width / 2.0 + 8.0
-  @rect(-half, -26.0, half * 2.0, 21.0, color, corner: 10.0)
-  @outline(1.5, ink)
-  @trace([Vector(-5.0, -5.0), Vector {}, Vector(5.0, -5.0)])
+  half = Vector(@pen.measure_text(words).width / 2.0 + 8.0, 10.5)
+  center = tip - Vector(0.0, pointer_height + half.y)
+  Tag { words, tip, plate: Area { center, half: half - 10.0, rounding: 10.0 } }
+}
+
+pub fn Brush.tag(self, tag: Tag, color: Str) {
+  @on_screen(Vector {})
+  @area(tag.plate, color)
+  @outline(tag_outline, ink)
+  @on_screen(tag.tip)
+  @trace([Vector(-1.0, -1.0) * pointer_height, Vector {}, Vector(1.0, -1.0) * pointer_height])
   @fill(ink)
-  @text(words, 0.0, -15.0, 12, ink)
+  @text(tag.words, 0.0, -15.0, 12, ink)
 }
 
 fn Brush.set_font(self, size: Int) {

@@ -17,10 +17,8 @@ const margin = 4.0
 data Arrow { at: Vector, tip: Vector }
 
 pub fn paint(brush: Brush, finish: Vector) {
-  arrow = arrow_to(finish, brush.camera.size) else {
-    brush.on_screen(finish)
-    return brush.tag("Finish", color)
-  }
+  arrow = arrow_to(finish, brush.camera.size)
+    else return brush.tag(brush.measure_tag("Finish", finish), color)
 
   brush.on_screen(arrow.at)
   tip = arrow.tip - arrow.at

@@ -2,6 +2,7 @@
 import browser
 import math { tau }
 import ../rules/advice { invited_outlet }
+import ../rules/area { Area }
 import ../rules/cord { Holder }
 import ../rules/outlet { Appliance, ms_until_irons_switch }
 import ../rules/run { Run }
@@ -9,10 +10,15 @@ import ../rules/vector { Vector }
 import ./brush { Brush, ink }
 import ./camera { Point }
 import ./machine
+import ./target { Target }
 
 const post_height = 0.85
 const cord_color = "#ff8a2a"
 const coils = 22
+
+// A socket faces the viewer, and is measured in meters from the top of its post.
+const socket = Area { center: Vector {}, half: Vector(0.07, 0.07), rounding: 0.07 }
+const socket_outline = 0.022
 
 table color_of(holder: Holder) -> Str {
   :washer   => cord_color
@@ -38,8 +44,8 @@ pub fn paint_post(brush: Brush, run: Run, index: Size, base: F64) {
   brush.facing_viewer(Point(outlet.at, post_height))
   brush.oval(0.0, foot, 0.09, 0.055, ink)
   brush.line([Vector {}, Vector(0.0, foot)], 0.045, ink)
-  brush.rect(-0.14, -0.14, 0.28, 0.28, color_of(holder), corner: 0.07)
-  brush.outline(0.022, ink)
+  brush.area(socket, color_of(holder))
+  brush.outline(socket_outline, ink)
   if holder == :nobody {
     for x in [-0.06, 0.03] { brush.rect(x, -0.05, 0.03, 0.1, ink) }
   } else {
@@ -97,11 +103,27 @@ pub fn paint_cord(brush: Brush, run: Run) {
 
 // Labels the outlet that the plug is invited to, and those that someone else wants.
 pub fn paint_labels(brush: Brush, run: Run) {
-  for index, outlet in run.cord.outlets {
-    words = label(run, index) else continue
-    brush.on_screen(brush.camera.project(Point(outlet.at, post_height + 0.22)))
-    brush.tag(words, if invited_outlet(run) == index { color_of(:nobody) } else { "#dfe5ea" })
+  for index, target in targets(brush, run) {
+    tag = target.label else continue
+    brush.tag(tag, if invited_outlet(run) == index { color_of(:nobody) } else { "#dfe5ea" })
   }
+}
+
+// Where this brush paints each outlet's socket and its label.
+pub fn targets(brush: Brush, run: Run) -> List<Target> {
+  camera = brush.camera
+  List.filled_by(run.cord.outlets.size, index => {
+    at = run.cord.outlets[index].at
+    tip = camera.project(Point(at, post_height + 0.22))
+    Target {
+      socket: Area {
+        center: camera.project(Point(at, post_height)),
+        half: socket.half * camera.scale,
+        rounding: (socket.rounding + socket_outline / 2.0) * camera.scale,
+      },
+      label: label(run, index).map(words => brush.measure_tag(words, tip)),
+    }
+  })
 }
 
 fn label(run: Run, index: Size) -> Text? {

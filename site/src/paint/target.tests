@@ -1,0 +1,48 @@
+fn socket_at(x: F64, y: F64, half: F64 = 9.0) -> Area {
+  Area { center: Vector(x, y), half: Vector(half, half) / 2.0, rounding: half / 2.0 }
+}
+
+// A label that's 100 pixels wide and 21 high, over a pointer of 5.
+fn label_at(x: F64, y: F64) -> Tag {
+  plate = Area { center: Vector(x, y - 15.5), half: Vector(40.0, 0.5), rounding: 10.0 }
+  Tag { words: "Plug in here", tip: Vector(x, y), plate }
+}
+
+fn outlets_at(targets: [Target], presses: [(F64, F64)]) -> List<Size?> {
+  presses.map(((x, y)) => outlet_at(targets, Vector(x, y)))
+}
+
+expect outlet_at([], Vector {}) is none
+
+test "a small socket can be pressed up to 22 pixels from its middle, in any direction" {
+  targets = [Target { socket: socket_at(100.0, 100.0) }]
+  on = [(100.0, 100.0), (78.0, 100.0), (100.0, 122.0), (115.0, 85.0)]
+  off = [(77.9, 100.0), (100.0, 122.1), (116.0, 84.0)]
+  expect outlets_at(targets, on).all(it => it == 0)
+  expect outlets_at(targets, off).all(it => it is none)
+}
+
+test "a large socket can be pressed all over, but not past its round corners" {
+  targets = [Target { socket: socket_at(100.0, 100.0, half: 40.0) }]
+  expect outlets_at(targets, [(140.0, 100.0), (134.0, 134.0)]).all(it => it == 0)
+  expect outlets_at(targets, [(141.0, 100.0), (135.0, 135.0)]).all(it => it is none)
+}
+
+test "a label can be pressed on its plate, its outline and its pointer, and nowhere beside them" {
+  targets = [Target { socket: socket_at(100.0, 140.0), label: label_at(100.0, 100.0) }]
+  on = [(100.0, 85.0), (49.5, 84.5), (150.5, 84.5), (100.0, 73.5), (102.0, 97.0)]
+  off = [(49.0, 84.5), (100.0, 73.0), (149.0, 75.0), (104.0, 97.0), (100.0, 101.0)]
+  expect outlets_at(targets, on).all(it => it == 0)
+  expect outlets_at(targets, off).all(it => it is none)
+}
+
+test "a press that fits two outlets is on the one whose socket's middle is closer" {
+  targets = [
+    Target { socket: socket_at(100.0, 112.0), label: label_at(100.0, 100.0) },
+    Target { socket: socket_at(130.0, 100.0) },
+  ]
+  expect outlets_at(targets, [(114.0, 106.0), (116.0, 106.0)]) == [0, 1]
+
+  // Both are on the first one's label. The second is too far from the other socket to fit it.
+  expect outlets_at(targets, [(130.0, 85.0), (130.0, 76.0)]) == [1, 0]
+}
