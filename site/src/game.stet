@@ -2,6 +2,7 @@
 import storage
 import ./rules/drum { Dial, Spin }
 import ./rules/load { Load }
+import ./rules/press { press_outlet }
 import ./rules/race { Race }
 import ./rules/records { Outcome, Records, Walk }
 import ./rules/run { Run }
@@ -97,6 +98,10 @@ pub fn set_spin(spin: Spin) { @dial.spin = spin }
 
 pub fn change_plug() {
   if @phase == :running { _ = @run.change_plug() }
+}
+
+pub fn plug_into(index: Size) {
+  if @phase == :running { press_outlet(edit @run, index) }
 }
 
 pub fn pause() {

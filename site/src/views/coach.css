@@ -13,6 +13,9 @@ p { margin: 0 }
 /* Most races run toward the bottom of the screen, so advice at the top hides less of the way. */
 .advice { position: absolute; inset: 14px 14px auto; width: fit-content; margin-left: auto; padding: 8px 16px; font-weight: 600; text-align: center }
 
+/* An outlet can be partly under it. */
+.advice { pointer-events: none }
+
 @media (max-width: 760px), (max-height: 520px) {
   .notice { margin: 6px; gap: 2px; max-width: 230px; padding: 8px 10px; font-size: 0.78rem }
   h2 { font-size: 1rem }

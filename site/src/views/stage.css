@@ -9,6 +9,9 @@ canvas {
   background: radial-gradient(ellipse at 50% 40%, #2f5468, #1b3142);
 }
 
+/* A finger that slips off an outlet mustn't start a scroll or a zoom, which would take the knob's too. */
+canvas.racing { touch-action: none }
+
 /* On a phone the advice has a row of its own. That never changes height, so the scene can't jump. */
 @media (max-width: 760px), (max-height: 520px) {
   .stage { grid-template: "." var(--advice-height) "scene" minmax(0, 1fr) / minmax(0, 1fr); gap: 3px }

@@ -3,8 +3,13 @@ import ../game
 import ../paint/brush { Brush, size_of }
 import ../paint/camera { Camera }
 import ../paint/scene
+import ../paint/target { Target, outlet_at }
+import ../paint/wiring
 import ../rules/vector { Vector }
 import ./coach { Coach }
+
+// The camera and the run both move on, so a press is tried against what the player last saw.
+var drawn_outlets: List<Target> = []
 
 pub view Stage() {
   <div class="stage">
@@ -12,10 +17,23 @@ pub view Stage() {
       id="scene"
       role="img"
       aria-label="The launderette"
+      class.racing={game.phase == :running}
+      on.pointerdown={press(event)}
       on.mount={await film(element)}
     ></canvas>
     <Coach/>
   </div>
+}
+
+// It acts as the finger goes down, since a browser sends no click for a second finger.
+fn press(event: PointerEvent) {
+  // A press on the scene never starts or resumes a race, turns the knob or reverses the drum.
+  claim game.phase == old game.phase and identical(game.dial, old game.dial)
+  claim if old game.phase != :running or event.button != 0 { identical(game.run, old game.run) }
+
+  if event.button != 0 { return }
+  index = outlet_at(@drawn_outlets, Vector(event.x, event.y)) else return
+  game.plug_into(index)
 }
 
 fn film(canvas: HTMLCanvasElement) {
@@ -25,6 +43,7 @@ fn film(canvas: HTMLCanvasElement) {
     brush = Brush.on_blank(canvas, camera) else return
     ghost = game.best?.pose_at(game.run.elapsed_ms)
     scene.paint(brush, game.run, ghost, last_frame / 1000.0)
+    @drawn_outlets = wiring.targets(brush, game.run)
 
     // The camera trails well behind, so that it doesn't shudder with the machine.
     now = await Window.next_frame()

@@ -1,0 +1,192 @@
+// The places here are in pixels from the scene's corner, and were read from pictures of the page.
+import test_tabs { BrowserTab, css, open_blank_tab, role, wait }
+import ../helpers { gauge, hex_at, scene_color, seconds_shown, setting, survey, turn_up }
+import ../sound { FakeSpeaker, Speaker, pitches_of }
+
+with test_tabs
+
+const green = "#4fe0a0"
+const orange = "#ff8a2a"
+const gray = "#8b99a6"
+
+// The socket under "Plug in here", at 4.50 in Quick Wash.
+const invited = Vector(316.5, 349.0)
+const invited_on_phone = Vector(119.0, 185.0)
+
+fn open_laptop() -> BrowserTab {
+  tab = open_blank_tab()
+  tab.resize(1280, 800)
+  tab.visit("/")
+  tab.set_frame_rate(10)
+  tab
+}
+
+fn open_phone() -> BrowserTab {
+  tab = open_blank_tab()
+  tab.add_touch_screen()
+  tab.resize(390, 800)
+  tab.visit("/")
+  tab.set_frame_rate(10)
+  tab
+}
+
+fn race_until(tab: BrowserTab, time: Duration) {
+  turn_up(tab, 1s)
+  wait(time - 1s)
+}
+
+fn click_at(tab: BrowserTab, at: Vector) {
+  tab.point_at(css("#scene"), at.x, at.y)
+  tab.pointer_down()
+  tab.pointer_up()
+}
+
+// Checks that a laptop shows a socket of this color there, just above its holes.
+fn click_socket(tab: BrowserTab, at: Vector, color: Str) {
+  expect hex_at(tab, css("#scene"), at - Vector(0.0, 10.0)) == color
+  click_at(tab, at)
+}
+
+fn cord_left(tab: BrowserTab) -> F64 { gauge(tab, "Cord left") }
+
+test "a click on the socket under \"Plug in here\", or on those words, moves the plug and no more"
+    with Speaker = FakeSpeaker {} {
+  set_time_limit(120s)
+  tab = open_laptop()
+  race_until(tab, 4500ms)
+  expect (seconds_shown(tab), cord_left(tab)) == (4.5, 0.0)
+  if each(true, false) {
+    click_socket(tab, invited, green)
+  } else {
+    click_at(tab, Vector(285.0, 310.0))
+  }
+
+  expect (cord_left(tab), setting(tab)) == (1.4, "240")
+  expect tab.attribute("Spin right", "aria-pressed") == "true" and pitches_of(:click).size == 1
+  tab.press("p")
+  survey(tab)
+  expect scene_color(tab, :quick_wash, 3.9, 4.0, z: 0.98) == orange
+  expect scene_color(tab, :quick_wash, 1.5, 0.35, z: 0.98) == green
+}
+
+test "a second finger within 22 pixels of a socket moves the plug as it goes down" {
+  set_time_limit(120s)
+  tab = open_phone()
+  race_until(tab, 4500ms)
+  expect hex_at(tab, css("#scene"), invited_on_phone - Vector(0.0, 6.0)) == green
+  tab.finger_down("Drum speed", 58.2, -81.3)
+  tab.finger_down(css("#scene"), invited_on_phone.x - 24.0, invited_on_phone.y, finger: 2)
+  tab.finger_up(finger: 2)
+  expect cord_left(tab) == 0.0
+  tab.finger_down(css("#scene"), invited_on_phone.x - 20.0, invited_on_phone.y, finger: 2)
+  expect (cord_left(tab), setting(tab)) == (1.4, "240")
+
+  // The first finger keeps the knob, wherever the second one slides.
+  tab.finger_move(css("#scene"), 60.0, 60.0, finger: 2)
+  tab.finger_move("Drum speed", 0.0, -100.0)
+  expect setting(tab) == "190"
+}
+
+test "a press that goes down elsewhere does nothing by sliding onto an outlet, or lifting there" {
+  set_time_limit(120s)
+  tab = open_phone()
+  race_until(tab, 4500ms)
+  tab.point_at(css("#scene"), 60.0, 300.0)
+  tab.pointer_down()
+  tab.point_at(css("#scene"), invited_on_phone.x, invited_on_phone.y)
+  tab.pointer_up()
+  expect cord_left(tab) == 0.0
+  tab.pointer_down()
+  expect cord_left(tab) == 1.4
+}
+
+type Style = spaces | clicks | clicks_and_strays
+
+test "clicks on the outlets finish just as Space does, and clicks that move nothing cost nothing" {
+  set_time_limit(120s)
+  style = each(Style.all)
+  tab = open_laptop()
+  race_until(tab, 1s)
+  if style == :clicks_and_strays { click_socket(tab, Vector(495.5, 127.0), orange) }
+  wait(2s)
+  if style == :clicks_and_strays {
+    expect hex_at(tab, css("#scene"), Vector(600.0, 290.0)) == "#d9a262"
+    click_at(tab, Vector(600.0, 290.0))
+  }
+
+  wait(500ms)
+  tab.press("left")
+  if style == :spaces { tab.press("space") } else { click_socket(tab, Vector(337.0, 362.0), green) }
+  wait(3500ms)
+  if style == :spaces { tab.press("space") } else { click_socket(tab, Vector(491.5, 416.0), green) }
+  wait(3s)
+  expect tab.has_text(css("figure"), "8.46")
+  expect tab.has_text(css("figure"), "116 footprints · 2 plug changes · 2.7 L spun out")
+}
+
+test "a right click does nothing, and nor does a click while the race is paused or waiting" {
+  set_time_limit(120s)
+  tab = open_laptop()
+  race_until(tab, 4500ms)
+  tab.point_at(css("#scene"), invited.x, invited.y)
+  tab.right_click(css("#scene"))
+  expect cord_left(tab) == 0.0
+
+  tab.press("p")
+  wait(3s)
+  click_socket(tab, Vector(319.0, 450.0), green)
+  wait(200ms)
+  expect tab.is_visible("Paused") and (seconds_shown(tab), cord_left(tab)) == (4.5, 0.0)
+
+  tab.press("r")
+  wait(100ms)
+  click_socket(tab, Vector(368.5, 189.0), orange)
+  wait(200ms)
+  expect tab.has_text(css(".call"), "Turn the knob to start") and seconds_shown(tab) == 0.0
+}
+
+test "a click takes an iron's outlet once the iron rests" {
+  set_time_limit(120s)
+  tab = open_laptop()
+  tab.click(css("nav button", showing: "Ironing Day"))
+  race_until(tab, 5200ms)
+  expect cord_left(tab) == 0.0
+  click_socket(tab, Vector(392.0, 301.0), green)
+  expect cord_left(tab) == 1.9
+}
+
+test "while an iron heats, a click takes the nearest free outlet and no other" {
+  set_time_limit(120s)
+  tab = open_laptop()
+  tab.click(css("nav button", showing: "Ironing Day"))
+  race_until(tab, 4500ms)
+
+  // These are the iron's, a free one that the cord would reach, and one that it wouldn't.
+  click_socket(tab, Vector(392.0, 312.0), gray)
+  click_socket(tab, Vector(806.5, 195.5), green)
+  click_socket(tab, Vector(259.5, 577.0), green)
+  expect cord_left(tab) == 0.0
+  click_socket(tab, Vector(101.0, 157.5), green)
+  expect cord_left(tab) == 0.4
+}
+
+test "a click moves the plug with the duvet too" {
+  set_time_limit(120s)
+  tab = open_laptop()
+  tab.click(role(:button, "Duvet"))
+  race_until(tab, 3s)
+  expect cord_left(tab) == 0.1
+  click_socket(tab, Vector(472.0, 368.5), green)
+  expect cord_left(tab) == 1.4
+}
+
+test "the advice doesn't keep a press from the scene beneath it" {
+  tab = open_laptop()
+  race_until(tab, 1s)
+  (advice, scene) = (tab.bounding_box(css(".advice")), tab.bounding_box(css("#scene")))
+  under = Vector(advice.x - scene.x, advice.y - scene.y) + 20.0
+  expect 0.0 < under.x < scene.width and 0.0 < under.y < scene.height
+
+  // This step fails if anything but the scene would take the press.
+  click_at(tab, under)
+}
