@@ -26,7 +26,8 @@ pub view Help(on.close) {
     </p>
     <p>
       <b>"The cord is 3 meters long. "</b>
-      "Moving the plug takes the nearest free outlet, and cuts the power for a moment."
+      "Moving the plug takes the nearest free outlet, and cuts the power for a moment. "
+      "You can also tap or click that outlet to plug into it."
     </p>
     <p>
       <b>"Feet slide only when they're pushed harder than the floor grips. "</b>

@@ -42,3 +42,10 @@ test "on a phone, the help leaves the keys out" {
   expect tab.has_text(css("dialog"), "The load lightens")
     and tab.texts(css("dialog kbd")).is_empty()
 }
+
+test "the help says that an outlet can be pressed, and which one" {
+  tab = open_game()
+  tab.click("How to play")
+  expect tab.has_text(css("dialog"), "takes the nearest free outlet")
+  expect tab.has_text(css("dialog"), "You can also tap or click that outlet to plug into it.")
+}
