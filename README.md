@@ -40,7 +40,7 @@ The coach gives one piece of advice at a time, and explains the gait when nothin
 
 A press is on an outlet if it lands on its socket or its label, as they were last drawn, or within 22 pixels of the socket's middle. If that fits two outlets, it's the one whose socket's middle is closer. It acts once, as the finger or the button goes down, and only while the race is running. If it's on the outlet that Space would take, it's the same plug change at the same cost. Any other press on the scene does nothing and costs nothing, and none starts or resumes a race, turns the knob or reverses the drum.
 
-The machine shows through any part of a label that covers it.
+The machine's cabinet shows through any part of a label that covers it, the finish's included. The words stay solid.
 
 While the finish's label is off the scene, an arrow at the scene's edge points at it.
 

@@ -134,7 +134,15 @@ pub fn Brush.tag(self, tag: Tag, color: Str) {
   @on_screen(tag.tip)
   @trace([Vector(-1.0, -1.0) * pointer_height, Vector {}, Vector(1.0, -1.0) * pointer_height])
   @fill(ink)
-  @text(tag.words, 0.0, -15.0, 12, ink)
+  @caption(tag.words, -15.0)
+}
+
+// A label's words, which stay solid where the rest of it is faded.
+pub fn Brush.caption(self, words: Str, y: F64) {
+  alpha = @pen.global_alpha
+  @pen.global_alpha = 1
+  @text(words, 0.0, y, 12, ink)
+  @pen.global_alpha = alpha
 }
 
 fn Brush.set_font(self, size: Int) {

@@ -71,6 +71,24 @@ pub fn paint_ghost(brush: Brush, pose: Pose, load: Load) {
   brush.pen.global_alpha = 1
 }
 
+// The labels are solid, but for any part that covers the cabinet, which shows through it.
+pub fn show_through(brush: Brush, washer: Washer, paint_labels: fn()) {
+  for is_over_cabinet in [false, true] {
+    brush.pen.save()
+    cabinet(washer).trace(brush)
+    if is_over_cabinet {
+      brush.pen.global_alpha = 0.45
+    } else {
+      brush.on_screen(Vector {})
+      brush.pen.rect(0, 0, brush.camera.size.x, brush.camera.size.y)
+    }
+
+    brush.pen.clip(fill_rule: :evenodd)
+    paint_labels()
+    brush.pen.restore()
+  }
+}
+
 fn paint_legs(brush: Brush, washer: Washer, block: Block) {
   for i, foot in washer.feet {
     hip = block.center - block.up + (block.front * legs[i].x + block.right * legs[i].y) / half_width

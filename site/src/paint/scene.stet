@@ -51,8 +51,10 @@ pub fn paint(brush: Brush, run: Run, ghost: Pose?, seconds: F64) {
   if run.has_arrived() {
     effects.paint_bubbles(brush, run.washer.pose.at, seconds)
   } else {
-    wiring.paint_labels(brush, run)
-    signpost.paint(brush, brush.camera.project(Point(run.course.finish.center, 0.0)))
+    machine.show_through(brush, run.washer, () => {
+      wiring.paint_labels(brush, run)
+      signpost.paint(brush, brush.camera.project(Point(run.course.finish.center, 0.0)))
+    })
   }
 }
 

@@ -30,7 +30,7 @@ pub fn paint(brush: Brush, finish: Vector) {
   brush.outline(1.5, ink)
   brush.rect(-plate.x, -plate.y, plate.x * 2.0, plate.y * 2.0, color, corner: 6.0)
   brush.outline(1.5, ink)
-  brush.text("Finish", 0.0, 0.5, 12, ink)
+  brush.caption("Finish", 0.5)
 }
 
 // There's no arrow while the whole label is on the scene. Otherwise it lies on the line from the

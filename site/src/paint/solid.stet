@@ -3,7 +3,7 @@ import browser
 import math { pi }
 import ../rules/vector { Vector }
 import ./brush { Brush }
-import ./camera { Point }
+import ./camera { Camera, Point }
 
 // A color that can be shaded.
 pub data Enamel { hue: Int, saturation: Int, lightness: Int }
@@ -42,6 +42,23 @@ fn Block.axes(self, face: Face) -> (Point, Point, Point) {
   }
 }
 
+fn Block.shows(self, face: Face, camera: Camera) -> Bool {
+  (_, right, down) = @axes(face)
+  camera.step(right).cross(camera.step(down)) > 0.0
+}
+
+// Begins a path round the faces that show, which together are all that the block covers.
+pub fn Block.trace(self, brush: Brush) {
+  brush.pen.begin_path()
+  for face in Face.all {
+    if not @shows(face, brush.camera) { continue }
+
+    (out, right, down) = @axes(face)
+    brush.on_plane(@center + out, right, down)
+    brush.pen.rect(-1, -1, 2, 2)
+  }
+}
+
 pub fn Block.paint(self, brush: Brush, enamel: Enamel) {
   @paint_with(brush, enamel, _ => brush.outline(0.012, enamel.darker(24.0)))
 }
@@ -51,7 +68,7 @@ pub fn Block.paint(self, brush: Brush, enamel: Enamel) {
 pub fn Block.paint_with(self, brush: Brush, enamel: Enamel, decorate: fn(Face)) {
   for face in Face.all {
     (out, right, down) = @axes(face)
-    if brush.camera.step(right).cross(brush.camera.step(down)) <= 0.0 { continue }
+    if not @shows(face, brush.camera) { continue }
 
     (wide, tall) = (right.length(), down.length())
     normal = out / out.length()

@@ -190,3 +190,14 @@ test "the advice doesn't keep a press from the scene beneath it" {
   // This step fails if anything but the scene would take the press.
   click_at(tab, under)
 }
+
+test "the machine shows through the part of a label that covers it, and the rest stays solid" {
+  set_time_limit(120s)
+  tab = open_phone()
+  race_until(tab, 3s)
+
+  // These run along the top of "Plug in here", over the floor, the machine's side and its door,
+  // whose glass is #27425a. Those two have 45% of the label's green.
+  colors = [110.0, 146.0, 172.0].map(x => hex_at(tab, css("#scene"), Vector(x, 171.0)))
+  expect colors == [green, "#9ee2c8", "#398979"]
+}
