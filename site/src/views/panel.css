@@ -15,7 +15,7 @@
 
 .loads { display: flex; align-items: center; gap: 6px }
 .segmented { flex: 1; display: flex; background: #21303f1f }
-.segmented button { flex: 1; height: 30px; min-height: 0; padding-inline: 4px; color: var(--ink); font-size: 0.85rem; font-weight: 700 }
+.segmented button { flex: auto; height: 30px; min-height: 0; padding-inline: 4px; color: var(--ink); font-size: 0.85rem; font-weight: 700 }
 .segmented button[aria-pressed="true"] { background: var(--ink); color: var(--cream) }
 
 .display {

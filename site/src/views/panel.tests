@@ -89,3 +89,12 @@ test "the plug button isn't lit while the coach says to wait for an iron, but it
     expect gauge(tab, "Cord left") == 0.4
   }
 }
+
+test "on a laptop, each load's name has room on both sides" {
+  tab = open_game()
+  tab.resize(1280, each(800, 720))
+
+  // In a wide font, the three names take 71, 53 and 47 pixels.
+  widths = tab.bounding_boxes(css(".segmented button")).map(box => box.width)
+  for i, name_width in [71.0, 53.0, 47.0] { expect widths[i] - name_width >= 20.0 }
+}
