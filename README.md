@@ -66,6 +66,13 @@ Each proof covers all three loads.
 - Proved too: at the end of the cord, the coach picks the advice about an iron just when one has an outlet that's nearer than every free one, the machine's own included. It picks it at no other time. The rules then invite the plug to no outlet, and otherwise to just the one that a plug change would take.
 - Only tested: the 0.4 seconds without power, what the coach counts as the end of the cord, the words that it shows, and that the label and the button's light follow the invitation.
 
+**A plug change costs the same, however it's made.**
+- Proved: whatever moves the plug adds one to the count, and starts the time without power. A press on the outlet that Space would take moves the plug there, and a press on any other leaves the run just as it was. Of the outlets that a press fits, none has its socket's middle closer than the one that's chosen.
+- Only tested: which places fit an outlet, that they're where it's drawn, that the page passes a press on to that outlet as it goes down, and that it works beside a finger on the knob. A race by clicks ends with the same time and tally as one by Space.
+
+**A press on the scene never starts or resumes a race, turns the knob or reverses the drum.**
+- Proved: the scene's handler for a press does none of those, and it leaves the run alone unless the race is running and the button is the main one. That rests on Stet's experimental model of a page's state. "Carry on" is a button over the scene, and not part of it.
+
 **The load lightens, and each liter becomes a puddle.**
 - Proved: a run starts with the load that it's given, soaking, and keeps that load to its end. The water in the load never rises, or falls below zero, and the machine's mass falls by a kilogram for each liter. The floor always has one spilled puddle for each whole liter that has gone, and nothing else about it changes during a run. No spill's middle is beyond a wall.
 - Only tested: each load's figures, that water does spin out and how fast, that the last liter goes too, that it lands behind the machine, that the feet then bear less, and that the gaits move up the knob.
@@ -76,9 +83,9 @@ Each proof covers all three loads.
 - Tried by hand: a new record outlasts a killed browser.
 - Not guaranteed: a browser has no lock on its storage, so of two tabs that finish within a few milliseconds, one may lose its record. That's hard to do, since a race pauses when its window loses the focus.
 
-The proofs about distance and shapes cover places up to 100 meters each way from the room's corner. It's proved that the scene paints bubbles only for a run that has crossed the line. No proof covers anything else that's drawn, or the controls, or says that the page can't panic.
+The proofs about distance and shapes cover places up to 100 meters each way from the room's corner. It's proved that the scene paints bubbles only for a run that has crossed the line. No proof covers anything else that's drawn, or the other controls, or says that the page can't panic.
 
-Page tests race across all five launderettes by the keys with Everyday, and across two with Towels and one with the Duvet. Each has to save just the walk that the rules give for those keys, and leave the other records alone. Another waits for the coins to run out. Others read the canvases' pixels, for the puddles, the spray, the cord, the outlets, the porthole, the ghost, the footprints, the finish's arrow and the bubbles. How each gait moves on each surface is tested too, mostly with Everyday. A simple driver earns three stars in all fifteen races, and with Everyday it ends just where and when it did before there were loads. When the coach says that the machine stands, creeps or gallops, that's tested against each load's pace on tile. Of a mouse's other buttons, the tests press only the right one.
+Page tests race across all five launderettes by the keys with Everyday, and across two with Towels and one with the Duvet. Each has to save just the walk that the rules give for those keys, and leave the other records alone. Another waits for the coins to run out. Others read the canvases' pixels, for the puddles, the spray, the cord, the outlets, the porthole, the ghost, the footprints, the finish's arrow, the bubbles and the machine under "Plug in here". How each gait moves on each surface is tested too, mostly with Everyday. A simple driver earns three stars in all fifteen races, and with Everyday it ends just where and when it did before there were loads. When the coach says that the machine stands, creeps or gallops, that's tested against each load's pace on tile. Of a mouse's other buttons, the tests press only the right one.
 
 No test can hear the browser, so the tests check only which notes are asked for. A race asks for the hum, the thumps, the plug's click and the tune, and a muted one asks for none. One whose coins run out asks for no tune.
 
@@ -100,6 +107,6 @@ No test can hear the browser, so the tests check only which notes are asked for.
 
 ## The code
 
-In site/src, rules/ has the physics, the loads, the cord, the layouts and the records, with no vars or views. Start at rules/run.stet. game.stet has the state, paint/ draws on the canvas, and views/ has the markup. For a page test, twin.tests plays a race on the page and on the rules at once.
+In site/src, rules/ has the physics, the loads, the cord, the layouts and the records, with no vars or views. Start at rules/run.stet. game.stet has the state, paint/ draws on the canvas and says where the outlets can be pressed, and views/ has the markup. For a page test, twin.tests plays a race on the page and on the rules at once.
 
 It uses Stet's look, icons, dialog, tooltips and shortcuts. The shortcuts widget hears only presses, so keyboard.stet also listens for keys that come up, and game.stet keeps track of those that are held. The coach's advice isn't a toast, since it has to last as long as its cause does, and not for a set time. The loads are the look's segmented buttons and not tabs, since tabs would take ← and →, which spin the drum. The speed knob is drawn by hand, since no slider has bands that move.
