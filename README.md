@@ -50,36 +50,39 @@ No gait moves the machine directly. The load only throws the cabinet back and fo
 
 ## The rules, and what's proved
 
-Each proof covers all three loads.
+Each proof covers all three loads. The proofs are about the game's rules, and not the page around them, except where they say so. That the page passes your moves to the rules, adds nothing of its own, and shows and saves their answers is only tested.
 
 **A foot slides only when the push on it beats the grip of the floor beneath it.**
-- Proved: on every tick, a foot whose push doesn't beat that grip stays exactly where it was, and it's marked as sliding just when the push does. The surface that counts is the top one under the foot, spilled puddles included. Mats and puddles cover just their own boxes and circles, to a thousandth of a millimeter. Nothing but a tick moves a foot.
+- Proved: on every tick of the clock, a foot stays exactly where it was unless its push beats that grip. It's marked as sliding when the push does, and at no other time. The surface that counts is the top one under the foot, spilled puddles included. Mats and puddles cover just their own boxes and circles, to a thousandth of a millimeter. Nothing but a tick moves a foot.
 - Only tested: working out the push, the weight on each foot and the grip, and which way a sliding foot goes.
 
 **The cord never stretches past its length.**
 - Proved: the middle of the machine is never more than 3 meters from its outlet. That's measured straight, since the cord passes over the furniture, and the formula for it is proved to agree with Pythagoras.
 - Checked at run time: the rule holds because it's checked before every move, and a move that would break it isn't made. The same check keeps the machine out of the walls and the furniture. Each layout's starting place is checked when the layout is made.
-- Only tested: where the walls and the furniture begin, and that the machine bounces off them and doesn't freeze. So is that the ends of the cord that's drawn keep within the 3 meters, to a millimeter.
+- Only tested: where the walls and the furniture begin, that the machine bounces off them and doesn't freeze, and that the cord is drawn with its ends at most 3 meters apart, to a millimeter.
 
 **At a plug change, the machine takes the nearest free outlet, and it always holds exactly one.**
-- Proved: both of those, who wins a tie, and when a radio or an iron has its outlet. The cord reaches the new outlet. A plug change leaves the machine, the floor, the clock and the footprints alone, and nothing else moves the plug.
-- Proved too: at the end of the cord, the coach picks the advice about an iron just when one has an outlet that's nearer than every free one, the machine's own included. It picks it at no other time. The rules then invite the plug to no outlet, and otherwise to just the one that a plug change would take.
-- Only tested: the 0.4 seconds without power, what the coach counts as the end of the cord, the words that it shows, and that the label and the button's light follow the invitation.
+- Proved: that rule, which outlet wins a tie, and when a radio or an iron has its outlet. The cord reaches the new outlet. A plug change leaves the machine, the floor, the clock and the footprints alone, and nothing else moves the plug.
+- Proved too: the coach says to wait for an iron exactly when the machine is at the end of its cord and an iron has an outlet that's nearer than every free one, the machine's own included. No outlet is suggested then. At any other time, the one that's suggested is the one that the plug would move to.
+- Only tested: what the coach counts as the end of the cord, the words that it shows, and that "Plug in here" and the button's light follow the suggestion.
 
 **A plug change costs the same, however it's made.**
-- Proved: whatever moves the plug adds one to the count, and starts the time without power. A press on the outlet that Space would take moves the plug there, and a press on any other leaves the run just as it was. Of the outlets that a press fits, none has its socket's middle closer than the one that's chosen.
-- Only tested: which places fit an outlet, that they're where it's drawn, that the page passes a press on to that outlet as it goes down, and that it works beside a finger on the knob. A race by clicks ends with the same time and tally as one by Space.
+- Proved: whatever moves the plug adds one to the count. A press on the outlet that Space would take moves the plug there, and a press on any other leaves the run just as it was. If a press fits several outlets, it's on the one whose socket's middle is closest.
+- Only tested: that the power goes off for 0.4 seconds, and that a press costs no more time than Space does. A race by clicks ends with the same time and tally as one by Space. Also only tested: which places fit an outlet, that they're where it's drawn, and that a press acts as it goes down, even beside a finger on the knob.
 
 **A press on the scene never starts or resumes a race, turns the knob or reverses the drum.**
-- Proved: the scene's handler for a press does none of those, and it leaves the run alone unless the race is running and the button is the main one. That rests on Stet's experimental model of a page's state. "Carry on" is a button over the scene, and not part of it.
+- Proved of the page: a press that the browser gives to the scene does none of those. It leaves the run alone if the race isn't running, or if the button isn't the main one. That rests on Stet's experimental model of a page's state.
+- Not guaranteed: that the browser gives the press to the scene. A tap within a few pixels of the scene's edge can work the control next to it: the knob, a launderette's button or "Carry on", which lies over the scene and isn't part of it. REVIEWS.md has the cases.
 
 **The load lightens, and each liter becomes a puddle.**
 - Proved: a run starts with the load that it's given, soaking, and keeps that load to its end. The water in the load never rises, or falls below zero, and the machine's mass falls by a kilogram for each liter. The floor always has one spilled puddle for each whole liter that has gone, and nothing else about it changes during a run. No spill's middle is beyond a wall.
 - Only tested: each load's figures, that water does spin out and how fast, that the last liter goes too, that it lands behind the machine, that the feet then bear less, and that the gaits move up the knob.
 
 **The finish shows the best earlier run.**
-- Proved: the finish is given this run's time and footprints, and the record from before this run for its launderette and its own load. No footprint is lost on the way. A finished run replaces the record just when it's faster or the first, and a run that runs out of time changes none. No run loses a record, or touches that of another launderette or load. No two races share a record, and Everyday's are kept under the names that they had before there were loads. The compiler checks that only the end of a run and the mute button save anything.
-- Only tested: just when a run has crossed the line or run out of time, that the game names the right launderette for its record, and the right launderette and load for its ghost, where footprints are made, that the ghost crosses the line at its recorded time, saving and reading the records, and the stars and the verdict. A saved record that's damaged is left out, and the others are kept, unless the whole text isn't JSON.
+- Proved: a run's result has its time, all its footprints, and the record from before it for the same launderette and load. A finished run replaces that record if it's faster or the first, and otherwise doesn't. A run that runs out of time changes none. Entering a result loses no record, and touches no other race's. No two races share a record, and Everyday's are kept under the names that they had before there were loads.
+- Checked by the compiler: nothing on the page saves anything but the end of a run and the mute button. That doesn't cover what those two save.
+- Only tested: that the finish shows that result, with the right stars and verdict, and that the records are saved and read back. Also only tested: when a run has crossed the line or run out of time, where footprints are made, that the record is the right launderette's, and that the ghost is the right race's and crosses the line at its recorded time.
+- Tested too: a saved record that's damaged is left out, and the others are kept. But if the whole saved text can't be read, the game starts with no records, and doesn't say so.
 - Tried by hand: a new record outlasts a killed browser.
 - Not guaranteed: a browser has no lock on its storage, so of two tabs that finish within a few milliseconds, one may lose its record. That's hard to do, since a race pauses when its window loses the focus.
 
