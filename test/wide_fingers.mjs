@@ -42,3 +42,44 @@ test('a tap on the scene under "Carry on" leaves the race paused', async t => {
   await page.tap(59, 501, 12)
   assert.equal(await page.text(".notice h2"), undefined)
 })
+
+// Places half a pixel inside the scene's edges and outside its notice's, with a control close by.
+function placesNearControls() {
+  const scene = document.querySelector("#scene")
+  const controls = [...document.querySelectorAll("button, [role=slider]")].map(it => it.getBoundingClientRect())
+  const places = []
+  for (const [element, inset] of [[scene, 0.5], [document.querySelector(".notice"), -0.5]]) {
+    if (!element) continue
+    const { left, right, top, bottom } = element.getBoundingClientRect()
+    for (let x = left + 20; x < right - 18; x += 30) places.push([x, top + inset], [x, bottom - inset])
+    for (let y = top + 20; y < bottom - 18; y += 30) places.push([left + inset, y], [right - inset, y])
+  }
+
+  const isNear = (x, y, box) => x > box.left - 20 && x < box.right + 20 && y > box.top - 20 && y < box.bottom + 20
+  return places.filter(([x, y]) => controls.some(box => isNear(x, y, box)))
+}
+
+// The focus counts too, since Space would press a button that had been given it.
+function everythingShown() {
+  const states = [...document.querySelectorAll("button, [role=slider]")].map(
+    it => [it.ariaLabel, it.ariaPressed, it.ariaValueNow, it.matches(":focus") && !it.closest(".notice")],
+  )
+  return [document.querySelector("main").textContent, states]
+}
+
+for (const [width, height] of [[1180, 820], [820, 1180], [360, 640], [390, 800], [844, 390], [568, 320]]) {
+  test(`at ${width} by ${height}, no tap on the scene works a control, whatever the race is doing`, async t => {
+    const page = await openGame(t, width, height)
+    const phases = { waiting: () => {}, running: () => page.hold("ArrowUp", 0.3), paused: () => page.hold("p") }
+    for (const [phase, begin] of Object.entries(phases)) {
+      await begin()
+      const before = await page.run(everythingShown)
+      for (const [x, y] of await page.run(placesNearControls)) {
+        for (const radius of [0.5, 30]) {
+          await page.tap(x, y, radius)
+          assert.deepEqual(await page.run(everythingShown), before, `${phase}, at ${x}, ${y}, radius ${radius}`)
+        }
+      }
+    }
+  })
+}
