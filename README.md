@@ -5,7 +5,7 @@ A racing game in a web page. Walk a shuddering washing machine across five laund
 It's written in Stet, whose pages are experimental. It has been tried only in Chromium.
 
     stet run --watch    # serves it at http://127.0.0.1:8080
-    stet test           # needs Node 22.15 or later, and Chromium
+    stet test --scripts # needs Node 22.15 or later, and Chromium
     stet prove
 
 ## An open question
@@ -38,7 +38,9 @@ The page opens on Everyday. Choosing a load starts the race over, and changing l
 
 The coach gives one piece of advice at a time, and explains the gait when nothing else needs saying. With a soaking load, it calls 40 rpm to under 55 "barely budging", or to under 60 for Towels, and 270 to under 290 "nearly too fast to walk". Those figures rise with the gaits. At the end of the cord, it says if an iron has an outlet that's nearer than every free one. No outlet says "Plug in here" then, and the plug button isn't lit, though it still works. On a phone, the advice has its own place above the scene.
 
-A press is on an outlet if it lands on its socket or its label, as they were last drawn, or within 22 pixels of the socket's middle. If that fits two outlets, it's the one whose socket's middle is closer. It acts once, as the finger or the button goes down, and only while the race is running. If it's on the outlet that Space would take, it's the same plug change at the same cost. Any other press on the scene does nothing and costs nothing, and none starts or resumes a race, turns the knob or reverses the drum.
+A press is on an outlet if it lands on its socket or its label, as they were last drawn, or within 22 pixels of the socket's middle. If that fits two outlets, it's the one whose socket's middle is closer. It acts once, as the finger or the button goes down, and only while the race is running. If it's on the outlet that Space would take, it's the same plug change at the same cost. Any other press on the scene does nothing and costs nothing.
+
+A tap whose middle is on the scene is a press on the scene, however wide the finger, and it works no control. The welcome and the "Paused" notice lie over the scene, and aren't part of it.
 
 The machine's cabinet shows through any part of a label that covers it, the finish's included. The words stay solid.
 
@@ -70,9 +72,9 @@ Each proof covers all three loads. The proofs are about the game's rules, and no
 - Proved: whatever moves the plug adds one to the count. A press on the outlet that Space would take moves the plug there, and a press on any other leaves the run just as it was. If a press fits several outlets, it's on the one whose socket's middle is closest.
 - Only tested: that the power goes off for 0.4 seconds, and that a press costs no more time than Space does. A race by clicks ends with the same time and tally as one by Space. Also only tested: which places fit an outlet, that they're where it's drawn, and that a press acts as it goes down, even beside a finger on the knob.
 
-**A press on the scene never starts or resumes a race, turns the knob or reverses the drum.**
-- Proved of the page: a press that the browser gives to the scene does none of those. It leaves the run alone if the race isn't running, or if the button isn't the main one. That rests on Stet's experimental model of a page's state.
-- Not guaranteed: that the browser gives the press to the scene. A tap within a few pixels of the scene's edge can work the control next to it: the knob, a launderette's button or "Carry on", which lies over the scene and isn't part of it. REVIEWS.md has the cases.
+**A press on the scene never starts, resumes or abandons a race, turns the knob or reverses the drum.**
+- Proved of the page: a press that's handed to the scene does none of those. It leaves the run alone if the race isn't running, or if the button isn't the main one. That rests on Stet's experimental model of a page's state.
+- Only tested: that a tap on the scene is handed to it, and to no control. The tests tap beside every control that's near the scene, with a fine finger and a wide one, in six windows.
 
 **The load lightens, and each liter becomes a puddle.**
 - Proved: a run starts with the load that it's given, soaking, and keeps that load to its end. The water in the load never rises, or falls below zero, and the machine's mass falls by a kilogram for each liter. The floor always has one spilled puddle for each whole liter that has gone, and nothing else about it changes during a run. No spill's middle is beyond a wall.
@@ -110,6 +112,6 @@ No test can hear the browser, so the tests check only which notes are asked for.
 
 ## The code
 
-In site/src, rules/ has the physics, the loads, the cord, the layouts and the records, with no vars or views. Start at rules/run.stet. game.stet has the state, paint/ draws on the canvas and says where the outlets can be pressed, and views/ has the markup. For a page test, twin.tests plays a race on the page and on the rules at once.
+In site/src, rules/ has the physics, the loads, the cord, the layouts and the records, with no vars or views. Start at rules/run.stet. game.stet has the state, pointer.stet keeps a press on the scene from the controls, paint/ draws on the canvas and says where the outlets can be pressed, and views/ has the markup. For a page test, twin.tests plays a race on the page and on the rules at once. The scripts in test/ drive the built site in Chromium, for what a page test can't give it, such as a finger's width.
 
 It uses Stet's look, icons, dialog, tooltips and shortcuts. The shortcuts widget hears only presses, so keyboard.stet also listens for keys that come up, and game.stet keeps track of those that are held. The coach's advice isn't a toast, since it has to last as long as its cause does, and not for a set time. The loads are the look's segmented buttons and not tabs, since tabs would take ← and →, which spin the drum. The speed knob is drawn by hand, since no slider has bands that move.

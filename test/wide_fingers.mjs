@@ -43,6 +43,17 @@ test('a tap on the scene under "Carry on" leaves the race paused', async t => {
   assert.equal(await page.text(".notice h2"), undefined)
 })
 
+test("a tap on an outlet at the scene's edge moves the plug, and leaves the button beside it alone", async t => {
+  // In a window this low, the nearest free outlet's socket is 19 pixels from the top of the scene.
+  const page = await openGame(t, 1900, 530)
+  await page.tapOn("nav button:nth-child(4)")
+  await page.hold("ArrowUp", 1)
+  await page.play(3.5)
+  assert.equal(await page.text(".gauge:last-child b"), "0.0 m")
+  await page.tap(420, 74, 16)
+  assert.deepEqual([await launderette(page), await page.text(".gauge:last-child b")], ["Ironing Day", "0.4 m"])
+})
+
 // Places half a pixel inside the scene's edges and outside its notice's, with a control close by.
 function placesNearControls() {
   const scene = document.querySelector("#scene")

@@ -1,6 +1,8 @@
+import browser
 import widgets/tooltips { Tooltips }
 import ./game
 import ./keyboard
+import ./pointer
 import ./sound
 import ./views/finish { Finish }
 import ./views/panel { Panel }
@@ -18,6 +20,7 @@ with sound.Speaker = sound.WebAudio {}
 view Page() {
   <main
     class="light"
+    on.mount={pointer.watch(element)}
     on.keydown={
       sound.allow()
       keyboard.press(event)

@@ -18,21 +18,22 @@ pub view Stage() {
       role="img"
       aria-label="The launderette"
       class.racing={game.phase == :running}
-      on.pointerdown={press(event)}
       on.mount={await film(element)}
     ></canvas>
     <Coach/>
   </div>
 }
 
-// It acts as the finger goes down, since a browser sends no click for a second finger.
-fn press(event: PointerEvent) {
-  // A press on the scene never starts or resumes a race, turns the knob or reverses the drum.
+// `at` is from the scene's corner.
+pub fn press(at: Vector, button: Int) {
+  // A press on the scene never starts, resumes or abandons a race, turns the knob or reverses the
+  // drum.
   claim game.phase == old game.phase and identical(game.dial, old game.dial)
-  claim if old game.phase != :running or event.button != 0 { identical(game.run, old game.run) }
+  claim game.race == old game.race and game.run.elapsed_ms == old game.run.elapsed_ms
+  claim if old game.phase != :running or button != 0 { identical(game.run, old game.run) }
 
-  if event.button != 0 { return }
-  index = outlet_at(@drawn_outlets, Vector(event.x, event.y)) else return
+  if button != 0 { return }
+  index = outlet_at(@drawn_outlets, at) else return
   game.plug_into(index)
 }
 
