@@ -15,6 +15,15 @@ pub fn open_game() -> BrowserTab {
   tab
 }
 
+pub fn open_phone() -> BrowserTab {
+  tab = open_blank_tab()
+  tab.add_touch_screen()
+  tab.resize(390, 800)
+  tab.visit("/")
+  tab.set_frame_rate(10)
+  tab
+}
+
 // Painting takes most of a test's time, so a long race is played in a tiny window.
 pub fn shrink(tab: BrowserTab) { tab.resize(200, 200) }
 

@@ -1,6 +1,7 @@
 import test_tabs { BrowserTab, css, role, wait }
 import ../helpers {
-  Saved, cross_quick_wash, gauge, open_game, plan_colors, save_best, seconds_shown, shrink, turn_up,
+  Saved, cross_quick_wash, gauge, open_game, open_phone, plan_colors, save_best, seconds_shown,
+  shrink, turn_up,
 }
 import ../keyboard
 import ../rules/trail { Footprint }
@@ -220,4 +221,73 @@ test "an outlet shows on top of the footprints around it" {
   tab.resize(1280, 800)
   expect [4.0, 3.93, 3.78].map(y => plan_color(tab, "Best earlier run", 3.9, y))
     == ["#ffffff", "#ffffff", "#7d5be0"]
+}
+
+// Crosses Quick Wash in 8.46 on a phone, and returns a tenth of a second before the finish appears.
+fn await_finish_on_phone() -> BrowserTab {
+  tab = open_phone()
+  shrink(tab)
+  turn_up(tab, 1s)
+  wait(2500ms)
+  tab.press("left")
+  tab.press("space")
+  wait(3500ms)
+  tab.press("space")
+  wait(2700ms)
+  tab.resize(390, 800)
+  wait(100ms)
+  tab
+}
+
+fn let_finish_appear(tab: BrowserTab) {
+  wait(99ms)
+  expect tab.count(css("dialog")) == 0
+  wait(1ms)
+  expect tab.count(css("dialog")) == 1
+}
+
+// `x` and `y` are from the window's corner.
+fn tap_finish(tab: BrowserTab, x: F64, y: F64) {
+  box = tab.bounding_box(css("dialog"))
+  tab.finger_down(css("dialog"), x - box.x, y - box.y)
+  tab.finger_up()
+}
+
+test "late taps where Right and the knob were leave the finish alone, and a later one leads on" {
+  set_time_limit(120s)
+  tab = await_finish_on_phone()
+  let_finish_appear(tab)
+  for (x, y) in [(315.0, 625.0), (130.0, 630.0)] {
+    wait(100ms)
+    tap_finish(tab, x, y)
+    expect tab.texts(css("figure > :not(canvas)"))
+      == ["This run 8.46", "116 footprints · 2 plug changes · 2.7 L spun out"]
+  }
+
+  wait(800ms)
+  tab.tap("On to Delicates")
+  expect tab.is_visible(role(:heading, "Delicates"))
+}
+
+test "a finger that goes down as the finish appears presses nothing when it lifts a second later" {
+  set_time_limit(120s)
+  tab = await_finish_on_phone()
+  let_finish_appear(tab)
+  wait(100ms)
+  tab.finger_down("Run it again", 20.0, 20.0)
+  wait(1s)
+  tab.finger_up()
+  expect tab.count(css("dialog")) == 1
+}
+
+test "the keys work as soon as the finish appears" {
+  set_time_limit(120s)
+  tab = await_finish_on_phone()
+  let_finish_appear(tab)
+  wait(100ms)
+  for key in each<List<Text>>(["r"], ["escape"], ["tab", "enter"], ["tab", "space"]) {
+    tab.press(key)
+  }
+
+  expect tab.is_visible(role(:heading, "Quick Wash")) and seconds_shown(tab) == 0.0
 }

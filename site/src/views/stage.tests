@@ -1,6 +1,6 @@
 // The places here are in pixels from the scene's corner, and were read from pictures of the page.
 import test_tabs { BrowserTab, css, open_blank_tab, role, wait }
-import ../helpers { gauge, hex_at, scene_color, seconds_shown, setting, survey, turn_up }
+import ../helpers { gauge, hex_at, open_phone, scene_color, seconds_shown, setting, survey, turn_up }
 import ../sound { FakeSpeaker, Speaker, pitches_of }
 
 with test_tabs
@@ -16,15 +16,6 @@ const invited_on_phone = Vector(119.0, 185.0)
 fn open_laptop() -> BrowserTab {
   tab = open_blank_tab()
   tab.resize(1280, 800)
-  tab.visit("/")
-  tab.set_frame_rate(10)
-  tab
-}
-
-fn open_phone() -> BrowserTab {
-  tab = open_blank_tab()
-  tab.add_touch_screen()
-  tab.resize(390, 800)
   tab.visit("/")
   tab.set_frame_rate(10)
   tab
