@@ -224,8 +224,7 @@ test "an outlet shows on top of the footprints around it" {
 }
 
 // Crosses Quick Wash in 8.46 on a phone, and returns a tenth of a second before the finish appears.
-fn await_finish_on_phone() -> BrowserTab {
-  tab = open_phone()
+fn race_to_finish(tab: BrowserTab) {
   shrink(tab)
   turn_up(tab, 1s)
   wait(2500ms)
@@ -236,7 +235,6 @@ fn await_finish_on_phone() -> BrowserTab {
   wait(2700ms)
   tab.resize(390, 800)
   wait(100ms)
-  tab
 }
 
 fn let_finish_appear(tab: BrowserTab) {
@@ -255,7 +253,8 @@ fn tap_finish(tab: BrowserTab, x: F64, y: F64) {
 
 test "late taps where Right and the knob were leave the finish alone, and a later one leads on" {
   set_time_limit(120s)
-  tab = await_finish_on_phone()
+  tab = open_phone()
+  race_to_finish(tab)
   let_finish_appear(tab)
   for (x, y) in [(315.0, 625.0), (130.0, 630.0)] {
     wait(100ms)
@@ -271,7 +270,8 @@ test "late taps where Right and the knob were leave the finish alone, and a late
 
 test "a finger that goes down as the finish appears presses nothing when it lifts a second later" {
   set_time_limit(120s)
-  tab = await_finish_on_phone()
+  tab = open_phone()
+  race_to_finish(tab)
   let_finish_appear(tab)
   wait(100ms)
   tab.finger_down("Run it again", 20.0, 20.0)
@@ -282,7 +282,8 @@ test "a finger that goes down as the finish appears presses nothing when it lift
 
 test "the keys work as soon as the finish appears" {
   set_time_limit(120s)
-  tab = await_finish_on_phone()
+  tab = open_phone()
+  race_to_finish(tab)
   let_finish_appear(tab)
   wait(100ms)
   for key in each<List<Text>>(["r"], ["escape"], ["tab", "enter"], ["tab", "space"]) {
@@ -290,4 +291,69 @@ test "the keys work as soon as the finish appears" {
   }
 
   expect tab.is_visible(role(:heading, "Quick Wash")) and seconds_shown(tab) == 0.0
+}
+
+type Pointer = finger | mouse
+
+fn Pointer.go_down(self, tab: BrowserTab, button: Str) {
+  if self == :finger { return tab.finger_down(button, 20.0, 20.0) }
+  tab.point_at(button, 20.0, 20.0)
+  tab.pointer_down()
+}
+
+fn Pointer.come_up(self, tab: BrowserTab) {
+  if self == :finger { tab.finger_up() } else { tab.pointer_up() }
+}
+
+test "no press that goes down before the finish is half a second old works any of its buttons" {
+  set_time_limit(120s)
+  (pointer, other) = each((Pointer.finger, Pointer.mouse), (Pointer.mouse, Pointer.finger))
+  tab = open_phone()
+  race_to_finish(tab)
+
+  // "On to Delicates" appears under this one.
+  pointer.go_down(tab, "Spin right")
+  let_finish_appear(tab)
+  pointer.come_up(tab)
+  buttons = tab.texts(css("dialog button"))
+  expect buttons == ["Run it again", "On to Delicates"]
+
+  // Nor does one give a button the focus, for a late Space to press.
+  for button in buttons {
+    pointer.go_down(tab, button)
+    wait(200ms)
+    pointer.come_up(tab)
+    tab.press("space")
+    expect (button, tab.count(css("dialog"))) == (button, 1)
+  }
+
+  // The last one outlasts another that's in good time, and is on no button.
+  wait(99ms)
+  pointer.go_down(tab, "Run it again")
+  wait(1s)
+  other.go_down(tab, css("dialog canvas"))
+  other.come_up(tab)
+  pointer.come_up(tab)
+  expect tab.count(css("dialog")) == 1
+}
+
+test "a press that goes down once the finish is half a second old works, in each race afresh" {
+  set_time_limit(120s)
+  (pointer, button, title) = each(
+    (Pointer.finger, "Run it again", "Quick Wash"),
+    (Pointer.mouse, "On to Delicates", "Delicates"),
+  )
+  tab = open_phone()
+  race_to_finish(tab)
+  let_finish_appear(tab)
+  wait(500ms)
+  pointer.go_down(tab, button)
+  pointer.come_up(tab)
+  expect tab.is_visible(role(:heading, title))
+  if title != "Quick Wash" { return }
+
+  race_to_finish(tab)
+  let_finish_appear(tab)
+  tab.tap(button)
+  expect tab.count(css("dialog")) == 1
 }
