@@ -46,6 +46,8 @@ The machine's cabinet shows through any part of a label that covers it, the fini
 
 While the finish's label is off the scene, an arrow at the scene's edge points at it.
 
+A finger or a mouse button that goes down before the finish is half a second old presses nothing there, whenever it comes up. Keys work at once.
+
 Moving the plug cuts the power for 0.4 seconds. The coins last five minutes. Best runs are kept in your browser, and a three-star run that's slower than the best is told to catch its ghost.
 
 No gait moves the machine directly. The load only throws the cabinet back and forth, and takes weight on and off its feet, and friction does the rest. The strength of that shaking is tuned for play, and isn't measured from a real machine.
@@ -83,7 +85,7 @@ Each proof covers all three loads. The proofs are about the game's rules, and no
 **The finish shows the best earlier run.**
 - Proved: a run's result has its time, all its footprints, and the record from before it for the same launderette and load. A finished run replaces that record if it's faster or the first, and otherwise doesn't. A run that runs out of time changes none. Entering a result loses no record, and touches no other race's. No two races share a record, and Everyday's are kept under the names that they had before there were loads.
 - Checked by the compiler: nothing on the page saves anything but the end of a run and the mute button. That doesn't cover what those two save.
-- Only tested: that the finish shows that result, with the right stars and verdict, and that the records are saved and read back. Also only tested: when a run has crossed the line or run out of time, where footprints are made, that the record is the right launderette's, and that the ghost is the right race's and crosses the line at its recorded time.
+- Only tested: that the finish shows that result, with the right stars and verdict, and that the records are saved and read back. Also only tested: when a run has crossed the line or run out of time, where footprints are made, that the record is the right launderette's, that the ghost is the right race's and crosses the line at its recorded time, and that an early press leaves the finish alone.
 - Tested too: a saved record that's damaged is left out, and the others are kept. But if the whole saved text can't be read, the game starts with no records, and doesn't say so.
 - Tried by hand: a new record outlasts a killed browser.
 - Not guaranteed: a browser has no lock on its storage, so of two tabs that finish within a few milliseconds, one may lose its record. That's hard to do, since a race pauses when its window loses the focus.
@@ -112,6 +114,6 @@ No test can hear the browser, so the tests check only which notes are asked for.
 
 ## The code
 
-In site/src, rules/ has the physics, the loads, the cord, the layouts and the records, with no vars or views. Start at rules/run.stet. game.stet has the state, pointer.stet keeps a press on the scene from the controls, paint/ draws on the canvas and says where the outlets can be pressed, and views/ has the markup. For a page test, twin.tests plays a race on the page and on the rules at once. The scripts in test/ drive the built site in Chromium, for what a page test can't give it, such as a finger's width.
+In site/src, rules/ has the physics, the loads, the cord, the layouts and the records, with no vars or views. Start at rules/run.stet. game.stet has the state, pointer.stet knows where and when each press went down, paint/ draws on the canvas and says where the outlets can be pressed, and views/ has the markup. For a page test, twin.tests plays a race on the page and on the rules at once. The scripts in test/ drive the built site in Chromium, for what a page test can't give it, such as a finger's width.
 
 It uses Stet's look, icons, dialog, tooltips and shortcuts. The shortcuts widget hears only presses, so keyboard.stet also listens for keys that come up, and game.stet keeps track of those that are held. The coach's advice isn't a toast, since it has to last as long as its cause does, and not for a set time. The loads are the look's segmented buttons and not tabs, since tabs would take ← and →, which spin the drum. The speed knob is drawn by hand, since no slider has bands that move.

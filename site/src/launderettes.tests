@@ -123,6 +123,7 @@ test "a finish is set beside its own race's best, and replaces that record alone
   }
 
   button = onward else return
+  wait(500ms)
   tab.click(button)
   (title, liters) = match button {
     "On to Towels" => ("Quick Wash", 16.0)

@@ -1,10 +1,10 @@
-// Which press of a finger or a mouse button each event comes from. A browser moves a tap to a
-// control that's near it, and only its `pointerdown` still says where it really went down.
+// Where and when each finger or mouse button went down. A click says neither, since it comes as the
+// press ends, and a browser moves a tap to any control that's near it.
 import browser
 import ./rules/vector { Vector }
 import ./views/stage
 
-data Press { is_on_scene: Bool }
+data Press { is_on_scene: Bool, down_at: MonotonicTime }
 
 // The presses that are down, by their pointers.
 var held = Map<Int, Press>()
@@ -12,11 +12,14 @@ var held = Map<Int, Press>()
 // The press that last went down or came up, which is the one that a click comes from.
 var latest: Press? = none
 
+// Whether the press behind a click or a `mousedown` went down before this time.
+pub fn went_down_before(time: MonotonicTime) -> Bool { @latest is some(press) and press.down_at < time }
+
 // These listeners capture each event, so they hear it before any control does.
 pub fn watch(page: HTMLElement) {
   page.on_pointerdown(event => {
     at = Vector(event.client_x, event.client_y)
-    press = Press { is_on_scene: is_scene(element_at(at)) }
+    press = Press { is_on_scene: is_scene(element_at(at)), down_at: Clock.monotonic() }
     @held[event.pointer_id] = press
     @latest = press
     keep_from_controls(event)

@@ -7,13 +7,24 @@ import ../keyboard
 import ../paint/camera { plan_extent }
 import ../paint/colors
 import ../paint/plan
+import ../pointer
 import ../rules/gait { Gait }
 import ../rules/records { Outcome, Walk }
 import ../words
 import ./stars { Stars }
 
+// On a phone its buttons appear where the controls just were, so at first they take no press.
+const settling_time = 500ms
+
 // A press outside it does nothing, since that may be a late reach for the knob or the plug.
 pub view Finish(outcome: Outcome) {
+  var opened_at = Clock.monotonic()
+
+  // A click that a key made has no count.
+  fn is_early(event: PointerEvent) -> Bool {
+    event.click_count > 0 and pointer.went_down_before(@opened_at + settling_time)
+  }
+
   <dialog.AlertDialog
     class="finish"
     aria-label="The finish"
@@ -35,11 +46,16 @@ pub view Finish(outcome: Outcome) {
         <li><i style.background-color={colors.of_gait(gait)}></i>{words.gait_name(gait)}</li>
       }
     </ul>
-    <footer>
-      <button on.click={game.restart()}>"Run it again"</button>
+    // An early press mustn't give a button the focus either, or a late Space would press it.
+    <footer on.mousedown={if is_early(event) { event.prevent_default() }}>
+      <button on.click={if not is_early(event) { game.restart() }}>
+        "Run it again"
+      </button>
       if game.race.next() is some(next) {
         title = if next.load == game.race.load { next.level.title } else { next.load.title }
-        <button class="primary" on.click={game.open(next)}>"On to {title}"</button>
+        <button class="primary" on.click={if not is_early(event) { game.open(next) }}>
+          "On to {title}"
+        </button>
       }
     </footer>
   </dialog.AlertDialog>

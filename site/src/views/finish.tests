@@ -9,9 +9,10 @@ import ../rules/vector { Vector }
 
 with test_tabs
 
+// The finish appears 1.4 seconds after the line, and takes a press half a second after that.
 fn finish_quick_wash(tab: BrowserTab) {
   cross_quick_wash(tab)
-  wait(1500ms)
+  wait(2s)
 }
 
 // The color of a place in Quick Wash, which is 8.5 meters by 4, on one of the two plans.
