@@ -45,3 +45,14 @@ test("on a page that was left muted, the same press plays no note", async t => {
   assert.deepEqual(await heardWithin(page, 4), [])
   assert.equal(await page.text(".rpm"), "212")
 })
+
+test("a first race by a finger is heard once the finger has lifted", async t => {
+  const page = await openGame(t, 390, 800)
+  await page.run(listen)
+  const [knob] = await page.boxes("[role=slider]")
+  const touchPoints = [{ x: knob.x + knob.width * 0.6, y: knob.y + 20 }]
+  await page.send("Input.dispatchTouchEvent", { type: "touchStart", touchPoints })
+  await heardWithin(page, 1)
+  await page.send("Input.dispatchTouchEvent", { type: "touchEnd", touchPoints: [] })
+  assert.deepEqual(await heardWithin(page, 3), ["hum", "thump"])
+})

@@ -77,3 +77,34 @@ test "muting stops the notes partway through a race or the tune, until it's undo
   wait(300ms)
   expect Speaker.start.calls.size > so_far
 }
+
+type Start = key | mouse | finger
+
+// A browser may allow no sound while a first finger is still down.
+test "however a first race is started, it's heard as soon as a browser allows, unless it's muted"
+    with Speaker = FakeSpeaker {} {
+  set_time_limit(120s)
+  (start, is_silent) = (each(Start.all), each(false, true))
+  tab = open_game()
+  if is_silent {
+    tab.click("Mute")
+    tab.reload()
+  }
+
+  match start {
+    :key => tab.key_down("up")
+    :mouse => {
+      tab.point_at("Drum speed", 40.0, -90.0)
+      tab.pointer_down()
+    }
+    :finger => {
+      tab.finger_down("Drum speed", 40.0, -90.0)
+      wait(500ms)
+      tab.finger_up()
+    }
+  }
+
+  wait(1200ms)
+  expect seconds_shown(tab) >= 1.2
+  expect (pitches_of(:hum).is_empty(), pitches_of(:thump).is_empty()) == (is_silent, is_silent)
+}
