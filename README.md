@@ -48,6 +48,8 @@ While the finish's label is off the scene, an arrow at the scene's edge points a
 
 A finger or a mouse button that goes down before the finish is half a second old presses nothing there, whenever it comes up. Keys work at once.
 
+The hum and the thumps start with the race. But a browser may allow no sound until a finger has lifted, so a first race that's started by holding a finger on the knob is silent until then.
+
 Moving the plug cuts the power for 0.4 seconds. The coins last five minutes. Best runs are kept in your browser, and a three-star run that's slower than the best is told to catch its ghost.
 
 No gait moves the machine directly. The load only throws the cabinet back and forth, and takes weight on and off its feet, and friction does the rest. The strength of that shaking is tuned for play, and isn't measured from a real machine.
@@ -94,7 +96,7 @@ The proofs about distance and shapes cover places up to 100 meters each way from
 
 Page tests race across all five launderettes by the keys with Everyday, and across two with Towels and one with the Duvet. Each has to save just the walk that the rules give for those keys, and leave the other records alone. Another waits for the coins to run out. Others read the canvases' pixels, for the puddles, the spray, the cord, the outlets, the porthole, the ghost, the footprints, the finish's arrow, the bubbles and the machine under "Plug in here". How each gait moves on each surface is tested too, mostly with Everyday. A simple driver earns three stars in all fifteen races, and with Everyday it ends just where and when it did before there were loads. When the coach says that the machine stands, creeps or gallops, that's tested against each load's pace on tile. Of a mouse's other buttons, the tests press only the right one.
 
-No test can hear the browser, so the tests check only which notes are asked for. A race asks for the hum, the thumps, the plug's click and the tune, and a muted one asks for none. One whose coins run out asks for no tune.
+No test can hear the browser, so the tests check only which notes are asked for. A race asks for the hum, the thumps, the plug's click and the tune, and a muted one asks for none. One whose coins run out asks for no tune. A first race asks for the hum and the thumps whether a key, the mouse or a finger starts it, and a script checks that Chromium starts those notes for the last two.
 
 ## What the brief left open
 

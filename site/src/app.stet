@@ -26,6 +26,7 @@ view Page() {
       keyboard.press(event)
     }
     on.keyup={keyboard.release(event)}
+    on.pointerdown={sound.allow()}
     on.pointerup={sound.allow()}
   >
     <TopBar/>

@@ -11,7 +11,7 @@ var audio: AudioContext? = none
 
 pub fn toggle() { @muted.set(not @is_muted) }
 
-// A browser allows sound to begin only when a key is pressed, or a button or a finger is let go.
+// A browser allows sound to begin only when a key or a mouse's button goes down, or a finger lifts.
 pub action allow() {
   restart if running
 
