@@ -1,6 +1,8 @@
 // The places here are in pixels from the scene's corner, and were read from pictures of the page.
 import test_tabs { BrowserTab, css, open_blank_tab, role, wait }
-import ../helpers { gauge, hex_at, open_phone, scene_color, seconds_shown, setting, survey, turn_up }
+import ../helpers {
+  gauge, hex_at, open_phone, scene_color, seconds_shown, setting, shrink, survey, turn_up,
+}
 import ../sound { FakeSpeaker, Speaker, pitches_of }
 
 with test_tabs
@@ -191,4 +193,47 @@ test "the machine shows through the part of a label that covers it, and the rest
   // whose glass is #27425a. Those two have 45% of the label's green.
   colors = [110.0, 146.0, 172.0].map(x => hex_at(tab, css("#scene"), Vector(x, 171.0)))
   expect colors == [green, "#9ee2c8", "#398979"]
+}
+
+test "the finish's arrow leaves all of \"Plug in here\" showing, and a tap on it moves no plug" {
+  set_time_limit(120s)
+  tab = open_phone()
+  tab.click(css("nav button", showing: "Ironing Day"))
+  shrink(tab)
+  turn_up(tab, 1s)
+  var now = 1s
+  for (time, key) in [
+    (3500ms, "left"), (5s, "space"), (7s, "up"), (8s, "right"), (12s, "left"), (13s, "up"),
+    (13500ms, "right"), (14500ms, "space"), (16500ms, "left"), (19s, "up"), (20500ms, "right"),
+    (21500ms, "left"),
+  ] {
+    wait(time - now)
+    now = time
+    tab.press(key)
+    if time == 16500ms { tab.resize(390, 800) }
+  }
+
+  wait(1s)
+  expect (seconds_shown(tab), cord_left(tab)) == (22.5, 0.1)
+
+  // These run along the top and the bottom of the label.
+  for y in [86.0, 101.0] {
+    for x in 42..=114 by 8 {
+      expect hex_at(tab, css("#scene"), Vector(F64(x), y)) == green
+    }
+  }
+
+  // The arrow's head and its plate are both in view, near the left edge.
+  places = List.filled_by(12 * 20, i => Vector(F64(i % 12), F64(i / 12)) * 8.0)
+  arrow = places.filter(at => hex_at(tab, css("#scene"), at) == "#ffcf4d")
+  expect arrow.any(at => at.x <= 16.0) and arrow.any(at => at.x >= 64.0)
+  for at in arrow {
+    if at.distance_to(Vector(78.0, 120.0)) <= 22.0 { continue }
+    tab.finger_down(css("#scene"), at.x, at.y)
+    tab.finger_up()
+    expect cord_left(tab) == 0.1
+  }
+
+  tab.finger_down(css("#scene"), 49.0, 96.0)
+  expect cord_left(tab) == 0.4
 }
