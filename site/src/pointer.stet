@@ -13,7 +13,9 @@ var held = Map<Int, Press>()
 var latest: Press? = none
 
 // Whether the press behind a click or a `mousedown` went down before this time.
-pub fn went_down_before(time: MonotonicTime) -> Bool { @latest is some(press) and press.down_at < time }
+pub fn went_down_before(time: MonotonicTime) -> Bool {
+  @latest is some(press) and press.down_at < time
+}
 
 // These listeners capture each event, so they hear it before any control does.
 pub fn watch(page: HTMLElement) {

@@ -1,4 +1,5 @@
 // The launderette as the player sees it, painted from back to front.
+import ../rules/area { Area }
 import ../rules/room { Piece }
 import ../rules/run { Run, drain }
 import ../rules/vector { Vector }
@@ -9,7 +10,8 @@ import ./effects
 import ./furniture
 import ./ground
 import ./machine
-import ./signpost
+import ./sign { Sign }
+import ./target { Targets }
 import ./walls
 import ./wiring
 
@@ -21,7 +23,7 @@ const wet_prints = 600
 type Figure = piece(Piece) | post(Size) | washer | spray | ghost(Pose)
 
 // `seconds` drives whatever moves by itself, and goes on while the run's own clock is stopped.
-pub fn paint(brush: Brush, run: Run, ghost: Pose?, seconds: F64) {
+pub fn paint(brush: Brush, run: Run, signs: [Sign], ghost: Pose?, seconds: F64) {
   // Only crossing the line earns the bubbles.
   claim before effects.paint_bubbles { run.has_arrived() }
 
@@ -51,11 +53,15 @@ pub fn paint(brush: Brush, run: Run, ghost: Pose?, seconds: F64) {
   if run.has_arrived() {
     effects.paint_bubbles(brush, run.washer.pose.at, seconds)
   } else {
-    machine.show_through(brush, run.washer, () => {
-      wiring.paint_labels(brush, run)
-      signpost.paint(brush, brush.camera.project(Point(run.course.finish.center, 0.0)))
-    })
+    machine.show_through(brush, run.washer, () => sign.paint(brush, signs))
   }
+}
+
+// Where this brush puts the sockets and the signs. `advice` is where the coach's advice is.
+pub fn lay_out(brush: Brush, run: Run, advice: Area?) -> Targets {
+  finish = brush.measure_tag("Finish", brush.camera.project(Point(run.course.finish.center, 0.0)))
+  signs = sign.stack(wiring.labels(brush, run), finish, brush.camera.size, advice)
+  Targets { sockets: wiring.sockets(brush, run), signs }
 }
 
 fn figures(run: Run, ghost: Pose?) -> List<(Figure, Vector)> {

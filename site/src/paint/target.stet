@@ -1,37 +1,30 @@
 // Where on the scene each outlet can be pressed. Everything here is in CSS pixels.
 import ../rules/area { Area }
 import ../rules/vector { Vector }
-import ./brush { Tag }
+import ./sign { Sign }
 
 // Sockets are small on a phone, so a press this near to the middle of one counts too.
 const finger_reach = 22.0
 
-pub data Target { socket: Area, label: Tag? = none }
+// There's a socket for each outlet, and the signs are from back to front.
+pub data Targets { sockets: List<Area> = [], signs: List<Sign> = [] }
 
-fn Target.has(self, press: Vector) -> Bool {
-  @distance_to(press) <= finger_reach
-    or @socket.has(press)
-    or (@label is some(label) and label.has(press))
-}
-
-fn Target.distance_to(self, press: Vector) -> F64 { @socket.center.distance_to(press) }
-
-// The outlet that a press is on, given a target for each.
-pub fn outlet_at(targets: [Target], press: Vector) -> Size? {
-  claim (result is none) == every target in targets { not target.has(press) }
+// The outlet that a press is on.
+pub fn Targets.outlet_at(self, press: Vector) -> Size? {
+  claim (result is none) == every index in 0..@sockets.size { not @fits(index, press) }
 
   // Of those that it fits, none has its socket's middle closer.
   claim if result is some(chosen) {
-    chosen < targets.size and targets[chosen].has(press) and every other in targets {
-      not (other.has(press) and other.distance_to(press) < targets[chosen].distance_to(press))
+    chosen < @sockets.size and @fits(chosen, press) and every other in 0..@sockets.size {
+      not (@fits(other, press) and @distance(other, press) < @distance(chosen, press))
     }
   }
 
   var closest: Size? = none
-  for index, target in targets {
-    if not target.has(press) { continue }
-    if closest is some(rival)
-        and not (target.distance_to(press) < targets[rival].distance_to(press)) {
+  for index in 0..@sockets.size {
+    is_on_label = @signs.any(sign => sign.outlet() == index and sign.has(press))
+    if not is_on_label and not @is_on_socket(index, press) { continue }
+    if closest is some(rival) and not (@distance(index, press) < @distance(rival, press)) {
       continue
     }
 
@@ -39,4 +32,21 @@ pub fn outlet_at(targets: [Target], press: Vector) -> Size? {
   }
 
   closest
+}
+
+// A press is on a label only where no other sign lies over it.
+spec fn Targets.fits(self, index: Size, press: Vector) -> Bool {
+  @is_on_socket(index, press) or any i, sign in @signs {
+    sign.outlet() == index
+      and sign.has(press)
+      and every later in i + 1..@signs.size { not @signs[later].has(press) }
+  }
+}
+
+fn Targets.is_on_socket(self, index: Size, press: Vector) -> Bool {
+  @distance(index, press) <= finger_reach or @sockets[index].has(press)
+}
+
+fn Targets.distance(self, index: Size, press: Vector) -> F64 {
+  @sockets[index].center.distance_to(press)
 }

@@ -10,7 +10,7 @@ import ../rules/vector { Vector }
 import ./brush { Brush, ink }
 import ./camera { Point }
 import ./machine
-import ./target { Target }
+import ./sign { Label }
 
 const post_height = 0.85
 const cord_color = "#ff8a2a"
@@ -101,29 +101,28 @@ pub fn paint_cord(brush: Brush, run: Run) {
   brush.outline(brush.camera.scale * 0.024, if run.slack() < 0.2 { "#ff3b3b" } else { cord_color })
 }
 
-// Labels the outlet that the plug is invited to, and those that someone else wants.
-pub fn paint_labels(brush: Brush, run: Run) {
-  for index, target in targets(brush, run) {
-    tag = target.label else continue
-    brush.tag(tag, if invited_outlet(run) == index { color_of(:nobody) } else { "#dfe5ea" })
-  }
+// Where this brush paints each outlet's socket.
+pub fn sockets(brush: Brush, run: Run) -> List<Area> {
+  camera = brush.camera
+  run.cord.outlets.map(outlet => Area {
+    center: camera.project(Point(outlet.at, post_height)),
+    half: socket.half * camera.scale,
+    rounding: (socket.rounding + socket_outline / 2.0) * camera.scale,
+  })
 }
 
-// Where this brush paints each outlet's socket and its label.
-pub fn targets(brush: Brush, run: Run) -> List<Target> {
-  camera = brush.camera
-  List.filled_by(run.cord.outlets.size, index => {
-    at = run.cord.outlets[index].at
-    tip = camera.project(Point(at, post_height + 0.22))
-    Target {
-      socket: Area {
-        center: camera.project(Point(at, post_height)),
-        half: socket.half * camera.scale,
-        rounding: (socket.rounding + socket_outline / 2.0) * camera.scale,
-      },
-      label: label(run, index).map(words => brush.measure_tag(words, tip)),
-    }
-  })
+// Labels the outlet that the plug is invited to, and those that someone else wants.
+pub fn labels(brush: Brush, run: Run) -> List<Label> {
+  var all = List<Label>()
+  for index, outlet in run.cord.outlets {
+    words = label(run, index) else continue
+    tag = brush.measure_tag(words, brush.camera.project(Point(outlet.at, post_height + 0.22)))
+    is_invitation = invited_outlet(run) == index
+    color = if is_invitation { color_of(:nobody) } else { "#dfe5ea" }
+    all.push(Label { outlet: index, tag, color, is_invitation })
+  }
+
+  all
 }
 
 fn label(run: Run, index: Size) -> Text? {

@@ -3,13 +3,13 @@ import ../game
 import ../paint/brush { Brush, size_of }
 import ../paint/camera { Camera }
 import ../paint/scene
-import ../paint/target { Target, outlet_at }
-import ../paint/wiring
+import ../paint/target { Targets }
+import ../rules/area { Area }
 import ../rules/vector { Vector }
 import ./coach { Coach }
 
 // The camera and the run both move on, so a press is tried against what the player last saw.
-var drawn_outlets: List<Target> = []
+var drawn = Targets {}
 
 pub view Stage() {
   <div class="stage">
@@ -33,7 +33,7 @@ pub fn press(at: Vector, button: Int) {
   claim if old game.phase != :running or button != 0 { identical(game.run, old game.run) }
 
   if button != 0 { return }
-  index = outlet_at(@drawn_outlets, at) else return
+  index = @drawn.outlet_at(at) else return
   game.plug_into(index)
 }
 
@@ -43,14 +43,22 @@ fn film(canvas: HTMLCanvasElement) {
   loop {
     brush = Brush.on_blank(canvas, camera) else return
     ghost = game.best?.pose_at(game.run.elapsed_ms)
-    scene.paint(brush, game.run, ghost, last_frame / 1000.0)
-    @drawn_outlets = wiring.targets(brush, game.run)
+    @drawn = scene.lay_out(brush, game.run, advice_over(canvas))
+    scene.paint(brush, game.run, @drawn.signs, ghost, last_frame / 1000.0)
 
     // The camera trails well behind, so that it doesn't shudder with the machine.
     now = await Window.next_frame()
     camera = camera.toward(wanted_camera(size_of(canvas)), 1.0 - ((last_frame - now) / 450.0).exp())
     last_frame = now
   }
+}
+
+// Where the coach's advice is, from the scene's corner.
+fn advice_over(canvas: HTMLCanvasElement) -> Area? {
+  box = (try document.query_selector(".advice")).get_bounding_client_rect()
+  corner = canvas.get_bounding_client_rect()
+  center = Vector(box.x - corner.x, box.y - corner.y) + Vector(box.width, box.height) / 2.0
+  Area.box(center, box.width, box.height)
 }
 
 // The player sees the whole room while there's time to plan, and otherwise what's just ahead.
