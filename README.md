@@ -38,13 +38,13 @@ The page opens on Everyday. Choosing a load starts the race over, and changing l
 
 The coach gives one piece of advice at a time, and explains the gait when nothing else needs saying. With a soaking load, it calls 40 rpm to under 55 "barely budging", or to under 60 for Towels, and 270 to under 290 "nearly too fast to walk". Those figures rise with the gaits. At the end of the cord, it says if an iron has an outlet that's nearer than every free one. No outlet says "Plug in here" then, and the plug button isn't lit, though it still works. On a phone, the advice has its own place above the scene.
 
-A press is on an outlet if it lands on its socket or its label, as they were last drawn, or within 22 pixels of the socket's middle. If that fits two outlets, it's the one whose socket's middle is closer. It acts once, as the finger or the button goes down, and only while the race is running. If it's on the outlet that Space would take, it's the same plug change at the same cost. Any other press on the scene does nothing and costs nothing.
+A press is on an outlet if it lands on its socket or its label, as they were last drawn, or within 22 pixels of the socket's middle. A label counts only where it shows, and not where another label, the finish's arrow or the advice lies over it. If a press fits two outlets, it's the one whose socket's middle is closer. It acts once, as the finger or the button goes down, and only while the race is running. If it's on the outlet that Space would take, it's the same plug change at the same cost. Any other press on the scene does nothing and costs nothing.
 
 A tap whose middle is on the scene is a press on the scene, however wide the finger, and it works no control. The welcome and the "Paused" notice lie over the scene, and aren't part of it.
 
 The machine's cabinet shows through any part of a label that covers it, the finish's included. The words stay solid.
 
-While the finish's label is off the scene, an arrow at the scene's edge points at it.
+While the finish's label is off the scene, an arrow at the scene's edge points at it. No arrow or other label hides any of "Plug in here". Where the finish's label or arrow would meet that, its socket or the advice, an arrow points at the finish from the nearest clear place.
 
 A finger or a mouse button that goes down before the finish is half a second old presses nothing there, whenever it comes up. Keys work at once.
 
@@ -76,6 +76,10 @@ Each proof covers all three loads. The proofs are about the game's rules, and no
 - Proved: whatever moves the plug adds one to the count. A press on the outlet that Space would take moves the plug there, and a press on any other leaves the run just as it was. If a press fits several outlets, it's on the one whose socket's middle is closest.
 - Only tested: that the power goes off for 0.4 seconds, and that a press costs no more time than Space does. A race by clicks ends with the same time and tally as one by Space. Also only tested: which places fit an outlet, that they're where it's drawn, and that a press acts as it goes down, even beside a finger on the knob.
 
+**"Plug in here" isn't hidden, and a press on a label is on the one that shows.**
+- Proved: the labels and the arrow are stacked with none of another kind over "Plug in here", and no outlet's label is left out. A press fits a label exactly where the label has that place and nothing above it in the stack does.
+- Only tested: that the stack is painted in that order, that each shape in it is where it's painted, and that the arrow finds a clear place and still points at the finish. That's tested on scenes down to 190 by 192 pixels. On one with no room, the arrow stays under "Plug in here".
+
 **A press on the scene never starts, resumes or abandons a race, turns the knob or reverses the drum.**
 - Proved of the page: a press that's handed to the scene does none of those. It leaves the run alone if the race isn't running, or if the button isn't the main one. That rests on Stet's experimental model of a page's state.
 - Only tested: that a tap on the scene is handed to it, and to no control. The tests tap beside every control that's near the scene, with a fine finger and a wide one, in six windows.
@@ -104,7 +108,7 @@ No test can hear the browser, so the tests check only which notes are asked for.
 - Pulling the plug frees the machine's own outlet. So if no free outlet is nearer than that one, the plug stays, at no cost. Of two others that are equally near, it takes the first in the layout.
 - An outlet isn't free while a radio or an iron has it. An iron wants its outlet for five seconds in every nine, but never pulls the machine's plug.
 - While the coach says to wait for an iron, a press on the nearest free outlet still works, as the plug button does.
-- Where the advice lies over the scene, a press goes through it. A finger on the scene doesn't scroll or zoom the page during a race.
+- Where the advice lies over the scene, a press goes through it to a socket. A finger on the scene doesn't scroll or zoom the page during a race.
 - Pressing ↑ or turning the knob carries on with a paused race. Letting go of a key doesn't.
 - The finish stays until the player presses one of its buttons, R or Escape. A press outside it does nothing, and nor does L.
 - Choosing the load that's in the drum already starts over too, as choosing the same launderette does.

@@ -120,6 +120,11 @@ pub fn Tag.has(self, point: Vector) -> Bool {
   @plate.gap_to(point) <= tag_outline / 2.0 or offset.x.abs() <= -offset.y <= pointer_height
 }
 
+// Areas that cover all of it between them.
+pub fn Tag.parts(self) -> List<Area> {
+  [@plate, Area.circle(@tip - Vector(0.0, pointer_height), pointer_height)]
+}
+
 pub fn Brush.measure_tag(self, words: Str, tip: Vector) -> Tag {
   @set_font(12)
   half = Vector(@pen.measure_text(words).width / 2.0 + 8.0, 10.5)

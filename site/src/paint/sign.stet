@@ -6,7 +6,7 @@ import ./brush { Brush, Tag }
 import ./signpost { Signpost }
 
 // An outlet's label. The one that's `is_invitation` says "Plug in here".
-pub data Label { outlet: Size, tag: Tag, color: Text, is_invitation: Bool }
+pub data Label { outlet: Size, socket: Area, tag: Tag, color: Text, is_invitation: Bool }
 
 // The coach's advice is markup, so it lies over all that's painted.
 pub type Sign = label(Label) | finish(Signpost) | advice(Area)
@@ -34,10 +34,22 @@ pub fn stack(labels: [Label], finish: Tag, scene: Vector, advice: Area?) -> List
     }
   }
 
-  var signs = labels.map(label => Sign.label(label))
-  signs.push(:finish(Signpost(finish, scene)))
-  if advice is some(area) { signs.push(:advice(area)) }
-  signs
+  var back = List<Sign>(), front = List<Sign>(), taken = List<Area>()
+  for label in labels {
+    if label.is_invitation {
+      front.push(:label(label))
+      taken += label.tag.parts() + [label.socket]
+    } else {
+      back.push(:label(label))
+    }
+  }
+
+  if advice is some(area) {
+    front.push(:advice(area))
+    taken.push(area)
+  }
+
+  back + [:finish(Signpost(finish, scene, taken))] + front
 }
 
 spec fn is_invitation(sign: Sign) -> Bool { sign is :label(label) and label.is_invitation }

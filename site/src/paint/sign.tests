@@ -17,13 +17,14 @@ fn points_on(center: Vector, width: F64) -> List<Vector> {
 // The invitation is tried all round the place where the finish's sign would be without it.
 test "wherever the outlet and the finish are, \"Plug in here\" and the way to the finish both show" {
   set_time_limit(120s)
-  scene = each(Vector(936.0, 713.0), Vector(378.0, 377.0), Vector(308.0, 189.0))
+  scene =
+    each(Vector(936.0, 713.0), Vector(378.0, 377.0), Vector(308.0, 189.0), Vector(190.0, 192.0))
   advice = if scene.x > 900.0 { some(Area.box(Vector(720.0, 33.0), 404.0, 38.0)) } else { none }
   for distance in [0.0, 0.3, 0.5, 0.6, 2.0] {
     for degrees in 0..360 by 15 {
       way = Vector.at_angle(F64(degrees).to_radians())
       finish = scene / 2.0 + Vector(way.x * scene.x, way.y * scene.y) * distance
-      usual = match Signpost(tag_at(finish, 60.0), scene) {
+      usual = match Signpost(tag_at(finish, 60.0), scene, []) {
         :label(tag) => tag.plate.center
         :arrow(arrow) => arrow.at
       }
@@ -39,8 +40,15 @@ test "wherever the outlet and the finish are, \"Plug in here\" and the way to th
 
 fn expect_both_show(outlet: Vector, finish: Vector, scene: Vector, advice: Area?) {
   tag = tag_at(outlet, 100.0)
-  invitation = Label { outlet: 0, tag, color: "", is_invitation: true }
-  neighbor = Label { outlet: 1, tag: tag_at(outlet + 5.0, 60.0), color: "", is_invitation: false }
+  socket = Area.circle(outlet + Vector(0.0, 12.0), 10.0)
+  invitation = Label { outlet: 0, socket, tag, color: "", is_invitation: true }
+  neighbor = Label {
+    ..invitation,
+    outlet: 1,
+    tag: tag_at(outlet + 5.0, 60.0),
+    is_invitation: false,
+  }
+
   signs = stack([invitation, neighbor], tag_at(finish, 60.0), scene, advice)
   for point in points_on(tag.plate.center, 100.0) {
     seen = signs.last_where(sign => sign.has(point) and sign is not :advice(_))
@@ -48,6 +56,7 @@ fn expect_both_show(outlet: Vector, finish: Vector, scene: Vector, advice: Area?
   }
 
   signpost = signs.filter_map(sign => if sign is :finish(it) { some(it) } else { none })[0]
+  expect not signpost.has(socket.center)
   points = match signpost {
     :label(label) => points_on(label.plate.center, 60.0) + [finish - Vector(0.0, 1.0)]
     :arrow(Arrow { at, tip }) => {

@@ -1,5 +1,5 @@
-// The finish's label, and the arrow that stands in for it while it's off the scene. Everything here
-// is in CSS pixels.
+// The finish's label, and the arrow that stands in for it while it's off the scene or its place is
+// taken. Everything here is in CSS pixels.
 import ../rules/area { Area }
 import ../rules/vector { Vector }
 import ./brush { Brush, Tag, ink }
@@ -21,14 +21,39 @@ const point_length = 19.0
 const shaft_reach = 3.5
 const barb_reach = 10.0
 
+// The ways that an arrow's tip may move to get clear of something, and how far.
+const dodges = List.filled_by(8, i => Vector.at_angle((F64(i) * 45.0).to_radians()))
+const longest_dodge = 200
+
 // The middle of an arrow's plate, and the tip of its head.
 pub data Arrow { at: Vector, tip: Vector }
 
 pub type Signpost = label(Tag) | arrow(Arrow)
 
-// `label` points at the finish, wherever that is.
-pub fn Signpost.new(label: Tag, scene: Vector) -> Signpost {
-  if arrow_to(label.tip, scene) is some(arrow) { :arrow(arrow) } else { :label(label) }
+// `label` points at the finish, wherever that is. If its usual place is `taken`, it's the nearest
+// arrow that's clear. It stays put in a scene that has no room for one.
+pub fn Signpost.new(label: Tag, scene: Vector, taken: [Area]) -> Signpost {
+  finish = label.tip
+  edge = arrow_to(finish, scene)
+  usual: Signpost = if edge is some(arrow) { :arrow(arrow) } else { :label(label) }
+  if is_clear(edge?.parts() else label.parts(), taken) { return usual }
+
+  for pixels in 1..=longest_dodge {
+    for way in dodges {
+      arrow = Arrow.aimed((edge?.tip else finish) + way * F64(pixels), finish)
+      if arrow.is_within(scene) and is_clear(arrow.parts(), taken) { return :arrow(arrow) }
+    }
+  }
+
+  usual
+}
+
+// Two areas are as far apart as one's middle is from the other, grown by the first.
+fn is_clear(parts: [Area], taken: [Area]) -> Bool {
+  parts.all(part => taken.all(area => {
+    grown = Area { ..area, half: area.half + part.half, rounding: area.rounding + part.rounding }
+    grown.gap_to(part.center) > outline
+  }))
 }
 
 pub fn Signpost.has(self, point: Vector) -> Bool {
@@ -43,6 +68,11 @@ pub fn Signpost.paint(self, brush: Brush) {
     :label(tag) => brush.tag(tag, color)
     :arrow(arrow) => arrow.paint(brush)
   }
+}
+
+fn Arrow.aimed(tip: Vector, finish: Vector) -> Arrow {
+  way = (finish - tip).direction()
+  Arrow { at: tip - way * (reach(way, plate) + head_length), tip }
 }
 
 fn Arrow.paint(self, brush: Brush) {
@@ -64,6 +94,20 @@ fn Arrow.has(self, point: Vector) -> Bool {
   (behind, aside) = ((point - @tip).dot(back), (point - @tip).cross(back).abs())
   width = if behind <= point_length { barb_reach * behind / point_length } else { shaft_reach }
   @plate_area().has(point) or (behind <= @tip.distance_to(@at) and aside <= width + outline / 2.0)
+}
+
+// Areas that cover all of it between them.
+fn Arrow.parts(self) -> List<Area> {
+  middle = @tip + (@at - @tip).direction() * head_length / 2.0
+  [@plate_area(), Area.circle(middle, head_length / 2.0 + outline)]
+}
+
+fn Arrow.is_within(self, scene: Vector) -> Bool {
+  side = (@tip - @at).direction().turned_right()
+  neck = @tip + (@at - @tip).direction() * point_length
+  [@at - plate, @at + plate, @tip, neck + side * barb_reach, neck - side * barb_reach].all(
+    point => 0.0 <= point.x <= scene.x and 0.0 <= point.y <= scene.y
+  )
 }
 
 fn Arrow.plate_area(self) -> Area {

@@ -20,10 +20,10 @@ pub fn Targets.outlet_at(self, press: Vector) -> Size? {
     }
   }
 
+  labeled = @signs.last_where(sign => sign.has(press))?.outlet()
   var closest: Size? = none
   for index in 0..@sockets.size {
-    is_on_label = @signs.any(sign => sign.outlet() == index and sign.has(press))
-    if not is_on_label and not @is_on_socket(index, press) { continue }
+    if labeled != index and not @is_on_socket(index, press) { continue }
     if closest is some(rival) and not (@distance(index, press) < @distance(rival, press)) {
       continue
     }

@@ -8,7 +8,7 @@ import ../rules/outlet { Appliance, ms_until_irons_switch }
 import ../rules/run { Run }
 import ../rules/vector { Vector }
 import ./brush { Brush, ink }
-import ./camera { Point }
+import ./camera { Camera, Point }
 import ./machine
 import ./sign { Label }
 
@@ -103,12 +103,15 @@ pub fn paint_cord(brush: Brush, run: Run) {
 
 // Where this brush paints each outlet's socket.
 pub fn sockets(brush: Brush, run: Run) -> List<Area> {
-  camera = brush.camera
-  run.cord.outlets.map(outlet => Area {
-    center: camera.project(Point(outlet.at, post_height)),
+  run.cord.outlets.map(outlet => socket_at(brush.camera, outlet.at))
+}
+
+fn socket_at(camera: Camera, at: Vector) -> Area {
+  Area {
+    center: camera.project(Point(at, post_height)),
     half: socket.half * camera.scale,
     rounding: (socket.rounding + socket_outline / 2.0) * camera.scale,
-  })
+  }
 }
 
 // Labels the outlet that the plug is invited to, and those that someone else wants.
@@ -119,7 +122,13 @@ pub fn labels(brush: Brush, run: Run) -> List<Label> {
     tag = brush.measure_tag(words, brush.camera.project(Point(outlet.at, post_height + 0.22)))
     is_invitation = invited_outlet(run) == index
     color = if is_invitation { color_of(:nobody) } else { "#dfe5ea" }
-    all.push(Label { outlet: index, tag, color, is_invitation })
+    all.push(Label {
+      outlet: index,
+      socket: socket_at(brush.camera, outlet.at),
+      tag,
+      color,
+      is_invitation,
+    })
   }
 
   all
