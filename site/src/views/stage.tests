@@ -237,3 +237,24 @@ test "the finish's arrow leaves all of \"Plug in here\" showing, and a tap on it
   tab.finger_down(css("#scene"), 49.0, 96.0)
   expect cord_left(tab) == 0.4
 }
+
+test "the advice moves to the bottom of the scene while \"Plug in here\" would be under it" {
+  set_time_limit(120s)
+  tab = open_laptop()
+  tab.resize(1280, 530)
+  tab.click(css("nav button", showing: "Delicates"))
+  race_until(tab, 2s)
+  top = tab.bounding_box(css(".advice")).y
+  wait(4s)
+
+  // This is the top of the label, which is level with the advice's usual place.
+  label = Vector(668.0, 37.0)
+  (advice, scene) = (tab.bounding_box(css(".advice")), tab.bounding_box(css("#scene")))
+  expect hex_at(tab, css("#scene"), label) == green
+  expect advice.y + advice.height == scene.y + scene.height - 14.0
+
+  before = cord_left(tab)
+  click_at(tab, label)
+  wait(200ms)
+  expect cord_left(tab) > before and tab.bounding_box(css(".advice")).y == top
+}
