@@ -44,7 +44,7 @@ A tap whose middle is on the scene is a press on the scene, however wide the fin
 
 The machine's cabinet shows through any part of a label that covers it, the finish's included. The words stay solid.
 
-While the finish's label is off the scene, an arrow at the scene's edge points at it. No arrow or other label hides any of "Plug in here". Where the finish's label or arrow would meet that, its socket or the advice, an arrow points at the finish from the nearest clear place.
+While the finish's label is off the scene, an arrow at the scene's edge points at it. No arrow or other label hides any of "Plug in here". Where the finish's label or arrow would meet that, its socket or the advice, an arrow points at the finish from the nearest clear place. If "Plug in here" comes under the advice, the advice crosses to the bottom of the scene.
 
 A finger or a mouse button that goes down before the finish is half a second old presses nothing there, whenever it comes up. Keys work at once.
 
@@ -78,7 +78,7 @@ Each proof covers all three loads. The proofs are about the game's rules, and no
 
 **"Plug in here" isn't hidden, and a press on a label is on the one that shows.**
 - Proved: the labels and the arrow are stacked with none of another kind over "Plug in here", and no outlet's label is left out. A press fits a label exactly where the label has that place and nothing above it in the stack does.
-- Only tested: that the stack is painted in that order, that each shape in it is where it's painted, and that the arrow finds a clear place and still points at the finish. That's tested on scenes down to 190 by 192 pixels. On one with no room, the arrow stays under "Plug in here".
+- Only tested: that the stack is painted in that order, that each shape in it is where it's painted, that the advice moves away, and that the arrow finds a clear place and still points at the finish. That's tested on scenes down to 190 by 192 pixels. On one with no room, the arrow stays under "Plug in here".
 
 **A press on the scene never starts, resumes or abandons a race, turns the knob or reverses the drum.**
 - Proved of the page: a press that's handed to the scene does none of those. It leaves the run alone if the race isn't running, or if the button isn't the main one. That rests on Stet's experimental model of a page's state.

@@ -3,7 +3,7 @@
 import ../rules/area { Area }
 import ../rules/vector { Vector }
 import ./brush { Brush, Tag }
-import ./signpost { Signpost }
+import ./signpost { Signpost, is_clear }
 
 // An outlet's label. The one that's `is_invitation` says "Plug in here".
 pub data Label { outlet: Size, socket: Area, tag: Tag, color: Text, is_invitation: Bool }
@@ -53,6 +53,19 @@ pub fn stack(labels: [Label], finish: Tag, scene: Vector, advice: Area?) -> List
 }
 
 spec fn is_invitation(sign: Sign) -> Bool { sign is :label(label) and label.is_invitation }
+
+// The advice crosses to the scene's other edge whenever "Plug in here" comes under it, and goes
+// back to the top once there's no such label.
+pub fn puts_advice_low(signs: [Sign], is_low: Bool) -> Bool {
+  some(:advice(advice)) = signs.last() else return false
+  for sign in signs {
+    if sign is :label(label) and label.is_invitation {
+      return if is_clear(label.tag.parts(), [advice]) { is_low } else { not is_low }
+    }
+  }
+
+  false
+}
 
 pub fn paint(brush: Brush, signs: [Sign]) {
   for sign in signs {

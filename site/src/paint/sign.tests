@@ -73,3 +73,13 @@ fn expect_both_show(outlet: Vector, finish: Vector, scene: Vector, advice: Area?
       == (outlet, finish, true)
   }
 }
+
+test "the advice stays at whichever edge it's at, until \"Plug in here\" comes under it or goes" {
+  (is_invitation, is_under, is_low) = (each(true, false), each(true, false), each(true, false))
+  tag = tag_at(Vector(700.0, if is_under { 70.0 } else { 90.0 }), 100.0)
+  label = Label { outlet: 0, socket: Area.circle(tag.tip, 10.0), tag, color: "", is_invitation }
+  advice = Area.box(Vector(720.0, 33.0), 404.0, 38.0)
+  expect puts_advice_low([:label(label), :advice(advice)], is_low)
+    == (is_invitation and is_low != is_under)
+  expect not puts_advice_low([:label(label)], is_low)
+}

@@ -49,7 +49,7 @@ pub fn Signpost.new(label: Tag, scene: Vector, taken: [Area]) -> Signpost {
 }
 
 // Two areas are as far apart as one's middle is from the other, grown by the first.
-fn is_clear(parts: [Area], taken: [Area]) -> Bool {
+pub fn is_clear(parts: [Area], taken: [Area]) -> Bool {
   parts.all(part => taken.all(area => {
     grown = Area { ..area, half: area.half + part.half, rounding: area.rounding + part.rounding }
     grown.gap_to(part.center) > outline

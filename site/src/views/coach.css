@@ -12,6 +12,7 @@ p { margin: 0 }
 
 /* Most races run toward the bottom of the screen, so advice at the top hides less of the way. */
 .advice { position: absolute; inset: 14px 14px auto; width: fit-content; margin-left: auto; padding: 8px 16px; font-weight: 600; text-align: center }
+.low { inset: auto 14px 14px }
 
 /* An outlet can be partly under it. */
 .advice { pointer-events: none }

@@ -4,10 +4,10 @@ import ../game
 import ../rules/advice { Advice }
 import ../words
 
-pub view Coach() {
+pub view Coach(is_advice_low: Bool) {
   match game.phase {
     :ready => <Welcome/>
-    :running => <p class="advice" role="status">
+    :running => <p class="advice" class.low={is_advice_low} role="status">
       {words.sentence_for(Advice.on(game.run, game.dial))}
     </p>
     :paused => {

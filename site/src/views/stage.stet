@@ -3,6 +3,7 @@ import ../game
 import ../paint/brush { Brush, size_of }
 import ../paint/camera { Camera }
 import ../paint/scene
+import ../paint/sign
 import ../paint/target { Targets }
 import ../rules/area { Area }
 import ../rules/vector { Vector }
@@ -10,6 +11,8 @@ import ./coach { Coach }
 
 // The camera and the run both move on, so a press is tried against what the player last saw.
 var drawn = Targets {}
+
+var is_advice_low = false
 
 pub view Stage() {
   <div class="stage">
@@ -20,7 +23,7 @@ pub view Stage() {
       class.racing={game.phase == :running}
       on.mount={await film(element)}
     ></canvas>
-    <Coach/>
+    <Coach is_advice_low={@is_advice_low}/>
   </div>
 }
 
@@ -45,6 +48,7 @@ fn film(canvas: HTMLCanvasElement) {
     ghost = game.best?.pose_at(game.run.elapsed_ms)
     @drawn = scene.lay_out(brush, game.run, advice_over(canvas))
     scene.paint(brush, game.run, @drawn.signs, ghost, last_frame / 1000.0)
+    @is_advice_low = sign.puts_advice_low(@drawn.signs, @is_advice_low)
 
     // The camera trails well behind, so that it doesn't shudder with the machine.
     now = await Window.next_frame()
@@ -53,10 +57,11 @@ fn film(canvas: HTMLCanvasElement) {
   }
 }
 
-// Where the coach's advice is, from the scene's corner.
+// Where the coach's advice is, from the scene's corner, unless it has its own place above.
 fn advice_over(canvas: HTMLCanvasElement) -> Area? {
   box = (try document.query_selector(".advice")).get_bounding_client_rect()
   corner = canvas.get_bounding_client_rect()
+  if box.bottom <= corner.top { return none }
   center = Vector(box.x - corner.x, box.y - corner.y) + Vector(box.width, box.height) / 2.0
   Area.box(center, box.width, box.height)
 }
