@@ -109,12 +109,30 @@ class Page {
     return this.run(selector => document.querySelector(selector)?.textContent, selector)
   }
 
-  // Where each match is, from the window's corner.
-  boxes(selector) {
+  // Where each match is, from the window's corner, once nothing is fading or sliding.
+  async boxes(selector) {
+    await this.run(() => document.getAnimations().forEach(animation => animation.finish()))
     return this.run(
       selector => [...document.querySelectorAll(selector)].map(it => it.getBoundingClientRect().toJSON()),
       selector,
     )
+  }
+
+  // The colors that the player sees in a box, row by row, at four to a pixel each way.
+  async picture({ x, y, width, height }) {
+    const { data } = await this.send("Page.captureScreenshot", { clip: { x, y, width, height, scale: 4 } })
+    return this.run(async data => {
+      const bitmap = await createImageBitmap(new Blob([Uint8Array.from(atob(data), it => it.charCodeAt(0))]))
+      const pen = new OffscreenCanvas(bitmap.width, bitmap.height).getContext("2d")
+      pen.drawImage(bitmap, 0, 0)
+      const words = new Uint32Array(pen.getImageData(0, 0, bitmap.width, bitmap.height).data.buffer)
+      return [...words].map(word => "#" + [0, 8, 16].map(at => (word >> at & 255).toString(16).padStart(2, "0")).join(""))
+    }, data)
+  }
+
+  async colorAt(x, y) {
+    const colors = await this.picture({ x: Math.floor(x), y: Math.floor(y), width: 1, height: 1 })
+    return colors[10]
   }
 
   // Plays ten frames for each second.
