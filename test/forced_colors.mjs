@@ -85,3 +85,31 @@ for (const scheme of ["dark", "light"]) {
     await assertReadable(page, ".band text", 5, 4.5)
   })
 }
+
+for (const scheme of ["dark", "light"]) {
+  test(`in a ${scheme} theme, every word on the controls can be read, with any band chosen`, async t => {
+    const page = await openInTheme(t, scheme)
+    await assertReadable(page, "nav b, nav .stars span, .side, .gauge > :not(.track), .targets span", 28, 4.5)
+    for (const [seconds, gait] of [[0, "Off"], [0.3, "Creep"], [0.3, "Pivot"], [0.3, "Gallop"], [0.4, "Whirl"]]) {
+      await page.hold("ArrowUp", seconds)
+      assert.equal(await page.text(".chosen"), gait)
+      await assertReadable(page, "svg text", 8, 4.5)
+      await assertReadable(page, ".band path, .needle", 6, 2.9) // Off's gray is 2.9 against white.
+    }
+  })
+
+  test(`in a ${scheme} theme, every color that means something still shows`, async t => {
+    const page = await openInTheme(t, scheme)
+    const colorsOf = selector => readEach(page, selector, box => page.colorAt(box.x + 7, box.y + box.height / 2))
+    const [unlit] = await colorsOf(".plug")
+    await page.hold("ArrowUp", 1)
+    await page.play(3.5)
+    assert.notDeepEqual(await colorsOf(".plug.lit"), [unlit])
+    await assertReadable(page, ".plug.lit svg", 1, 4.5)
+
+    // An empty gauge still shows where its bar would be.
+    await assertReadable(page, ".track", 2, 3)
+    await page.run(() => document.querySelector("[aria-label='How to play']").click())
+    assert.deepEqual(await colorsOf(".gaits dt"), gaitColors.slice(1))
+  })
+}

@@ -125,6 +125,7 @@ test "a slow finish gets the stars for its own time, and not for the record's" {
   wait(delay)
   finish_quick_wash(tab)
   expect tab.name_of(css("dialog .stars")) == "{stars} of 3 stars"
+  expect tab.texts(css("dialog .stars")) == ["★".repeat(stars) + "☆".repeat(3 - stars)]
   expect tab.count(css("dialog .earned")) == stars and tab.texts(css("dialog header p")) == [goal]
 }
 

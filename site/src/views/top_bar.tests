@@ -1,5 +1,5 @@
 import test_tabs { css, role, wait }
-import ../helpers { open_game, turn_up }
+import ../helpers { open_game, save_best, turn_up }
 
 with test_tabs
 
@@ -30,4 +30,12 @@ test "every tip on the page is shown by Tab, or is in the help" {
   other = tab.attribute(css("[data-tip]:not(.tool)"), "data-tip") else panic("it has no tip")
   tab.press("enter")
   expect tab.has_text(css("dialog"), other)
+}
+
+test "a launderette's stars can be counted without their colors" {
+  (best_ms, stars) =
+    each<(Int?, Text)>((none, "☆☆☆"), (15_010, "★☆☆"), (15_000, "★★☆"), (10_000, "★★★"))
+  tab = open_game()
+  if best_ms is some(time_ms) { save_best(tab, time_ms) }
+  expect tab.texts(css("nav .stars")) == [stars, "☆☆☆", "☆☆☆", "☆☆☆", "☆☆☆"]
 }
