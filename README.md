@@ -48,6 +48,8 @@ While the finish's label is off the scene, an arrow at the scene's edge points a
 
 A finger or a mouse button that goes down before the finish is half a second old presses nothing there, whenever it comes up. Keys work at once.
 
+An earned star is solid, and an unearned one is hollow. In a dark or light contrast theme, the footprints' legend and the knob's bands keep their colors, and the gauges keep their bars.
+
 The hum and the thumps start with the race. But a browser may allow no sound until a finger has lifted, so a first race that's started by holding a finger on the knob is silent until then.
 
 Moving the plug cuts the power for 0.4 seconds. The coins last five minutes. Best runs are kept in your browser, and a three-star run that's slower than the best is told to catch its ghost.
@@ -95,6 +97,9 @@ Each proof covers all three loads. The proofs are about the game's rules, and no
 - Tested too: a saved record that's damaged is left out, and the others are kept. But if the whole saved text can't be read, the game starts with no records, and doesn't say so.
 - Tried by hand: a new record outlasts a killed browser.
 - Not guaranteed: a browser has no lock on its storage, so of two tabs that finish within a few milliseconds, one may lose its record. That's hard to do, since a race pauses when its window loses the focus.
+
+**The stars that show are the stars that were earned, in any colors.**
+- Only tested: each count of stars, by their shapes. A script also reads the screen in Chromium's dark and light forced colors, for the stars, the legend, the gauges, the bands and the plug button's light.
 
 The proofs about distance and shapes cover places up to 100 meters each way from the room's corner. It's proved that the scene paints bubbles only for a run that has crossed the line. No proof covers anything else that's drawn, or the other controls, or says that the page can't panic.
 

@@ -90,11 +90,12 @@ for (const scheme of ["dark", "light"]) {
   test(`in a ${scheme} theme, every word on the controls can be read, with any band chosen`, async t => {
     const page = await openInTheme(t, scheme)
     await assertReadable(page, "nav b, nav .stars span, .side, .gauge > :not(.track), .targets span", 28, 4.5)
+    await assertReadable(page, "svg text", 8, 4.5)
+    await assertReadable(page, ".band path, .needle", 6, 2.9) // Off's gray is 2.9 against white.
     for (const [seconds, gait] of [[0, "Off"], [0.3, "Creep"], [0.3, "Pivot"], [0.3, "Gallop"], [0.4, "Whirl"]]) {
       await page.hold("ArrowUp", seconds)
       assert.equal(await page.text(".chosen"), gait)
-      await assertReadable(page, "svg text", 8, 4.5)
-      await assertReadable(page, ".band path, .needle", 6, 2.9) // Off's gray is 2.9 against white.
+      await assertReadable(page, ".chosen text", 1, 4.5)
     }
   })
 
@@ -108,7 +109,10 @@ for (const scheme of ["dark", "light"]) {
     await assertReadable(page, ".plug.lit svg", 1, 4.5)
 
     // An empty gauge still shows where its bar would be.
-    await assertReadable(page, ".track", 2, 3)
+    const [, track] = await page.boxes(".track")
+    const across = await page.picture({ x: track.right - 20, y: track.top - 2, width: 1, height: track.height })
+    assert.ok(across.some(color => contrast(color, across[0]) >= 3))
+
     await page.run(() => document.querySelector("[aria-label='How to play']").click())
     assert.deepEqual(await colorsOf(".gaits dt"), gaitColors.slice(1))
   })

@@ -16,7 +16,7 @@ canvas { width: 100%; border-radius: 8px; box-shadow: 0 0 0 2px var(--ink) }
 
 .legend { display: flex; justify-content: center; gap: 18px; padding: 0; list-style: none; font-size: 0.85rem }
 .legend li { margin: 0 }
-.legend i { display: inline-block; width: 10px; height: 10px; margin-right: 6px; border-radius: 50% }
+.legend i { display: inline-block; width: 10px; height: 10px; margin-right: 6px; border-radius: 50%; forced-color-adjust: none }
 
 footer { justify-content: center }
 

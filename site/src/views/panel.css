@@ -108,3 +108,10 @@
   .track { height: 6px }
   .segmented button { height: 26px }
 }
+
+/* A contrast theme takes away backgrounds, but these ones mean something. */
+@media (forced-colors: active) {
+  .track { outline: 1px solid }
+  .track div { background: CanvasText !important }
+  .buttons button:is([aria-pressed="true"], .lit) { color: var(--ink); forced-color-adjust: none }
+}

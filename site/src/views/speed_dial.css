@@ -15,3 +15,10 @@ text { fill: var(--ink); font-weight: 800; text-anchor: middle; dominant-baselin
 .rpm { font-size: 36px }
 .unit { font-size: 11px; font-weight: 500 }
 .doing { font-size: 12px }
+
+/* A contrast theme takes away the panel's cream, and leaves a drawing's own colors alone. */
+@media (forced-colors: active) {
+  .band path { opacity: 1 }
+  .band.chosen path { stroke-width: 36 }
+  .band text, .band.chosen text, .needle { fill: CanvasText; stroke: Canvas; stroke-width: 4; stroke-linejoin: round; paint-order: stroke }
+}
