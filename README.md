@@ -8,10 +8,6 @@ It's written in Stet, whose pages are experimental. It has been tried only in Ch
     stet test --scripts # needs Node 22.15 or later, and Chromium
     stet prove
 
-## An open question
-
-Should a press be able to choose an outlet that isn't the nearest free one? The ticket "Press an outlet to plug into it" moves the plug to whichever is pressed, but the brief says that a plug change takes the nearest free outlet, and the ticket doesn't lift that rule. So the rule stands, and a press on any other outlet does nothing, even a green one that the cord would reach.
-
 ## How to play
 
 | To | Keys | Pointer or finger |
@@ -56,6 +52,18 @@ Moving the plug cuts the power for 0.4 seconds. The coins last five minutes. Bes
 
 No gait moves the machine directly. The load only throws the cabinet back and forth, and takes weight on and off its feet, and friction does the rest. The strength of that shaking is tuned for play, and isn't measured from a real machine.
 
+## Limits that a player can meet
+
+- A press takes only the nearest free outlet. One on any other does nothing and gives no reason, even if it's green and the cord would reach it.
+- The scene is drawn a frame behind the race. So for one frame after another outlet becomes the nearest free one, a press on "Plug in here" does nothing.
+- If the right mouse button is pressed during a drag of the knob, the drag goes on until both buttons are up.
+- The top bar, Pause and Mute included, ignores a second finger while one is on the knob.
+- The help says that tile is quickest. That's true of a gallop, but a soaking load creeps and pivots faster in a puddle.
+- A very small window, such as a phone's split screen or 400% zoom, leaves little or no scene.
+- The letter keys, such as P and R, do nothing with a keyboard layout that isn't Latin.
+- If the saved records can't be read at all, the game starts with none, and doesn't say so.
+- Of two tabs that finish within a few milliseconds, one may lose its record.
+
 ## The rules, and what's proved
 
 Each proof covers all three loads. The proofs are about the game's rules, and not the page around them, except where they say so. That the page passes your moves to the rules, adds nothing of its own, and shows and saves their answers is only tested.
@@ -94,7 +102,7 @@ Each proof covers all three loads. The proofs are about the game's rules, and no
 - Proved: a run's result has its time, all its footprints, and the record from before it for the same launderette and load. A finished run replaces that record if it's faster or the first, and otherwise doesn't. A run that runs out of time changes none. Entering a result loses no record, and touches no other race's. No two races share a record, and Everyday's are kept under the names that they had before there were loads.
 - Checked by the compiler: nothing on the page saves anything but the end of a run and the mute button. That doesn't cover what those two save.
 - Only tested: that the finish shows that result, with the right stars and verdict, and that the records are saved and read back. Also only tested: when a run has crossed the line or run out of time, where footprints are made, that the record is the right launderette's, that the ghost is the right race's and crosses the line at its recorded time, and that an early press leaves the finish alone.
-- Tested too: a saved record that's damaged is left out, and the others are kept. But if the whole saved text can't be read, the game starts with no records, and doesn't say so.
+- Tested too: a saved record that's damaged is left out, and the others are kept.
 - Tried by hand: a new record outlasts a killed browser.
 - Not guaranteed: a browser has no lock on its storage, so of two tabs that finish within a few milliseconds, one may lose its record. That's hard to do, since a race pauses when its window loses the focus.
 
