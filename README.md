@@ -87,8 +87,8 @@ Each proof covers all three loads. The proofs are about the game's rules, and no
 - Only tested: that the power goes off for 0.4 seconds, and that a press costs no more time than Space does. A race by clicks ends with the same time and tally as one by Space. Also only tested: which places fit an outlet, that they're where it's drawn, and that a press acts as it goes down, even beside a finger on the knob.
 
 **"Plug in here" isn't hidden, and a press on a label is on the one that shows.**
-- Proved: the labels and the arrow are stacked with none of another kind over "Plug in here", and no outlet's label is left out. A press fits a label exactly where the label has that place and nothing above it in the stack does.
-- Only tested: that the stack is painted in that order, that each shape in it is where it's painted, that the advice moves away, and that the arrow finds a clear place and still points at the finish. That's tested on scenes down to 190 by 192 pixels. On one with no room, the arrow stays under "Plug in here".
+- Proved: the labels and the arrow are stacked with no arrow or other kind of label over "Plug in here", and stacking drops no outlet's label. A press fits a label exactly where the label has that place and nothing above it in the stack does.
+- Only tested: which label says "Plug in here", that the stack is painted in that order, that each shape in it is where it's painted, that the advice moves away, and that the arrow finds a clear place and still points at the finish. That's tested on scenes down to 190 by 192 pixels. On one with no room, the arrow stays under "Plug in here".
 
 **A press on the scene never starts, resumes or abandons a race, turns the knob or reverses the drum.**
 - Proved of the page: a press that's handed to the scene does none of those. It leaves the run alone if the race isn't running, or if the button isn't the main one. That rests on Stet's experimental model of a page's state.
