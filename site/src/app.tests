@@ -1,5 +1,5 @@
 import test_tabs { css, wait }
-import ./helpers { open_game, scene_color, turn_up }
+import ./helpers { open_game, open_laptop, scene_color, turn_up }
 import ./rules/level { Level }
 
 with test_tabs
@@ -50,6 +50,26 @@ test "the room and every control fit on the screen, from a phone to a laptop" {
       expect box.x + box.width <= F64(width) and box.y + box.height <= F64(height) - 6.0
     }
   }
+}
+
+test "the window's size says whether the advice is above the scene, and the controls below it" {
+  set_time_limit(120s)
+  (width, height, is_advice_above, is_panel_below) = each(
+    (760, 800, true, true),
+    (761, 800, false, false),
+    (760, 600, true, false),
+    (1280, 520, true, false),
+    (1280, 521, false, false),
+  )
+  tab = open_laptop()
+  tab.resize(width, height)
+  turn_up(tab, 1s)
+  (scene, advice) = (tab.bounding_box(css("#scene")), tab.bounding_box(css(".advice")))
+  panel = tab.bounding_box(css(".panel"))
+  expect (advice.y + advice.height <= scene.y, advice.overlaps(scene))
+    == (is_advice_above, not is_advice_above)
+  expect (panel.y >= scene.y + scene.height, panel.x >= scene.x + scene.width)
+    == (is_panel_below, not is_panel_below)
 }
 
 test "a right click on any control leaves the race as it was" {

@@ -1,7 +1,8 @@
 import json
 import test_tabs { BrowserTab, css, wait }
 import ./helpers {
-  Saved, cross_quick_wash, gauge, open_game, save_best, scene_color, seconds_shown, shrink, turn_up,
+  Saved, cross_quick_wash, gallop_until, gauge, open_game, open_laptop, setting, save_best,
+  scene_color, seconds_shown, shrink, turn_up,
 }
 import ./rules/level { Level }
 
@@ -190,4 +191,26 @@ test "the clock keeps time at any frame rate, but a stall counts for only 0.12 s
   before = seconds_shown(tab)
   wait(2s)
   expect (seconds_shown(tab) - before).round_to(2) == seconds
+}
+
+test "the knob carries on with a paused race, and choosing the same load or launderette starts over" {
+  set_time_limit(120s)
+  tab = open_laptop()
+  gallop_until(tab, 2s)
+  tab.press("p")
+  tab.point_at("Drum speed", 0.0, -100.0)
+  tab.pointer_down()
+  tab.pointer_up()
+  expect tab.is_enabled("Pause") and setting(tab) == "190"
+  wait(1s)
+  expect seconds_shown(tab) == 3.0
+
+  tab.click("Everyday")
+  expect tab.is_visible(css(".call"))
+  expect (seconds_shown(tab), setting(tab), gauge(tab, "Water")) == (0.0, "0", 8.0)
+
+  turn_up(tab, 1s)
+  expect seconds_shown(tab) == 1.0
+  tab.click(css("nav button", showing: "Quick Wash"))
+  expect tab.is_visible(css(".call")) and seconds_shown(tab) == 0.0
 }

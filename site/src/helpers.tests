@@ -15,6 +15,14 @@ pub fn open_game() -> BrowserTab {
   tab
 }
 
+pub fn open_laptop() -> BrowserTab {
+  tab = open_blank_tab()
+  tab.resize(1280, 800)
+  tab.visit("/")
+  tab.set_frame_rate(10)
+  tab
+}
+
 pub fn open_phone() -> BrowserTab {
   tab = open_blank_tab()
   tab.add_touch_screen()
@@ -31,6 +39,22 @@ pub fn turn_up(tab: BrowserTab, time: Duration) {
   tab.key_down("up")
   wait(time)
   tab.key_up("up")
+}
+
+// Holds ↑ for the first second of a race, and returns when the clock shows `time`.
+pub fn gallop_until(tab: BrowserTab, time: Duration) {
+  turn_up(tab, 1s)
+  wait(time - 1s)
+}
+
+// Presses each key when the clock shows its time. It shows `from` to begin with.
+pub fn press_keys(tab: BrowserTab, from: Duration, keys: [(Duration, Str)]) {
+  var now = from
+  for (time, key) in keys {
+    wait(time - now)
+    now = time
+    tab.press(key)
+  }
 }
 
 // Gallops across Quick Wash, and returns just after the line.

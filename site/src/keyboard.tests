@@ -1,5 +1,7 @@
 import test_tabs { BrowserTab, css, wait }
-import ./helpers { cross_quick_wash, gauge, open_game, seconds_shown, setting, shrink, turn_up }
+import ./helpers {
+  cross_quick_wash, gauge, open_game, open_laptop, seconds_shown, setting, shrink, turn_up,
+}
 
 with test_tabs
 
@@ -214,4 +216,24 @@ test "a key that comes up adds nothing if it wasn't turning this race's knob" {
   tab.press("p")
   tab.key_up("up")
   expect setting(tab) == "120" and tab.is_enabled("Pause")
+}
+
+test "a key that's held through starting over turns nothing until the other has been tapped" {
+  set_time_limit(120s)
+  tab = open_laptop()
+  tab.key_down("up")
+  wait(500ms)
+  tab.press("r")
+  wait(1s)
+  expect tab.is_visible(css(".call")) and (seconds_shown(tab), setting(tab)) == (0.0, "0")
+
+  tab.point_at("Drum speed", 0.0, -100.0)
+  tab.pointer_down()
+  tab.pointer_up()
+  wait(1s)
+  expect (seconds_shown(tab), setting(tab)) == (1.0, "190")
+  tab.press("down")
+  expect setting(tab) == "180"
+  wait(500ms)
+  expect setting(tab) == "300"
 }

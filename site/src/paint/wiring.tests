@@ -29,7 +29,10 @@ test "a gallop against the cord doesn't stretch the one that's drawn" {
 
 test "no outlet invites the plug while an iron has a nearer one, until the iron rests" {
   var run = Run(Level.ironing_day.course(), :everyday), dial = Dial {}
-  for (until_ms, invited) in [(4500, 0), (5200, 1)] {
+  for (until_ms, invited, irons) in [
+    (4500, 0, ("Free in 1 s", "Free in 1 s")),
+    (5200, 1, ("Plug in here", "Free for 4 s")),
+  ] {
     while run.elapsed_ms < until_ms {
       dial.turn_to(min(dial.speed + 0.96, 240.0))
       run.tick(dial)
@@ -37,5 +40,6 @@ test "no outlet invites the plug while an iron has a nearer one, until the iron 
 
     labels = List.filled_by(run.cord.outlets.size, index => label(run, index))
     expect run.next_outlet() is not none and labels.count(it => it == "Plug in here") == invited
+    expect labels[1] == irons.0 and labels[2] == irons.1
   }
 }

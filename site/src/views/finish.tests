@@ -1,7 +1,7 @@
 import test_tabs { BrowserTab, css, role, wait }
 import ../helpers {
-  Saved, cross_quick_wash, gauge, open_game, open_phone, plan_colors, save_best, seconds_shown,
-  shrink, turn_up,
+  Saved, cross_quick_wash, gauge, open_game, open_laptop, open_phone, plan_colors, press_keys,
+  save_best, seconds_shown, shrink, turn_up,
 }
 import ../keyboard
 import ../rules/trail { Footprint }
@@ -33,6 +33,24 @@ test "a first run has nothing beside it, and leads on to the next launderette" {
 
   tab.click("On to Delicates")
   expect tab.is_visible(role(:heading, "Delicates")) and seconds_shown(tab) == 0.0
+}
+
+test "the finish names the race, and gives its stars, its time and its tally" {
+  set_time_limit(120s)
+  tab = open_laptop()
+  tab.click("Duvet")
+  turn_up(tab, 1s)
+  press_keys(tab, 1s, [
+    (1500ms, "left"),
+    (3500ms, "right"),
+    (3500ms, "space"),
+    (6s, "left"),
+    (7500ms, "space"),
+  ])
+  wait(3s)
+  expect tab.texts(css("dialog .race, dialog .stars")) == ["Quick Wash · Duvet", "★★★"]
+  expect tab.texts(css("figure > :not(canvas)"))
+    == ["This run 8.87", "113 footprints · 2 plug changes · 1.8 L spun out"]
 }
 
 test "a new best is shown beside the run that it beat, each with its own footprints" {

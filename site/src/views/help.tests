@@ -1,5 +1,5 @@
 import test_tabs { css, open_blank_tab, wait }
-import ../helpers { open_game, seconds_shown, turn_up }
+import ../helpers { gallop_until, gauge, open_game, open_laptop, seconds_shown, turn_up }
 
 with test_tabs
 
@@ -13,6 +13,19 @@ test "opening the help pauses the race, and the keys that it lists do nothing wh
   tab.press("r")
   tab.click("Got it")
   expect seconds_shown(tab) == time and tab.is_visible("Paused")
+}
+
+test "a click on the scene around the help closes it, and leaves the race paused" {
+  set_time_limit(120s)
+  tab = open_laptop()
+  gallop_until(tab, 4500ms)
+  tab.click("How to play")
+  help = tab.bounding_box(css("dialog"))
+  tab.point_at(css("dialog"), 100.0 - help.x, 400.0 - help.y)
+  tab.pointer_down()
+  tab.pointer_up()
+  expect tab.count(css("dialog")) == 0 and tab.is_visible("Paused")
+  expect (seconds_shown(tab), gauge(tab, "Cord left")) == (4.5, 0.0)
 }
 
 test "the help says which key moves the plug on a laptop that's zoomed to 200%" {

@@ -1,7 +1,8 @@
 // The places here are in pixels from the scene's corner, and were read from pictures of the page.
-import test_tabs { BrowserTab, css, open_blank_tab, role, wait }
+import test_tabs { BrowserTab, css, role, wait }
 import ../helpers {
-  gauge, hex_at, open_phone, scene_color, seconds_shown, setting, shrink, survey, turn_up,
+  gallop_until, gauge, hex_at, open_laptop, open_phone, scene_color, seconds_shown, setting, shrink,
+  survey, turn_up,
 }
 import ../sound { FakeSpeaker, Speaker, pitches_of }
 
@@ -14,19 +15,6 @@ const gray = "#8b99a6"
 // The socket under "Plug in here", at 4.50 in Quick Wash.
 const invited = Vector(316.5, 349.0)
 const invited_on_phone = Vector(119.0, 185.0)
-
-fn open_laptop() -> BrowserTab {
-  tab = open_blank_tab()
-  tab.resize(1280, 800)
-  tab.visit("/")
-  tab.set_frame_rate(10)
-  tab
-}
-
-fn race_until(tab: BrowserTab, time: Duration) {
-  turn_up(tab, 1s)
-  wait(time - 1s)
-}
 
 fn click_at(tab: BrowserTab, at: Vector) {
   tab.point_at(css("#scene"), at.x, at.y)
@@ -46,7 +34,7 @@ test "a click on the socket under \"Plug in here\", or on those words, moves the
     with Speaker = FakeSpeaker {} {
   set_time_limit(120s)
   tab = open_laptop()
-  race_until(tab, 4500ms)
+  gallop_until(tab, 4500ms)
   expect (seconds_shown(tab), cord_left(tab)) == (4.5, 0.0)
   if each(true, false) {
     click_socket(tab, invited, green)
@@ -65,7 +53,7 @@ test "a click on the socket under \"Plug in here\", or on those words, moves the
 test "a second finger within 22 pixels of a socket moves the plug as it goes down" {
   set_time_limit(120s)
   tab = open_phone()
-  race_until(tab, 4500ms)
+  gallop_until(tab, 4500ms)
   expect hex_at(tab, css("#scene"), invited_on_phone - Vector(0.0, 6.0)) == green
   tab.finger_down("Drum speed", 58.2, -81.3)
   tab.finger_down(css("#scene"), invited_on_phone.x - 24.0, invited_on_phone.y, finger: 2)
@@ -83,7 +71,7 @@ test "a second finger within 22 pixels of a socket moves the plug as it goes dow
 test "a press that goes down elsewhere does nothing by sliding onto an outlet, or lifting there" {
   set_time_limit(120s)
   tab = open_phone()
-  race_until(tab, 4500ms)
+  gallop_until(tab, 4500ms)
   tab.point_at(css("#scene"), 60.0, 300.0)
   tab.pointer_down()
   tab.point_at(css("#scene"), invited_on_phone.x, invited_on_phone.y)
@@ -93,13 +81,31 @@ test "a press that goes down elsewhere does nothing by sliding onto an outlet, o
   expect cord_left(tab) == 1.4
 }
 
+test "a press that slides off the scene works no control, and a key works one after a press there" {
+  set_time_limit(120s)
+  tab = open_laptop()
+  gallop_until(tab, 4500ms)
+
+  // There's no outlet here, which is 614, 673 in the window.
+  nowhere = Vector(600.0, 600.0)
+  tab.point_at(css("#scene"), nowhere.x, nowhere.y)
+  tab.pointer_down()
+  tab.point_at("Start over", 19.0, 19.0)
+  tab.pointer_up()
+  expect tab.is_enabled("Pause") and (seconds_shown(tab), cord_left(tab)) == (4.5, 0.0)
+
+  click_at(tab, nowhere)
+  tab.press_in("Pause", "enter")
+  expect tab.is_visible("Paused")
+}
+
 type Style = spaces | clicks | clicks_and_strays
 
 test "clicks on the outlets finish just as Space does, and clicks that move nothing cost nothing" {
   set_time_limit(120s)
   style = each(Style.all)
   tab = open_laptop()
-  race_until(tab, 1s)
+  gallop_until(tab, 1s)
   if style == :clicks_and_strays { click_socket(tab, Vector(495.5, 127.0), orange) }
   wait(2s)
   if style == :clicks_and_strays {
@@ -120,7 +126,7 @@ test "clicks on the outlets finish just as Space does, and clicks that move noth
 test "a right click does nothing, and nor does a click while the race is paused or waiting" {
   set_time_limit(120s)
   tab = open_laptop()
-  race_until(tab, 4500ms)
+  gallop_until(tab, 4500ms)
   tab.point_at(css("#scene"), invited.x, invited.y)
   tab.right_click(css("#scene"))
   expect cord_left(tab) == 0.0
@@ -142,7 +148,7 @@ test "a click takes an iron's outlet once the iron rests" {
   set_time_limit(120s)
   tab = open_laptop()
   tab.click(css("nav button", showing: "Ironing Day"))
-  race_until(tab, 5200ms)
+  gallop_until(tab, 5200ms)
   expect cord_left(tab) == 0.0
   click_socket(tab, Vector(392.0, 301.0), green)
   expect cord_left(tab) == 1.9
@@ -152,7 +158,7 @@ test "while an iron heats, a click takes the nearest free outlet and no other" {
   set_time_limit(120s)
   tab = open_laptop()
   tab.click(css("nav button", showing: "Ironing Day"))
-  race_until(tab, 4500ms)
+  gallop_until(tab, 4500ms)
 
   // These are the iron's, a free one that the cord would reach, and one that it wouldn't.
   click_socket(tab, Vector(392.0, 312.0), gray)
@@ -163,11 +169,29 @@ test "while an iron heats, a click takes the nearest free outlet and no other" {
   expect cord_left(tab) == 0.4
 }
 
+test "a pause leaves the irons' labels as they were, and the plug button unlit" {
+  set_time_limit(120s)
+  tab = open_laptop()
+  tab.click(css("nav button", showing: "Ironing Day"))
+  gallop_until(tab, 4500ms)
+
+  // These are on the labels of the nearer iron and the other, while the whole room is in view.
+  labels = [Vector(435.0, 326.0), Vector(583.0, 393.0)]
+  for nearer in ["#dfe5ea", green] {
+    tab.press("p")
+    wait(3s)
+    expect labels.map(at => hex_at(tab, css("#scene"), at)) == [nearer, "#dfe5ea"]
+    expect tab.count(css(".plug.lit")) == 0
+    tab.press("p")
+    wait(700ms)
+  }
+}
+
 test "a click moves the plug with the duvet too" {
   set_time_limit(120s)
   tab = open_laptop()
   tab.click(role(:button, "Duvet"))
-  race_until(tab, 3s)
+  gallop_until(tab, 3s)
   expect cord_left(tab) == 0.1
   click_socket(tab, Vector(472.0, 368.5), green)
   expect cord_left(tab) == 1.4
@@ -175,7 +199,7 @@ test "a click moves the plug with the duvet too" {
 
 test "the advice doesn't keep a press from the scene beneath it" {
   tab = open_laptop()
-  race_until(tab, 1s)
+  gallop_until(tab, 1s)
   (advice, scene) = (tab.bounding_box(css(".advice")), tab.bounding_box(css("#scene")))
   under = Vector(advice.x - scene.x, advice.y - scene.y) + 20.0
   expect 0.0 < under.x < scene.width and 0.0 < under.y < scene.height
@@ -187,7 +211,7 @@ test "the advice doesn't keep a press from the scene beneath it" {
 test "the machine shows through the part of a label that covers it, and the rest stays solid" {
   set_time_limit(120s)
   tab = open_phone()
-  race_until(tab, 3s)
+  gallop_until(tab, 3s)
 
   // These run along the top of "Plug in here", over the floor, the machine's side and its door,
   // whose glass is #27425a. Those two have 45% of the label's green.
@@ -243,7 +267,7 @@ test "the advice moves to the bottom of the scene while \"Plug in here\" would b
   tab = open_laptop()
   tab.resize(1280, 530)
   tab.click(css("nav button", showing: "Delicates"))
-  race_until(tab, 2s)
+  gallop_until(tab, 2s)
   top = tab.bounding_box(css(".advice")).y
   wait(4s)
 
@@ -257,4 +281,19 @@ test "the advice moves to the bottom of the scene while \"Plug in here\" would b
   click_at(tab, label)
   wait(200ms)
   expect cord_left(tab) > before and tab.bounding_box(css(".advice")).y == top
+}
+
+test "advice that was at the bottom of the scene is back at the top in the next race" {
+  set_time_limit(120s)
+  tab = open_laptop()
+  tab.resize(1280, 530)
+  tab.click(css("nav button", showing: "Delicates"))
+  gallop_until(tab, 6s)
+  (advice, scene) = (tab.bounding_box(css(".advice")), tab.bounding_box(css("#scene")))
+  expect advice.y + advice.height == scene.y + scene.height - 14.0
+
+  tab.press("r")
+  wait(3s)
+  turn_up(tab, 1s)
+  expect tab.bounding_box(css(".advice")).y == scene.y + 14.0
 }
