@@ -1,8 +1,8 @@
 import browser
 import widgets/tooltips { Tooltips }
 import ./game
-import ./keyboard
-import ./pointer
+import ./input/keyboard
+import ./input/pointer
 import ./sound
 import ./views/finish { Finish }
 import ./views/panel { Panel }
@@ -23,9 +23,9 @@ view Page() {
     on.mount={pointer.watch(element)}
     on.keydown={
       sound.allow()
-      keyboard.press(event)
+      keyboard.key_down(event)
     }
-    on.keyup={keyboard.release(event)}
+    on.keyup={keyboard.key_up(event)}
     on.pointerdown={sound.allow()}
     on.pointerup={sound.allow()}
   >

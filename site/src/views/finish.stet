@@ -3,11 +3,11 @@ import browser
 import widgets/dialog
 import widgets/shortcuts
 import ../game
-import ../keyboard
+import ../input/keyboard
+import ../input/pointer
 import ../paint/camera { plan_extent }
 import ../paint/colors
 import ../paint/plan
-import ../pointer
 import ../rules/gait { Gait }
 import ../rules/records { Outcome, Walk }
 import ../words

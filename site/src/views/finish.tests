@@ -3,7 +3,7 @@ import ../helpers {
   Saved, cross_quick_wash, gauge, open_game, open_laptop, open_phone, plan_colors, press_keys,
   save_best, seconds_shown, shrink, turn_up,
 }
-import ../keyboard
+import ../input/keyboard
 import ../rules/trail { Footprint }
 import ../rules/vector { Vector }
 

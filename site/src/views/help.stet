@@ -1,6 +1,6 @@
 import widgets/dialog
 import widgets/shortcuts
-import ../keyboard
+import ../input/keyboard
 import ../paint/colors
 import ../rules/gait { Gait }
 import ../rules/load { Load }

@@ -1,8 +1,8 @@
 // Where and when each finger or mouse button went down. A click says neither, since it comes as the
 // press ends, and a browser moves a tap to any control that's near it.
 import browser
-import ./rules/vector { Vector }
-import ./views/stage
+import ../rules/vector { Vector }
+import ../views/stage
 
 data Press { is_on_scene: Bool, down_at: MonotonicTime }
 

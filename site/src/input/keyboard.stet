@@ -1,5 +1,7 @@
+// What each key does.
 import widgets/shortcuts { Command }
-import ./game
+import ../game
+import ./held_keys { KnobKey }
 
 pub type Order = faster | slower | left | right | plug | next_load | pause | restart
 
@@ -19,7 +21,7 @@ pub const commands: List<Command<Order>> = [
 
 var listener = shortcuts.Listener()
 
-pub fn press(event: KeyEvent) {
+pub fn key_down(event: KeyEvent) {
   // The focus can move while a key is held, and its repeats mustn't press the button that gets it.
   if event.repeat and event.key is " " | "Enter" { event.prevent_default() }
 
@@ -29,8 +31,11 @@ pub fn press(event: KeyEvent) {
   order = @listener.press(event, commands) else return
   if event.repeat { return }
   match order {
-    :faster => game.hold(1.0)
-    :slower => game.hold(-1.0)
+    :faster => {
+      held_keys.hold(:faster)
+      game.start()
+    }
+    :slower => held_keys.hold(:slower)
     :left => game.set_spin(:counterclockwise)
     :right => game.set_spin(:clockwise)
     :plug => game.change_plug()
@@ -40,19 +45,22 @@ pub fn press(event: KeyEvent) {
   }
 }
 
-pub fn release(event: KeyEvent) {
-  match event.key {
-    "ArrowUp" => game.let_go(1.0)
-    "ArrowDown" => game.let_go(-1.0)
-    else => {}
+pub fn key_up(event: KeyEvent) {
+  key: KnobKey = match event.key {
+    "ArrowUp" => :faster
+    "ArrowDown" => :slower
+    else => return
   }
+
+  owed_rpm = held_keys.let_go(key)
+  if game.phase == :running { game.set_speed(game.dial.speed + owed_rpm) }
 }
 
 // A key that's let go in another window is never reported.
 task stop_on_leaving {
   loop {
     await Window.wait_for(["blur", "visibilitychange"])
-    game.forget_presses()
+    held_keys.forget()
     game.pause()
   }
 }

@@ -1,5 +1,5 @@
 import test_tabs { BrowserTab, css, wait }
-import ./helpers {
+import ../helpers {
   cross_quick_wash, gauge, open_game, open_laptop, seconds_shown, setting, shrink, turn_up,
 }
 
