@@ -20,7 +20,7 @@ with sound.Speaker = sound.WebAudio {}
 view Page() {
   <main
     class="light"
-    on.mount={pointer.watch(element)}
+    on.mount={pointer.watch()}
     on.keydown={
       sound.allow()
       keyboard.key_down(event)

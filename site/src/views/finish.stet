@@ -20,9 +20,9 @@ const settling_time = 500ms
 pub view Finish(outcome: Outcome) {
   var opened_at = Clock.monotonic()
 
-  // A click that a key made has no count.
   fn is_early(event: PointerEvent) -> Bool {
-    event.click_count > 0 and pointer.went_down_before(@opened_at + settling_time)
+    not pointer.is_by_key(event.click_count)
+      and pointer.went_down_before(@opened_at + settling_time)
   }
 
   <dialog.AlertDialog

@@ -2,6 +2,7 @@
 import icons { Icon }
 import widgets/shortcuts { KeyCaps }
 import ../game
+import ../input/pointer
 import ../rules/advice { invited_outlet }
 import ../rules/cord
 import ../rules/drum { Spin }
@@ -70,7 +71,7 @@ view PlugButton() {
     class.lit={game.phase == :running and invited_outlet(game.run) is not none}
     aria-label="Move the plug"
     on.pointerdown={if event.button == 0 { game.change_plug() }}
-    on.click={if event.click_count == 0 { game.change_plug() }}
+    on.click={if pointer.is_by_key(event.click_count) { game.change_plug() }}
   >
     <Icon name={icons.plug}/>
     "Move the plug"

@@ -1,5 +1,6 @@
 import browser
 import ../game
+import ../input/pointer
 import ../paint/brush { Brush, size_of }
 import ../paint/camera { Camera }
 import ../paint/scene
@@ -21,14 +22,42 @@ pub view Stage() {
       role="img"
       aria-label="The launderette"
       class.racing={game.phase == :running}
-      on.mount={await film(element)}
+      on.mount={
+        take_presses(element)
+        await film(element)
+      }
     ></canvas>
     <Coach is_advice_low={@is_advice_low}/>
   </div>
 }
 
+// A browser may send a tap on the scene to a control beside it, so these listeners are on the whole
+// document. They capture each event, to hear it before that control does.
+fn take_presses(canvas: HTMLCanvasElement) {
+  // It acts as the finger goes down, since a browser sends no click for a second finger.
+  document.on_pointerdown(event => {
+    if not pointer.went_down_on(canvas) { return }
+    keep_from_controls(event, canvas)
+    corner = canvas.get_bounding_client_rect()
+    press(Vector(event.client_x - corner.x, event.client_y - corner.y), event.button)
+  }, capture: true)
+
+  // A `mousedown` would give a control the focus.
+  document.on_mousedown(event => keep_from_controls(event, canvas), capture: true)
+  document.on_click(event => {
+    if not pointer.is_by_key(event.detail) { keep_from_controls(event, canvas) }
+  }, capture: true)
+}
+
+fn keep_from_controls(event: Event, canvas: HTMLCanvasElement) {
+  if pointer.went_down_on(canvas) and not canvas.is_same_node(event.target_element) {
+    event.stop_propagation()
+    event.prevent_default()
+  }
+}
+
 // `at` is from the scene's corner.
-pub fn press(at: Vector, button: Int) {
+fn press(at: Vector, button: Int) {
   // A press on the scene never starts, resumes or abandons a race, turns the knob or reverses the
   // drum.
   claim game.phase == old game.phase and identical(game.dial, old game.dial)
