@@ -60,8 +60,9 @@ pub fn paint(brush: Brush, run: Run, signs: [Sign], ghost: Pose?, seconds: F64) 
 // Where this brush puts the sockets and the signs. `advice` is where the coach's advice is.
 pub fn lay_out(brush: Brush, run: Run, advice: Area?) -> Targets {
   finish = brush.measure_tag("Finish", brush.camera.project(Point(run.course.finish.center, 0.0)))
-  signs = sign.stack(wiring.labels(brush, run), finish, brush.camera.size, advice)
-  Targets { sockets: wiring.sockets(brush, run), signs }
+  sockets = wiring.sockets(brush, run)
+  signs = sign.stack(wiring.labels(brush, run), sockets, finish, brush.camera.size, advice)
+  Targets { sockets, signs }
 }
 
 fn figures(run: Run, ghost: Pose?) -> List<(Figure, Vector)> {

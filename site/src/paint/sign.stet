@@ -1,12 +1,12 @@
 // The words that lie over the room. One list says both what's painted over what, and what a press
 // lands on. Everything here is in CSS pixels.
-import ../rules/area { Area }
+import ../rules/area { Area, are_apart }
 import ../rules/vector { Vector }
 import ./brush { Brush, Tag }
-import ./signpost { Signpost, is_clear }
+import ./signpost { Signpost, clearance }
 
 // An outlet's label. The one that's `is_invitation` says "Plug in here".
-pub data Label { outlet: Size, socket: Area, tag: Tag, color: Text, is_invitation: Bool }
+pub data Label { outlet: Size, tag: Tag, color: Text, is_invitation: Bool }
 
 // The coach's advice is markup, so it lies over all that's painted.
 pub type Sign = label(Label) | finish(Signpost) | advice(Area)
@@ -24,7 +24,13 @@ pub fn Sign.outlet(self) -> Size? {
 }
 
 // The signs from back to front. `finish` is the finish's label, even if that's off the scene.
-pub fn stack(labels: [Label], finish: Tag, scene: Vector, advice: Area?) -> List<Sign> {
+pub fn stack(
+  labels: [Label],
+  sockets: [Area],
+  finish: Tag,
+  scene: Vector,
+  advice: Area?,
+) -> List<Sign> {
   claim every label in labels { result.any(sign => identical(sign, Sign.label(label))) }
 
   // No arrow and no other kind of label is painted over "Plug in here".
@@ -38,7 +44,7 @@ pub fn stack(labels: [Label], finish: Tag, scene: Vector, advice: Area?) -> List
   for label in labels {
     if label.is_invitation {
       front.push(:label(label))
-      taken += label.tag.parts() + [label.socket]
+      taken += label.tag.parts() + [sockets[label.outlet]]
     } else {
       back.push(:label(label))
     }
@@ -56,11 +62,11 @@ spec fn is_invitation(sign: Sign) -> Bool { sign is :label(label) and label.is_i
 
 // The advice crosses to the scene's other edge whenever "Plug in here" comes under it, and goes
 // back to the top once there's no such label.
-pub fn puts_advice_low(signs: [Sign], is_low: Bool) -> Bool {
-  some(:advice(advice)) = signs.last() else return false
+pub fn puts_advice_low(signs: [Sign], advice: Area?, is_low: Bool) -> Bool {
+  area = advice else return false
   for sign in signs {
     if sign is :label(label) and label.is_invitation {
-      return if is_clear(label.tag.parts(), [advice]) { is_low } else { not is_low }
+      return if are_apart(label.tag.parts(), [area], clearance) { is_low } else { not is_low }
     }
   }
 

@@ -41,7 +41,7 @@ test "wherever the outlet and the finish are, \"Plug in here\" and the way to th
 fn expect_both_show(outlet: Vector, finish: Vector, scene: Vector, advice: Area?) {
   tag = tag_at(outlet, 100.0)
   socket = Area.circle(outlet + Vector(0.0, 12.0), 10.0)
-  invitation = Label { outlet: 0, socket, tag, color: "", is_invitation: true }
+  invitation = Label { outlet: 0, tag, color: "", is_invitation: true }
   neighbor = Label {
     ..invitation,
     outlet: 1,
@@ -49,7 +49,7 @@ fn expect_both_show(outlet: Vector, finish: Vector, scene: Vector, advice: Area?
     is_invitation: false,
   }
 
-  signs = stack([invitation, neighbor], tag_at(finish, 60.0), scene, advice)
+  signs = stack([invitation, neighbor], [socket, socket], tag_at(finish, 60.0), scene, advice)
   for point in points_on(tag.plate.center, 100.0) {
     seen = signs.last_where(sign => sign.has(point) and sign is not :advice(_))
     expect (outlet, finish, seen?.outlet()) == (outlet, finish, some(0))
@@ -77,9 +77,9 @@ fn expect_both_show(outlet: Vector, finish: Vector, scene: Vector, advice: Area?
 test "the advice stays at whichever edge it's at, until \"Plug in here\" comes under it or goes" {
   (is_invitation, is_under, is_low) = (each(true, false), each(true, false), each(true, false))
   tag = tag_at(Vector(700.0, if is_under { 70.0 } else { 90.0 }), 100.0)
-  label = Label { outlet: 0, socket: Area.circle(tag.tip, 10.0), tag, color: "", is_invitation }
+  label = Label { outlet: 0, tag, color: "", is_invitation }
   advice = Area.box(Vector(720.0, 33.0), 404.0, 38.0)
-  expect puts_advice_low([:label(label), :advice(advice)], is_low)
+  expect puts_advice_low([:label(label), :advice(advice)], advice, is_low)
     == (is_invitation and is_low != is_under)
-  expect not puts_advice_low([:label(label)], is_low)
+  expect not puts_advice_low([:label(label)], none, is_low)
 }

@@ -1,6 +1,6 @@
 // The finish's label, and the arrow that stands in for it while it's off the scene or its place is
 // taken. Everything here is in CSS pixels.
-import ../rules/area { Area }
+import ../rules/area { Area, are_apart }
 import ../rules/vector { Vector }
 import ./brush { Brush, Tag, ink }
 
@@ -21,6 +21,9 @@ const point_length = 19.0
 const shaft_reach = 3.5
 const barb_reach = 10.0
 
+// Things that are no further apart than this meet, since each has an outline.
+pub const clearance = 1.5
+
 // The ways that an arrow's tip may move to get clear of something, and how far.
 const dodges = List.filled_by(8, i => Vector.at_angle((F64(i) * 45.0).to_radians()))
 const longest_dodge = 200
@@ -36,24 +39,18 @@ pub fn Signpost.new(label: Tag, scene: Vector, taken: [Area]) -> Signpost {
   finish = label.tip
   edge = arrow_to(finish, scene)
   usual: Signpost = if edge is some(arrow) { :arrow(arrow) } else { :label(label) }
-  if is_clear(edge?.parts() else label.parts(), taken) { return usual }
+  if are_apart(edge?.parts() else label.parts(), taken, clearance) { return usual }
 
   for pixels in 1..=longest_dodge {
     for way in dodges {
       arrow = Arrow.aimed((edge?.tip else finish) + way * F64(pixels), finish)
-      if arrow.is_within(scene) and is_clear(arrow.parts(), taken) { return :arrow(arrow) }
+      if arrow.is_within(scene) and are_apart(arrow.parts(), taken, clearance) {
+        return :arrow(arrow)
+      }
     }
   }
 
   usual
-}
-
-// Two areas are as far apart as one's middle is from the other, grown by the first.
-pub fn is_clear(parts: [Area], taken: [Area]) -> Bool {
-  parts.all(part => taken.all(area => {
-    grown = Area { ..area, half: area.half + part.half, rounding: area.rounding + part.rounding }
-    grown.gap_to(part.center) > outline
-  }))
 }
 
 pub fn Signpost.has(self, point: Vector) -> Bool {
@@ -75,13 +72,17 @@ fn Arrow.aimed(tip: Vector, finish: Vector) -> Arrow {
   Arrow { at: tip - way * (reach(way, plate) + head_length), tip }
 }
 
+// The corners of its head, in order. The shaft begins under the plate.
+fn Arrow.head(self) -> [Vector; 7] {
+  way = (@tip - @at).direction()
+  neck = @tip - way * point_length
+  (shaft, barb) = (way.turned_right() * shaft_reach, way.turned_right() * barb_reach)
+  [@at + shaft, neck + shaft, neck + barb, @tip, neck - barb, neck - shaft, @at - shaft]
+}
+
 fn Arrow.paint(self, brush: Brush) {
   brush.on_screen(@at)
-  tip = @tip - @at
-  (way, side) = (tip.direction(), tip.direction().turned_right())
-  neck = tip - way * point_length
-  (shaft, barb) = (side * shaft_reach, side * barb_reach)
-  brush.trace([shaft, neck + shaft, neck + barb, tip, neck - barb, neck - shaft, -shaft])
+  brush.trace(@head().map(corner => corner - @at))
   brush.fill(color)
   brush.outline(outline, ink)
   brush.rect(-plate.x, -plate.y, plate.x * 2.0, plate.y * 2.0, color, corner: rounding)
@@ -103,11 +104,12 @@ fn Arrow.parts(self) -> List<Area> {
 }
 
 fn Arrow.is_within(self, scene: Vector) -> Bool {
-  side = (@tip - @at).direction().turned_right()
-  neck = @tip + (@at - @tip).direction() * point_length
-  [@at - plate, @at + plate, @tip, neck + side * barb_reach, neck - side * barb_reach].all(
-    point => 0.0 <= point.x <= scene.x and 0.0 <= point.y <= scene.y
-  )
+  [@at - plate, @at + plate].all(corner => is_on(scene, corner))
+    and @head().all(corner => is_on(scene, corner))
+}
+
+fn is_on(scene: Vector, point: Vector) -> Bool {
+  0.0 <= point.x <= scene.x and 0.0 <= point.y <= scene.y
 }
 
 fn Arrow.plate_area(self) -> Area {

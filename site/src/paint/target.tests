@@ -13,13 +13,7 @@ fn tag_at(x: F64, y: F64) -> Tag {
 }
 
 fn label_at(x: F64, y: F64, outlet: Size = 0) -> Sign {
-  :label(Label {
-    outlet,
-    socket: socket_at(x, y),
-    tag: tag_at(x, y),
-    color: "",
-    is_invitation: false,
-  })
+  :label(Label { outlet, tag: tag_at(x, y), color: "", is_invitation: false })
 }
 
 fn outlets_at(targets: Targets, presses: [(F64, F64)]) -> List<Size?> {

@@ -122,13 +122,7 @@ pub fn labels(brush: Brush, run: Run) -> List<Label> {
     tag = brush.measure_tag(words, brush.camera.project(Point(outlet.at, post_height + 0.22)))
     is_invitation = invited_outlet(run) == index
     color = if is_invitation { color_of(:nobody) } else { "#dfe5ea" }
-    all.push(Label {
-      outlet: index,
-      socket: socket_at(brush.camera, outlet.at),
-      tag,
-      color,
-      is_invitation,
-    })
+    all.push(Label { outlet: index, tag, color, is_invitation })
   }
 
   all

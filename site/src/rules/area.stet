@@ -23,6 +23,15 @@ pub fn Area.gap_to(self, point: Vector) -> F64 { @outward(point).length() - @rou
 
 pub fn Area.has(self, point: Vector) -> Bool { @gap_to(point) <= 0.0 }
 
+// Whether each of `parts` is more than `gap` away from all of `others`. Two areas are as far apart
+// as one's middle is from the other, grown by the first.
+pub fn are_apart(parts: [Area], others: [Area], gap: F64) -> Bool {
+  parts.all(part => others.all(area => {
+    grown = Area { ..area, half: area.half + part.half, rounding: area.rounding + part.rounding }
+    grown.gap_to(part.center) > gap
+  }))
+}
+
 // A puddle has just the points within its radius.
 pub proof fn circle_has(center: Vector, radius: F64, point: Vector) {
   require is_indoors(center) and is_indoors(point) and 0.0 <= radius <= 100.0
@@ -61,3 +70,10 @@ pub proof fn box_has(center: Vector, width: F64, depth: F64, point: Vector) {
 expect Area.box(Vector(1.0, 1.0), 4.0, 2.0).gap_to(Vector(6.0, 6.0)) == 5.0
 expect Area.box(Vector(1.0, 1.0), 4.0, 2.0).has(Vector(-0.9, 1.9))
 expect not Area.circle(Vector {}, 1.0).has(Vector(0.8, 0.8))
+
+test "areas are apart only if every pair of them has more than the gap between their edges" {
+  box = Area.box(Vector {}, 4.0, 2.0)
+  (near, far) = (Area.circle(Vector(5.0, 5.0), 1.0), Area.circle(Vector(50.0, 0.0), 1.0))
+  expect are_apart([box], [far, near], 3.9) and not are_apart([box], [far, near], 4.0)
+  expect are_apart([box], [], 4.0)
+}

@@ -75,9 +75,10 @@ fn film(canvas: HTMLCanvasElement) {
   loop {
     brush = Brush.on_blank(canvas, camera) else return
     ghost = game.best?.pose_at(game.run.elapsed_ms)
-    @drawn = scene.lay_out(brush, game.run, advice_over(canvas))
+    advice = advice_over(canvas)
+    @drawn = scene.lay_out(brush, game.run, advice)
     scene.paint(brush, game.run, @drawn.signs, ghost, last_frame / 1000.0)
-    @is_advice_low = sign.puts_advice_low(@drawn.signs, @is_advice_low)
+    @is_advice_low = sign.puts_advice_low(@drawn.signs, advice, @is_advice_low)
 
     // The camera trails well behind, so that it doesn't shudder with the machine.
     now = await Window.next_frame()
