@@ -109,45 +109,9 @@ pub fn Brush.text(self, words: Str, x: F64, y: F64, size: Int, color: Str) {
   @pen.fill_text(words, x, y)
 }
 
-// A label that points down at `tip`. It's measured in CSS pixels.
-pub data Tag { words: Text, tip: Vector, plate: Area }
-
-const pointer_height = 5.0
-const tag_outline = 1.5
-
-pub fn Tag.has(self, point: Vector) -> Bool {
-  offset = point - @tip
-  @plate.gap_to(point) <= tag_outline / 2.0 or offset.x.abs() <= -offset.y <= pointer_height
-}
-
-// Areas that cover all of it between them.
-pub fn Tag.parts(self) -> List<Area> {
-  [@plate, Area.circle(@tip - Vector(0.0, pointer_height), pointer_height)]
-}
-
-pub fn Brush.measure_tag(self, words: Str, tip: Vector) -> Tag {
-  @set_font(12)
-  half = Vector(@pen.measure_text(words).width / 2.0 + 8.0, 10.5)
-  center = tip - Vector(0.0, pointer_height + half.y)
-  Tag { words, tip, plate: Area { center, half: half - 10.0, rounding: 10.0 } }
-}
-
-pub fn Brush.tag(self, tag: Tag, color: Str) {
-  @on_screen(Vector {})
-  @area(tag.plate, color)
-  @outline(tag_outline, ink)
-  @on_screen(tag.tip)
-  @trace([Vector(-1.0, -1.0) * pointer_height, Vector {}, Vector(1.0, -1.0) * pointer_height])
-  @fill(ink)
-  @caption(tag.words, -15.0)
-}
-
-// A label's words, which stay solid where the rest of it is faded.
-pub fn Brush.caption(self, words: Str, y: F64) {
-  alpha = @pen.global_alpha
-  @pen.global_alpha = 1
-  @text(words, 0.0, y, 12, ink)
-  @pen.global_alpha = alpha
+pub fn Brush.text_width(self, words: Str, size: Int) -> F64 {
+  @set_font(size)
+  @pen.measure_text(words).width
 }
 
 fn Brush.set_font(self, size: Int) {

@@ -8,3 +8,5 @@ pub table of_gait(gait: Gait) -> Literal {
   :gallop => "#e5484d"
   :whirl  => "#2b8fd6"
 }
+
+pub const free_outlet: Literal = "#4fe0a0"

@@ -9,6 +9,7 @@ import ./camera { Point }
 import ./effects
 import ./furniture
 import ./ground
+import ./label { Label }
 import ./machine
 import ./sign { Sign }
 import ./target { Targets }
@@ -59,7 +60,8 @@ pub fn paint(brush: Brush, run: Run, signs: [Sign], ghost: Pose?, seconds: F64) 
 
 // Where this brush puts the sockets and the signs. `advice` is where the coach's advice is.
 pub fn lay_out(brush: Brush, run: Run, advice: Area?) -> Targets {
-  finish = brush.measure_tag("Finish", brush.camera.project(Point(run.course.finish.center, 0.0)))
+  finish =
+    Label(brush, :finish, "Finish", brush.camera.project(Point(run.course.finish.center, 0.0)))
   sockets = wiring.sockets(brush, run)
   signs = sign.stack(wiring.labels(brush, run), sockets, finish, brush.camera.size, advice)
   Targets { sockets, signs }

@@ -1,33 +1,36 @@
-// The words that lie over the room. One list says both what's painted over what, and what a press
-// lands on. Everything here is in CSS pixels.
+// All that lies over the room. One list of signs says both what's painted over what, and what a
+// press lands on. Everything here is in CSS pixels.
 import ../rules/area { Area, are_apart }
 import ../rules/vector { Vector }
-import ./brush { Brush, Tag }
-import ./signpost { Signpost, clearance }
-
-// An outlet's label. The one that's `is_invitation` says "Plug in here".
-pub data Label { outlet: Size, tag: Tag, color: Text, is_invitation: Bool }
+import ./arrow { Arrow }
+import ./brush { Brush }
+import ./label { Label, outline }
 
 // The coach's advice is markup, so it lies over all that's painted.
-pub type Sign = label(Label) | finish(Signpost) | advice(Area)
+pub type Sign = label(Label) | arrow(Arrow) | advice(Area)
 
 pub fn Sign.has(self, point: Vector) -> Bool {
   match self {
-    :label(label) => label.tag.has(point)
-    :finish(signpost) => signpost.has(point)
+    :label(label) => label.has(point)
+    :arrow(arrow) => arrow.has(point)
     :advice(area) => area.has(point)
   }
 }
 
 pub fn Sign.outlet(self) -> Size? {
-  if self is :label(label) { label.outlet } else { none }
+  :label(label) = self else return none
+  match label.purpose {
+    :invitation(outlet) | :neighbor(outlet) => outlet
+    :finish => none
+  }
 }
 
-// The signs from back to front. `finish` is the finish's label, even if that's off the scene.
+// The signs from back to front. `labels` are the outlets', and there's a socket for each outlet.
+// `finish` is the finish's label, even if that's off the scene.
 pub fn stack(
   labels: [Label],
   sockets: [Area],
-  finish: Tag,
+  finish: Label,
   scene: Vector,
   advice: Area?,
 ) -> List<Sign> {
@@ -42,9 +45,9 @@ pub fn stack(
 
   var back = List<Sign>(), front = List<Sign>(), taken = List<Area>()
   for label in labels {
-    if label.is_invitation {
+    if label.purpose is :invitation(outlet) {
       front.push(:label(label))
-      taken += label.tag.parts() + [sockets[label.outlet]]
+      taken += label.parts() + [sockets[outlet]]
     } else {
       back.push(:label(label))
     }
@@ -55,18 +58,30 @@ pub fn stack(
     taken.push(area)
   }
 
-  back + [:finish(Signpost(finish, scene, taken))] + front
+  back + [finish_sign(finish, scene, taken)] + front
 }
 
-spec fn is_invitation(sign: Sign) -> Bool { sign is :label(label) and label.is_invitation }
+spec fn is_invitation(sign: Sign) -> Bool {
+  sign is :label(label) and label.purpose is :invitation(_)
+}
+
+// The finish's label, or an arrow at the edge while that's off the scene. If its place is `taken`,
+// it's the nearest arrow that's clear. It stays put in a scene that has no room for one.
+fn finish_sign(label: Label, scene: Vector, taken: [Area]) -> Sign {
+  edge = Arrow.at_edge(label.tip, scene)
+  usual: Sign = if edge is some(arrow) { :arrow(arrow) } else { :label(label) }
+  if are_apart(edge?.parts() else label.parts(), taken, outline) { return usual }
+
+  :arrow(Arrow.near(edge?.tip else label.tip, label.tip, scene, taken) else return usual)
+}
 
 // The advice crosses to the scene's other edge whenever "Plug in here" comes under it, and goes
 // back to the top once there's no such label.
 pub fn puts_advice_low(signs: [Sign], advice: Area?, is_low: Bool) -> Bool {
   area = advice else return false
   for sign in signs {
-    if sign is :label(label) and label.is_invitation {
-      return if are_apart(label.tag.parts(), [area], clearance) { is_low } else { not is_low }
+    if sign is :label(label) and label.purpose is :invitation(_) {
+      return if are_apart(label.parts(), [area], outline) { is_low } else { not is_low }
     }
   }
 
@@ -76,8 +91,8 @@ pub fn puts_advice_low(signs: [Sign], advice: Area?, is_low: Bool) -> Bool {
 pub fn paint(brush: Brush, signs: [Sign]) {
   for sign in signs {
     match sign {
-      :label(label) => brush.tag(label.tag, label.color)
-      :finish(signpost) => signpost.paint(brush)
+      :label(label) => label.paint(brush)
+      :arrow(arrow) => arrow.paint(brush)
       :advice(_) => {}
     }
   }

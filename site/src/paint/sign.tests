@@ -1,10 +1,4 @@
-import ./signpost { Arrow }
-
-// A label that's 21 pixels high, over a pointer of 5.
-fn tag_at(tip: Vector, width: F64) -> Tag {
-  half = Vector(width / 2.0 - 10.0, 0.5)
-  Tag { words: "", tip, plate: Area { center: tip - Vector(0.0, 15.5), half, rounding: 10.0 } }
-}
+import ./label { Purpose, label_at }
 
 // Points round the edge of a plate, and along its middle.
 fn points_on(center: Vector, width: F64) -> List<Vector> {
@@ -24,11 +18,7 @@ test "wherever the outlet and the finish are, \"Plug in here\" and the way to th
     for degrees in 0..360 by 15 {
       way = Vector.at_angle(F64(degrees).to_radians())
       finish = scene / 2.0 + Vector(way.x * scene.x, way.y * scene.y) * distance
-      usual = match Signpost(tag_at(finish, 60.0), scene, []) {
-        :label(tag) => tag.plate.center
-        :arrow(arrow) => arrow.at
-      }
-
+      usual = Arrow.at_edge(finish, scene)?.at else label_at(:finish, finish).plate.center
       for x in -100..=100 by 25 {
         for y in -45..=60 by 15 {
           expect_both_show(usual + Vector(F64(x), F64(y)), finish, scene, advice)
@@ -38,26 +28,25 @@ test "wherever the outlet and the finish are, \"Plug in here\" and the way to th
   }
 }
 
-fn expect_both_show(outlet: Vector, finish: Vector, scene: Vector, advice: Area?) {
-  tag = tag_at(outlet, 100.0)
-  socket = Area.circle(outlet + Vector(0.0, 12.0), 10.0)
-  invitation = Label { outlet: 0, tag, color: "", is_invitation: true }
-  neighbor = Label {
-    ..invitation,
-    outlet: 1,
-    tag: tag_at(outlet + 5.0, 60.0),
-    is_invitation: false,
-  }
+fn is_finish(sign: Sign) -> Bool {
+  sign is :arrow(_) or (sign is :label(label) and label.purpose == :finish)
+}
 
-  signs = stack([invitation, neighbor], [socket, socket], tag_at(finish, 60.0), scene, advice)
-  for point in points_on(tag.plate.center, 100.0) {
+fn expect_both_show(outlet: Vector, finish: Vector, scene: Vector, advice: Area?) {
+  socket = Area.circle(outlet + Vector(0.0, 12.0), 10.0)
+  invitation = label_at(:invitation(0), outlet)
+  neighbor = label_at(:neighbor(1), outlet + 5.0, width: 60.0)
+  finish_label = label_at(:finish, finish, width: 60.0)
+  signs = stack([invitation, neighbor], [socket, socket], finish_label, scene, advice)
+  for point in points_on(invitation.plate.center, 100.0) {
     seen = signs.last_where(sign => sign.has(point) and sign is not :advice(_))
     expect (outlet, finish, seen?.outlet()) == (outlet, finish, some(0))
   }
 
-  signpost = signs.filter_map(sign => if sign is :finish(it) { some(it) } else { none })[0]
-  expect not signpost.has(socket.center)
-  points = match signpost {
+  way_out = signs.filter(is_finish)[0]
+  expect not way_out.has(socket.center)
+  points = match way_out {
+    :advice(_) => panic("that isn't the finish's sign")
     :label(label) => points_on(label.plate.center, 60.0) + [finish - Vector(0.0, 1.0)]
     :arrow(Arrow { at, tip }) => {
       way = (tip - at).direction()
@@ -68,7 +57,7 @@ fn expect_both_show(outlet: Vector, finish: Vector, scene: Vector, advice: Area?
   }
 
   for point in points {
-    is_seen = signs.last_where(sign => sign.has(point)) is some(:finish(_))
+    is_seen = signs.last_where(sign => sign.has(point)) is some(top) and is_finish(top)
     expect (outlet, finish, is_seen and Area.box(scene / 2.0, scene.x, scene.y).has(point))
       == (outlet, finish, true)
   }
@@ -76,8 +65,8 @@ fn expect_both_show(outlet: Vector, finish: Vector, scene: Vector, advice: Area?
 
 test "the advice stays at whichever edge it's at, until \"Plug in here\" comes under it or goes" {
   (is_invitation, is_under, is_low) = (each(true, false), each(true, false), each(true, false))
-  tag = tag_at(Vector(700.0, if is_under { 70.0 } else { 90.0 }), 100.0)
-  label = Label { outlet: 0, tag, color: "", is_invitation }
+  purpose: Purpose = if is_invitation { :invitation(0) } else { :neighbor(0) }
+  label = label_at(purpose, Vector(700.0, if is_under { 70.0 } else { 90.0 }))
   advice = Area.box(Vector(720.0, 33.0), 404.0, 38.0)
   expect puts_advice_low([:label(label), :advice(advice)], advice, is_low)
     == (is_invitation and is_low != is_under)

@@ -1,19 +1,11 @@
-import ./brush { Tag }
-import ./sign { Label }
-import ./signpost { Arrow }
+import ./arrow { Arrow }
+import ./label { label_at }
+
+// The first outlet's label, which is 100 pixels wide.
+const first_label = Sign.label(label_at(:neighbor(0), Vector(100.0, 100.0)))
 
 fn socket_at(x: F64, y: F64, half: F64 = 9.0) -> Area {
   Area { center: Vector(x, y), half: Vector(half, half) / 2.0, rounding: half / 2.0 }
-}
-
-// A label that's 100 pixels wide and 21 high, over a pointer of 5.
-fn tag_at(x: F64, y: F64) -> Tag {
-  plate = Area { center: Vector(x, y - 15.5), half: Vector(40.0, 0.5), rounding: 10.0 }
-  Tag { words: "Plug in here", tip: Vector(x, y), plate }
-}
-
-fn label_at(x: F64, y: F64, outlet: Size = 0) -> Sign {
-  :label(Label { outlet, tag: tag_at(x, y), color: "", is_invitation: false })
 }
 
 fn outlets_at(targets: Targets, presses: [(F64, F64)]) -> List<Size?> {
@@ -37,7 +29,7 @@ test "a large socket can be pressed all over, but not past its round corners" {
 }
 
 test "a label can be pressed on its plate, its outline and its pointer, and nowhere beside them" {
-  targets = Targets { sockets: [socket_at(100.0, 140.0)], signs: [label_at(100.0, 100.0)] }
+  targets = Targets { sockets: [socket_at(100.0, 140.0)], signs: [first_label] }
   on = [(100.0, 85.0), (49.5, 84.5), (150.5, 84.5), (100.0, 73.5), (102.0, 97.0)]
   off = [(49.0, 84.5), (100.0, 73.0), (149.0, 75.0), (104.0, 97.0), (100.0, 101.0)]
   expect outlets_at(targets, on).all(it => it == 0)
@@ -47,7 +39,7 @@ test "a label can be pressed on its plate, its outline and its pointer, and nowh
 test "a press that fits two outlets is on the one whose socket's middle is closer" {
   targets = Targets {
     sockets: [socket_at(100.0, 112.0), socket_at(130.0, 100.0)],
-    signs: [label_at(100.0, 100.0)],
+    signs: [first_label],
   }
 
   expect outlets_at(targets, [(114.0, 106.0), (116.0, 106.0)]) == [0, 1]
@@ -59,22 +51,19 @@ test "a press that fits two outlets is on the one whose socket's middle is close
 test "whatever lies over a label keeps a press from that part of it, but not from its socket" {
   // Each of these covers the label as far as its middle, and leaves its right end showing.
   cover = each<Sign>(
-    :finish(:label(tag_at(60.0, 100.0))),
-    :finish(:arrow(Arrow { at: Vector(80.0, 85.0), tip: Vector(19.0, 85.0) })),
+    :label(label_at(:finish, Vector(60.0, 100.0))),
+    :arrow(Arrow { at: Vector(80.0, 85.0), tip: Vector(19.0, 85.0) }),
     :advice(Area.box(Vector(60.0, 85.0), 100.0, 30.0)),
-    label_at(60.0, 100.0, outlet: 1),
+    :label(label_at(:neighbor(1), Vector(60.0, 100.0))),
   )
   sockets = [socket_at(100.0, 110.0), socket_at(0.0, 300.0)]
-  targets = Targets { sockets, signs: [label_at(100.0, 100.0), cover] }
+  targets = Targets { sockets, signs: [first_label, cover] }
   expect outlets_at(targets, [(60.0, 85.0), (100.0, 90.0), (140.0, 85.0)]) == [cover.outlet(), 0, 0]
 }
 
 test "an arrow's head hides just the part of a label that it's painted on" {
   arrow = Arrow { at: Vector(41.0, 85.0), tip: Vector(102.0, 85.0) }
-  targets = Targets {
-    sockets: [socket_at(100.0, 140.0)],
-    signs: [label_at(100.0, 100.0), :finish(:arrow(arrow))],
-  }
+  targets = Targets { sockets: [socket_at(100.0, 140.0)], signs: [first_label, :arrow(arrow)] }
 
   hidden = [(78.0, 88.0), (84.0, 76.0), (101.0, 85.0)]
   showing = [(78.0, 90.0), (95.0, 78.0), (104.0, 85.0)]

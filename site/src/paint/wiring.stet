@@ -9,8 +9,9 @@ import ../rules/run { Run }
 import ../rules/vector { Vector }
 import ./brush { Brush, ink }
 import ./camera { Camera, Point }
+import ./colors
+import ./label { Label, Purpose }
 import ./machine
-import ./sign { Label }
 
 const post_height = 0.85
 const cord_color = "#ff8a2a"
@@ -23,7 +24,7 @@ const socket_outline = 0.022
 table color_of(holder: Holder) -> Str {
   :washer   => cord_color
   :neighbor => "#8b99a6"
-  :nobody   => "#4fe0a0"
+  :nobody   => colors.free_outlet
 }
 
 // A ring on the floor shows how far the cord will let the middle of the machine go.
@@ -118,17 +119,21 @@ fn socket_at(camera: Camera, at: Vector) -> Area {
 pub fn labels(brush: Brush, run: Run) -> List<Label> {
   var all = List<Label>()
   for index, outlet in run.cord.outlets {
-    words = label(run, index) else continue
-    tag = brush.measure_tag(words, brush.camera.project(Point(outlet.at, post_height + 0.22)))
-    is_invitation = invited_outlet(run) == index
-    color = if is_invitation { color_of(:nobody) } else { "#dfe5ea" }
-    all.push(Label { outlet: index, tag, color, is_invitation })
+    words = words_on(run, index) else continue
+    purpose: Purpose = if invited_outlet(run) == index {
+      :invitation(index)
+    } else {
+      :neighbor(index)
+    }
+
+    tip = brush.camera.project(Point(outlet.at, post_height + 0.22))
+    all.push(Label(brush, purpose, words, tip))
   }
 
   all
 }
 
-fn label(run: Run, index: Size) -> Text? {
+fn words_on(run: Run, index: Size) -> Text? {
   if invited_outlet(run) == index { return "Plug in here" }
   seconds = ms_until_irons_switch(run.elapsed_ms).ceil_div(1000)
   match (try run.cord.outlets[index].neighbor, run.cord.holder(index, run.elapsed_ms)) {

@@ -4,16 +4,16 @@ import ../rules/load { Load }
 
 test "an iron's outlet counts down to when it's free, and then to when it isn't" {
   var run = Run(Level.ironing_day.course(), :everyday)
-  expect label(run, 0) is none and label(run, 3) is none and label(run, 4) == "In use"
-  expect label(run, 1) == "Free in 5 s"
+  expect words_on(run, 0) is none and words_on(run, 3) is none and words_on(run, 4) == "In use"
+  expect words_on(run, 1) == "Free in 5 s"
   while run.elapsed_ms < 6500 { run.tick(Dial {}) }
-  expect label(run, 1) == "Free for 3 s"
+  expect words_on(run, 1) == "Free for 3 s"
 }
 
 test "only the outlet that a plug change would take invites the plug" {
   var run = Run(Level.quick_wash.course(), :everyday)
   while run.slack() > 0.1 { run.tick(Dial { speed: 225.0 }) }
-  invited = [0, 1, 2, 3].filter(index => label(run, index) == "Plug in here")
+  invited = [0, 1, 2, 3].filter(index => words_on(run, index) == "Plug in here")
   expect run.change_plug() and invited == [run.cord.plug]
 }
 
@@ -38,7 +38,7 @@ test "no outlet invites the plug while an iron has a nearer one, until the iron 
       run.tick(dial)
     }
 
-    labels = List.filled_by(run.cord.outlets.size, index => label(run, index))
+    labels = List.filled_by(run.cord.outlets.size, index => words_on(run, index))
     expect run.next_outlet() is not none and labels.count(it => it == "Plug in here") == invited
     expect labels[1] == irons.0 and labels[2] == irons.1
   }

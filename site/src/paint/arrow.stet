@@ -1,17 +1,14 @@
-// The finish's label, and the arrow that stands in for it while it's off the scene or its place is
-// taken. Everything here is in CSS pixels.
+// The arrow that stands in for the finish's label. Everything here is in CSS pixels.
 import ../rules/area { Area, are_apart }
 import ../rules/vector { Vector }
-import ./brush { Brush, Tag, ink }
-
-const color = "#ffcf4d"
+import ./brush { Brush, ink }
+import ./label { finish_color, outline, paint_words }
 
 // Half the size of the plate that says "Finish", in a wide font.
 const plate = Vector(31.0, 11.0)
 const rounding = 6.0
-const outline = 1.5
 
-// How far the label reaches above the place that it marks.
+// How far the finish's label reaches above the place that it marks.
 const label_height = 27.0
 const margin = 4.0
 
@@ -21,9 +18,6 @@ const point_length = 19.0
 const shaft_reach = 3.5
 const barb_reach = 10.0
 
-// Things that are no further apart than this meet, since each has an outline.
-pub const clearance = 1.5
-
 // The ways that an arrow's tip may move to get clear of something, and how far.
 const dodges = List.filled_by(8, i => Vector.at_angle((F64(i) * 45.0).to_radians()))
 const longest_dodge = 200
@@ -31,40 +25,32 @@ const longest_dodge = 200
 // The middle of an arrow's plate, and the tip of its head.
 pub data Arrow { at: Vector, tip: Vector }
 
-pub type Signpost = label(Tag) | arrow(Arrow)
+// There's no arrow while the finish's whole label is on the scene. Otherwise it lies on the line
+// from the middle of the scene to the finish, as far out as it fits.
+pub fn Arrow.at_edge(finish: Vector, scene: Vector) -> Arrow? {
+  if plate.x <= finish.x <= scene.x - plate.x and label_height <= finish.y <= scene.y {
+    return none
+  }
 
-// `label` points at the finish, wherever that is. If its usual place is `taken`, it's the nearest
-// arrow that's clear. It stays put in a scene that has no room for one.
-pub fn Signpost.new(label: Tag, scene: Vector, taken: [Area]) -> Signpost {
-  finish = label.tip
-  edge = arrow_to(finish, scene)
-  usual: Signpost = if edge is some(arrow) { :arrow(arrow) } else { :label(label) }
-  if are_apart(edge?.parts() else label.parts(), taken, clearance) { return usual }
+  middle = scene / 2.0
+  way = (finish - middle).direction()
+  length = reach(way, plate) + head_length
+  tip_distance = min(reach(way, middle - margin), middle.distance_to(finish))
+  at = middle + way * min(tip_distance - length, reach(way, middle - margin - plate))
+  Arrow { at, tip: at + way * length }
+}
 
+// The arrow whose tip is nearest to `place`, of those that are on the scene and clear of all that's
+// `taken`.
+pub fn Arrow.near(place: Vector, finish: Vector, scene: Vector, taken: [Area]) -> Arrow? {
   for pixels in 1..=longest_dodge {
     for way in dodges {
-      arrow = Arrow.aimed((edge?.tip else finish) + way * F64(pixels), finish)
-      if arrow.is_within(scene) and are_apart(arrow.parts(), taken, clearance) {
-        return :arrow(arrow)
-      }
+      arrow = Arrow.aimed(place + way * F64(pixels), finish)
+      if arrow.is_within(scene) and are_apart(arrow.parts(), taken, outline) { return arrow }
     }
   }
 
-  usual
-}
-
-pub fn Signpost.has(self, point: Vector) -> Bool {
-  match self {
-    :label(tag) => tag.has(point)
-    :arrow(arrow) => arrow.has(point)
-  }
-}
-
-pub fn Signpost.paint(self, brush: Brush) {
-  match self {
-    :label(tag) => brush.tag(tag, color)
-    :arrow(arrow) => arrow.paint(brush)
-  }
+  none
 }
 
 fn Arrow.aimed(tip: Vector, finish: Vector) -> Arrow {
@@ -80,17 +66,17 @@ fn Arrow.head(self) -> [Vector; 7] {
   [@at + shaft, neck + shaft, neck + barb, @tip, neck - barb, neck - shaft, @at - shaft]
 }
 
-fn Arrow.paint(self, brush: Brush) {
+pub fn Arrow.paint(self, brush: Brush) {
   brush.on_screen(@at)
   brush.trace(@head().map(corner => corner - @at))
-  brush.fill(color)
+  brush.fill(finish_color)
   brush.outline(outline, ink)
-  brush.rect(-plate.x, -plate.y, plate.x * 2.0, plate.y * 2.0, color, corner: rounding)
+  brush.rect(-plate.x, -plate.y, plate.x * 2.0, plate.y * 2.0, finish_color, corner: rounding)
   brush.outline(outline, ink)
-  brush.caption("Finish", 0.5)
+  paint_words(brush, "Finish", 0.5)
 }
 
-fn Arrow.has(self, point: Vector) -> Bool {
+pub fn Arrow.has(self, point: Vector) -> Bool {
   back = (@at - @tip).direction()
   (behind, aside) = ((point - @tip).dot(back), (point - @tip).cross(back).abs())
   width = if behind <= point_length { barb_reach * behind / point_length } else { shaft_reach }
@@ -98,7 +84,7 @@ fn Arrow.has(self, point: Vector) -> Bool {
 }
 
 // Areas that cover all of it between them.
-fn Arrow.parts(self) -> List<Area> {
+pub fn Arrow.parts(self) -> List<Area> {
   middle = @tip + (@at - @tip).direction() * head_length / 2.0
   [@plate_area(), Area.circle(middle, head_length / 2.0 + outline)]
 }
@@ -114,21 +100,6 @@ fn is_on(scene: Vector, point: Vector) -> Bool {
 
 fn Arrow.plate_area(self) -> Area {
   Area { center: @at, half: plate - rounding, rounding: rounding + outline / 2.0 }
-}
-
-// There's no arrow while the whole label is on the scene. Otherwise it lies on the line from the
-// middle of the scene to the finish, as far out as it fits.
-fn arrow_to(finish: Vector, scene: Vector) -> Arrow? {
-  if plate.x <= finish.x <= scene.x - plate.x and label_height <= finish.y <= scene.y {
-    return none
-  }
-
-  middle = scene / 2.0
-  way = (finish - middle).direction()
-  length = reach(way, plate) + head_length
-  tip_distance = min(reach(way, middle - margin), middle.distance_to(finish))
-  at = middle + way * min(tip_distance - length, reach(way, middle - margin - plate))
-  Arrow { at, tip: at + way * length }
 }
 
 // How far it is from the middle of a box to its edge, in this direction.

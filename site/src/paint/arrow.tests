@@ -5,8 +5,8 @@ test "there's an arrow just when some of the label is off the scene" {
   scene = Vector(400.0, 300.0)
   on = [Vector(200.0, 150.0), Vector(31.0, 27.0), Vector(369.0, 300.0)]
   off = [Vector(30.0, 150.0), Vector(370.0, 150.0), Vector(200.0, 26.0), Vector(200.0, 301.0)]
-  expect on.all(finish => arrow_to(finish, scene) is none)
-  expect off.all(finish => arrow_to(finish, scene) is not none)
+  expect on.all(finish => Arrow.at_edge(finish, scene) is none)
+  expect off.all(finish => Arrow.at_edge(finish, scene) is not none)
 }
 
 test "wherever the finish is, the arrow is whole, is at the edge, and points straight at it" {
@@ -14,7 +14,7 @@ test "wherever the finish is, the arrow is whole, is at the edge, and points str
   for distance in 60..1500 by 20 {
     for degrees in 0..360 by 3 {
       finish = scene / 2.0 + Vector.at_angle(F64(degrees).to_radians()) * F64(distance)
-      Arrow { at, tip } = arrow_to(finish, scene) else continue
+      Arrow { at, tip } = Arrow.at_edge(finish, scene) else continue
       way = (tip - at).direction()
       expect (finish - at).direction().distance_to(way) < 1e-9 and (finish - tip).dot(way) > -1e-9
 
