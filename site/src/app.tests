@@ -1,5 +1,5 @@
 import test_tabs { css, wait }
-import ./helpers { open_game, open_laptop, scene_color, turn_up }
+import ./helpers { choose_launderette, launderette_button, open_game, scene_color, turn_up }
 import ./rules/level { Level }
 
 with test_tabs
@@ -11,14 +11,14 @@ test "each launderette's mats and puddles are drawn where its rules have them" {
   expect scene_color(tab, :quick_wash, 5.6, 3.4) == "#8fd3f2"
   expect scene_color(tab, :quick_wash, 4.75, 2.25) == "#f4ead3"
 
-  tab.click(css("nav button", showing: "Burst Pipe"))
+  choose_launderette(tab, "Burst Pipe")
   wait(3s)
   expect scene_color(tab, :burst_pipe, 3.7, 1.4) == "#8fd3f2"
 }
 
 test "the furniture and the machine stand where the rules have them" {
   tab = open_game()
-  tab.click(css("nav button", showing: "Delicates"))
+  choose_launderette(tab, "Delicates")
   wait(3s)
   expect scene_color(tab, :delicates, 3.2, 1.05, z: 0.66) == "#6d94a6"
   expect scene_color(tab, :delicates, 0.88, 0.9, z: 0.85) == "#ffffff"
@@ -28,7 +28,7 @@ test "an outlet's color says who holds it, and the cord runs to the machine's ow
   tab = open_game()
   tab.set_frame_rate(2)
   tab.resize(1600, 1000)
-  tab.click(css("nav button", showing: "Burst Pipe"))
+  choose_launderette(tab, "Burst Pipe")
   wait(5s)
   expect scene_color(tab, :burst_pipe, 0.0, 2.9, z: 0.98) == "#ff8a2a"
   expect scene_color(tab, :burst_pipe, 3.2, 5.0, z: 0.98) == "#4fe0a0"
@@ -61,7 +61,7 @@ test "the window's size says whether the advice is above the scene, and the cont
     (1280, 520, true, false),
     (1280, 521, false, false),
   )
-  tab = open_laptop()
+  tab = open_game(on: :laptop)
   tab.resize(width, height)
   turn_up(tab, 1s)
   (scene, advice) = (tab.bounding_box(css("#scene")), tab.bounding_box(css(".advice")))
@@ -78,7 +78,7 @@ test "a right click on any control leaves the race as it was" {
   turn_up(tab, 1s)
   wait(3500ms)
   tab.press(each("left", "right"))
-  var controls = Level.all.map(level => css("nav button", showing: level.title))
+  var controls = Level.all.map(level => launderette_button(level.title))
   controls += ["Pause", "Start over", "Mute", "How to play"]
   controls += ["Everyday", "Towels", "Duvet"]
   controls += ["Drum speed", "Spin left", "Spin right", "Move the plug"]

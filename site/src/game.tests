@@ -1,8 +1,8 @@
 import json
 import test_tabs { BrowserTab, css, wait }
 import ./helpers {
-  Saved, cross_quick_wash, gallop_until, gauge, open_game, open_laptop, setting, save_best,
-  scene_color, seconds_shown, shrink, turn_up,
+  Saved, choose_launderette, cross_quick_wash, gallop_until, gauge, open_game, save_best,
+  scene_color, seconds_shown, setting, shrink, turn_up,
 }
 import ./rules/level { Level }
 
@@ -19,7 +19,7 @@ test "crossing the line stops the clock, and the time outlasts a reload" {
 
   tab.reload()
   expect tab.texts(css(".targets")) == ["Best {time.to_fixed(2)} ★★★ 10.00"]
-  tab.click(css("nav button", showing: "Delicates"))
+  choose_launderette(tab, "Delicates")
   expect tab.texts(css(".targets")) == ["Best – ★★★ 19.00"]
 }
 
@@ -195,7 +195,7 @@ test "the clock keeps time at any frame rate, but a stall counts for only 0.12 s
 
 test "the knob carries on with a paused race, and choosing the same load or launderette starts over" {
   set_time_limit(120s)
-  tab = open_laptop()
+  tab = open_game(on: :laptop)
   gallop_until(tab, 2s)
   tab.press("p")
   tab.point_at("Drum speed", 0.0, -100.0)
@@ -211,6 +211,6 @@ test "the knob carries on with a paused race, and choosing the same load or laun
 
   turn_up(tab, 1s)
   expect seconds_shown(tab) == 1.0
-  tab.click(css("nav button", showing: "Quick Wash"))
+  choose_launderette(tab, "Quick Wash")
   expect tab.is_visible(css(".call")) and seconds_shown(tab) == 0.0
 }

@@ -1,3 +1,4 @@
+// How the page tests open the game, play it and read it.
 import json { Json }
 import test_tabs { BrowserTab, css, open_blank_tab, role, wait }
 import ./paint/camera { Camera, Point }
@@ -6,27 +7,18 @@ import ./rules/records { Walk }
 import ./rules/trail { Footprint, Snapshot, Trail }
 import ./rules/vector { Vector }
 
-// Fewer and smaller frames make a race quicker to test.
-pub fn open_game() -> BrowserTab {
-  tab = open_blank_tab()
-  tab.resize(820, 660)
-  tab.visit("/")
-  tab.set_frame_rate(10)
-  tab
+// Most tests use the small window, since fewer and smaller frames make a race quicker to test.
+pub table Device | width: Int | height: Int | has_touch_screen: Bool {
+  small_window   | 820        | 660         | false
+  laptop         | 1280       | 800         | false
+  phone          | 390        | 800         | true
+  small_phone    | 360        | 640         | true
 }
 
-pub fn open_laptop() -> BrowserTab {
+pub fn open_game(on: Device = :small_window) -> BrowserTab {
   tab = open_blank_tab()
-  tab.resize(1280, 800)
-  tab.visit("/")
-  tab.set_frame_rate(10)
-  tab
-}
-
-pub fn open_phone() -> BrowserTab {
-  tab = open_blank_tab()
-  tab.add_touch_screen()
-  tab.resize(390, 800)
+  if on.has_touch_screen { tab.add_touch_screen() }
+  tab.resize(on.width, on.height)
   tab.visit("/")
   tab.set_frame_rate(10)
   tab
@@ -34,6 +26,10 @@ pub fn open_phone() -> BrowserTab {
 
 // Painting takes most of a test's time, so a long race is played in a tiny window.
 pub fn shrink(tab: BrowserTab) { tab.resize(200, 200) }
+
+pub fn launderette_button(title: Str) -> Text { css("nav button", showing: title) }
+
+pub fn choose_launderette(tab: BrowserTab, title: Str) { tab.click(launderette_button(title)) }
 
 pub fn turn_up(tab: BrowserTab, time: Duration) {
   tab.key_down("up")

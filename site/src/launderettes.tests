@@ -1,6 +1,8 @@
 // Each launderette has a record, a ghost and a finish of its own, for each load.
 import test_tabs { BrowserTab, css, wait }
-import ./helpers { Saved, gauge, open_game, plan_colors, scene_color, shrink, survey }
+import ./helpers {
+  Saved, choose_launderette, gauge, open_game, plan_colors, scene_color, shrink, survey,
+}
 import ./paint/colors
 import ./rules/level { Level }
 import ./rules/load { Load }
@@ -142,7 +144,7 @@ test "each race shows its own best time and ghost, and no other's" {
   set_time_limit(120s)
   level = each(Level.all)
   tab = open_game()
-  tab.click(css("nav button", showing: level.title))
+  choose_launderette(tab, level.title)
   survey(tab)
   bare = lid_colors(tab, level)
 
@@ -170,7 +172,7 @@ test "each race's stars go by its own target" {
 
 test "starting over stays in the same launderette" {
   tab = open_game()
-  tab.click(css("nav button", showing: "Burst Pipe"))
+  choose_launderette(tab, "Burst Pipe")
   tab.press("up")
   tab.press("r")
   expect tab.texts(css(".notice h2")) == ["Burst Pipe"]

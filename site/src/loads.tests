@@ -1,7 +1,8 @@
 // Each load drives in its own way, and has its own records.
-import test_tabs { BrowserTab, css, open_blank_tab, role, wait }
+import test_tabs { BrowserTab, css, role, wait }
 import ./helpers {
-  Saved, gauge, open_game, save_best, scene_color, seconds_shown, shrink, survey, turn_up,
+  Saved, choose_launderette, gauge, open_game, save_best, scene_color, seconds_shown, shrink,
+  survey,
 }
 import ./rules/load { Load }
 import ./twin { Twin }
@@ -32,10 +33,7 @@ test "L goes round the loads, each of which starts with a full gauge, and a relo
 }
 
 test "a finger chooses the load on a phone" {
-  tab = open_blank_tab()
-  tab.add_touch_screen()
-  tab.resize(360, 640)
-  tab.visit("/")
+  tab = open_game(on: :small_phone)
   for (title, liters) in [("Duvet", 10.0), ("Towels", 16.0), ("Everyday", 8.0)] {
     tab.tap(title)
     expect chosen(tab) == [title] and gauge(tab, "Water") == liters
@@ -45,7 +43,7 @@ test "a finger chooses the load on a phone" {
 test "the load outlasts a change of launderette and starting over, and the other way round" {
   tab = open_game()
   tab.click("Towels")
-  tab.click(css("nav button", showing: "Burst Pipe"))
+  choose_launderette(tab, "Burst Pipe")
   tab.press("up")
   tab.press("r")
   expect chosen(tab) == ["Towels"] and gauge(tab, "Water") == 16.0

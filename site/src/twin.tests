@@ -1,6 +1,7 @@
 // A race on the page, and the same race played on the rules alone, which says what the page should
 // be showing.
-import test_tabs { BrowserTab, css, role, wait }
+import test_tabs { BrowserTab, role, wait }
+import ./helpers { choose_launderette }
 import ./rules/driver { route, steer }
 import ./rules/drum { Dial, Spin }
 import ./rules/level { Level }
@@ -19,7 +20,7 @@ pub table Hand | key: Str? | rpm_a_tick: F64 {
 
 pub fn Twin.new(tab: BrowserTab, level: Level, load: Load = :everyday) -> Twin {
   tab.click(role(:button, load.title))
-  tab.click(css("nav button", showing: level.title))
+  choose_launderette(tab, level.title)
   Twin { tab, run: Run(level.course(), load) }
 }
 

@@ -1,7 +1,5 @@
 import test_tabs { BrowserTab, css, wait }
-import ../helpers {
-  cross_quick_wash, gauge, open_game, open_laptop, seconds_shown, setting, shrink, turn_up,
-}
+import ../helpers { cross_quick_wash, gauge, open_game, seconds_shown, setting, shrink, turn_up }
 
 with test_tabs
 
@@ -220,7 +218,7 @@ test "a key that comes up adds nothing if it wasn't turning this race's knob" {
 
 test "a key that's held through starting over turns nothing until the other has been tapped" {
   set_time_limit(120s)
-  tab = open_laptop()
+  tab = open_game(on: :laptop)
   tab.key_down("up")
   wait(500ms)
   tab.press("r")

@@ -1,5 +1,5 @@
 import test_tabs { BrowserTab, css, wait }
-import ../helpers { hex_at, open_game, turn_up }
+import ../helpers { choose_launderette, hex_at, open_game, turn_up }
 
 test "there's an arrow just when some of the label is off the scene" {
   scene = Vector(400.0, 300.0)
@@ -37,7 +37,7 @@ test "in Ironing Day an arrow at the left edge shows the way, until the whole ro
   set_time_limit(120s)
   tab = open_game()
   tab.resize(1280, 800)
-  tab.click(css("nav button", showing: "Ironing Day"))
+  choose_launderette(tab, "Ironing Day")
   turn_up(tab, 1s)
   wait(3500ms)
 

@@ -1,5 +1,5 @@
-import test_tabs { BrowserTab, css, wait }
-import ../helpers { open_game, scene_color, shrink, survey }
+import test_tabs { BrowserTab, wait }
+import ../helpers { choose_launderette, open_game, scene_color, shrink, survey }
 import ../twin { Twin }
 
 with test_tabs
@@ -80,7 +80,7 @@ test "an iron's outlet is drawn as free only while the iron rests" {
   set_time_limit(120s)
   (time, color) = each((4900ms, "#8b99a6"), (5s, "#4fe0a0"), (9s, "#8b99a6"))
   tab = open_game()
-  tab.click(css("nav button", showing: "Ironing Day"))
+  choose_launderette(tab, "Ironing Day")
   shrink(tab)
   tab.press("up")
   wait(time)

@@ -1,5 +1,5 @@
 import test_tabs { css, role, wait }
-import ../helpers { open_game, seconds_shown, turn_up }
+import ../helpers { choose_launderette, open_game, seconds_shown, turn_up }
 
 with test_tabs
 
@@ -53,7 +53,7 @@ test "near each end of the knob, the coach says that the machine only just walks
 
 test "at the end of the cord, the coach says to wait for an iron that has the nearest outlet" {
   tab = open_game()
-  tab.click(css("nav button", showing: "Ironing Day"))
+  choose_launderette(tab, "Ironing Day")
   turn_up(tab, 1s)
   wait(3500ms)
   expect tab.texts(role(:status)) == ["An iron has a nearer outlet. It'll be free soon."]

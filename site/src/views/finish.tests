@@ -1,7 +1,7 @@
 import test_tabs { BrowserTab, css, role, wait }
 import ../helpers {
-  Saved, cross_quick_wash, gauge, open_game, open_laptop, open_phone, plan_colors, press_keys,
-  save_best, seconds_shown, shrink, turn_up,
+  Saved, cross_quick_wash, gauge, open_game, plan_colors, press_keys, save_best, seconds_shown,
+  shrink, turn_up,
 }
 import ../input/keyboard
 import ../rules/trail { Footprint }
@@ -37,7 +37,7 @@ test "a first run has nothing beside it, and leads on to the next launderette" {
 
 test "the finish names the race, and gives its stars, its time and its tally" {
   set_time_limit(120s)
-  tab = open_laptop()
+  tab = open_game(on: :laptop)
   tab.click("Duvet")
   turn_up(tab, 1s)
   press_keys(tab, 1s, [
@@ -273,7 +273,7 @@ fn tap_finish(tab: BrowserTab, x: F64, y: F64) {
 
 test "late taps where Right and the knob were leave the finish alone, and a later one leads on" {
   set_time_limit(120s)
-  tab = open_phone()
+  tab = open_game(on: :phone)
   race_to_finish(tab)
   let_finish_appear(tab)
   for (x, y) in [(315.0, 625.0), (130.0, 630.0)] {
@@ -290,7 +290,7 @@ test "late taps where Right and the knob were leave the finish alone, and a late
 
 test "a finger that goes down as the finish appears presses nothing when it lifts a second later" {
   set_time_limit(120s)
-  tab = open_phone()
+  tab = open_game(on: :phone)
   race_to_finish(tab)
   let_finish_appear(tab)
   wait(100ms)
@@ -302,7 +302,7 @@ test "a finger that goes down as the finish appears presses nothing when it lift
 
 test "the keys work as soon as the finish appears" {
   set_time_limit(120s)
-  tab = open_phone()
+  tab = open_game(on: :phone)
   race_to_finish(tab)
   let_finish_appear(tab)
   wait(100ms)
@@ -328,7 +328,7 @@ fn Pointer.come_up(self, tab: BrowserTab) {
 test "no press that goes down before the finish is half a second old works any of its buttons" {
   set_time_limit(120s)
   (pointer, other) = each((Pointer.finger, Pointer.mouse), (Pointer.mouse, Pointer.finger))
-  tab = open_phone()
+  tab = open_game(on: :phone)
   race_to_finish(tab)
 
   // "On to Delicates" appears under this one.
@@ -363,7 +363,7 @@ test "a press that goes down once the finish is half a second old works, in each
     (Pointer.finger, "Run it again", "Quick Wash"),
     (Pointer.mouse, "On to Delicates", "Delicates"),
   )
-  tab = open_phone()
+  tab = open_game(on: :phone)
   race_to_finish(tab)
   let_finish_appear(tab)
   wait(500ms)

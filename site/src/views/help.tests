@@ -1,5 +1,5 @@
-import test_tabs { css, open_blank_tab, wait }
-import ../helpers { gallop_until, gauge, open_game, open_laptop, seconds_shown, turn_up }
+import test_tabs { css }
+import ../helpers { gallop_until, gauge, open_game, seconds_shown, turn_up }
 
 with test_tabs
 
@@ -17,7 +17,7 @@ test "opening the help pauses the race, and the keys that it lists do nothing wh
 
 test "a click on the scene around the help closes it, and leaves the race paused" {
   set_time_limit(120s)
-  tab = open_laptop()
+  tab = open_game(on: :laptop)
   gallop_until(tab, 4500ms)
   tab.click("How to play")
   help = tab.bounding_box(css("dialog"))
@@ -47,10 +47,7 @@ test "at every size, the help lists every key and fits the window" {
 }
 
 test "on a phone, the help leaves the keys out" {
-  tab = open_blank_tab()
-  tab.add_touch_screen()
-  tab.resize(390, 800)
-  tab.visit("/")
+  tab = open_game(on: :phone)
   tab.tap("How to play")
   expect tab.has_text(css("dialog"), "The load lightens")
     and tab.texts(css("dialog kbd")).is_empty()

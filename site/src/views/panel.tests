@@ -1,5 +1,5 @@
 import test_tabs { css, wait }
-import ../helpers { gauge, open_game, seconds_shown, turn_up }
+import ../helpers { choose_launderette, gauge, open_game, seconds_shown, turn_up }
 
 with test_tabs
 
@@ -76,7 +76,7 @@ test "a second finger or Enter works the plug and spin buttons too" {
 
 test "the plug button isn't lit while the coach says to wait for an iron, but it still works" {
   tab = open_game()
-  tab.click(css("nav button", showing: "Ironing Day"))
+  choose_launderette(tab, "Ironing Day")
   turn_up(tab, 1s)
   wait(3500ms)
   expect tab.has_text(css(".advice"), "An iron has") and tab.count(css(".plug.lit")) == 0

@@ -1,8 +1,8 @@
 // The places here are in pixels from the scene's corner, and were read from pictures of the page.
 import test_tabs { BrowserTab, css, role, wait }
 import ../helpers {
-  gallop_until, gauge, hex_at, open_laptop, open_phone, scene_color, seconds_shown, setting, shrink,
-  survey, turn_up,
+  choose_launderette, gallop_until, gauge, hex_at, open_game, scene_color, seconds_shown, setting,
+  shrink, survey, turn_up,
 }
 import ../sound { FakeSpeaker, Speaker, pitches_of }
 
@@ -33,7 +33,7 @@ fn cord_left(tab: BrowserTab) -> F64 { gauge(tab, "Cord left") }
 test "a click on the socket under \"Plug in here\", or on those words, moves the plug and no more"
     with Speaker = FakeSpeaker {} {
   set_time_limit(120s)
-  tab = open_laptop()
+  tab = open_game(on: :laptop)
   gallop_until(tab, 4500ms)
   expect (seconds_shown(tab), cord_left(tab)) == (4.5, 0.0)
   if each(true, false) {
@@ -52,7 +52,7 @@ test "a click on the socket under \"Plug in here\", or on those words, moves the
 
 test "a second finger within 22 pixels of a socket moves the plug as it goes down" {
   set_time_limit(120s)
-  tab = open_phone()
+  tab = open_game(on: :phone)
   gallop_until(tab, 4500ms)
   expect hex_at(tab, css("#scene"), invited_on_phone - Vector(0.0, 6.0)) == green
   tab.finger_down("Drum speed", 58.2, -81.3)
@@ -70,7 +70,7 @@ test "a second finger within 22 pixels of a socket moves the plug as it goes dow
 
 test "a press that goes down elsewhere does nothing by sliding onto an outlet, or lifting there" {
   set_time_limit(120s)
-  tab = open_phone()
+  tab = open_game(on: :phone)
   gallop_until(tab, 4500ms)
   tab.point_at(css("#scene"), 60.0, 300.0)
   tab.pointer_down()
@@ -83,7 +83,7 @@ test "a press that goes down elsewhere does nothing by sliding onto an outlet, o
 
 test "a press that slides off the scene works no control, and a key works one after a press there" {
   set_time_limit(120s)
-  tab = open_laptop()
+  tab = open_game(on: :laptop)
   gallop_until(tab, 4500ms)
 
   // There's no outlet here, which is 614, 673 in the window.
@@ -104,7 +104,7 @@ type Style = spaces | clicks | clicks_and_strays
 test "clicks on the outlets finish just as Space does, and clicks that move nothing cost nothing" {
   set_time_limit(120s)
   style = each(Style.all)
-  tab = open_laptop()
+  tab = open_game(on: :laptop)
   gallop_until(tab, 1s)
   if style == :clicks_and_strays { click_socket(tab, Vector(495.5, 127.0), orange) }
   wait(2s)
@@ -125,7 +125,7 @@ test "clicks on the outlets finish just as Space does, and clicks that move noth
 
 test "a right click does nothing, and nor does a click while the race is paused or waiting" {
   set_time_limit(120s)
-  tab = open_laptop()
+  tab = open_game(on: :laptop)
   gallop_until(tab, 4500ms)
   tab.point_at(css("#scene"), invited.x, invited.y)
   tab.right_click(css("#scene"))
@@ -146,8 +146,8 @@ test "a right click does nothing, and nor does a click while the race is paused 
 
 test "a click takes an iron's outlet once the iron rests" {
   set_time_limit(120s)
-  tab = open_laptop()
-  tab.click(css("nav button", showing: "Ironing Day"))
+  tab = open_game(on: :laptop)
+  choose_launderette(tab, "Ironing Day")
   gallop_until(tab, 5200ms)
   expect cord_left(tab) == 0.0
   click_socket(tab, Vector(392.0, 301.0), green)
@@ -156,8 +156,8 @@ test "a click takes an iron's outlet once the iron rests" {
 
 test "while an iron heats, a click takes the nearest free outlet and no other" {
   set_time_limit(120s)
-  tab = open_laptop()
-  tab.click(css("nav button", showing: "Ironing Day"))
+  tab = open_game(on: :laptop)
+  choose_launderette(tab, "Ironing Day")
   gallop_until(tab, 4500ms)
 
   // These are the iron's, a free one that the cord would reach, and one that it wouldn't.
@@ -171,8 +171,8 @@ test "while an iron heats, a click takes the nearest free outlet and no other" {
 
 test "a pause leaves the irons' labels as they were, and the plug button unlit" {
   set_time_limit(120s)
-  tab = open_laptop()
-  tab.click(css("nav button", showing: "Ironing Day"))
+  tab = open_game(on: :laptop)
+  choose_launderette(tab, "Ironing Day")
   gallop_until(tab, 4500ms)
 
   // These are on the labels of the nearer iron and the other, while the whole room is in view.
@@ -189,7 +189,7 @@ test "a pause leaves the irons' labels as they were, and the plug button unlit" 
 
 test "a click moves the plug with the duvet too" {
   set_time_limit(120s)
-  tab = open_laptop()
+  tab = open_game(on: :laptop)
   tab.click(role(:button, "Duvet"))
   gallop_until(tab, 3s)
   expect cord_left(tab) == 0.1
@@ -198,7 +198,7 @@ test "a click moves the plug with the duvet too" {
 }
 
 test "the advice doesn't keep a press from the scene beneath it" {
-  tab = open_laptop()
+  tab = open_game(on: :laptop)
   gallop_until(tab, 1s)
   (advice, scene) = (tab.bounding_box(css(".advice")), tab.bounding_box(css("#scene")))
   under = Vector(advice.x - scene.x, advice.y - scene.y) + 20.0
@@ -210,7 +210,7 @@ test "the advice doesn't keep a press from the scene beneath it" {
 
 test "the machine shows through the part of a label that covers it, and the rest stays solid" {
   set_time_limit(120s)
-  tab = open_phone()
+  tab = open_game(on: :phone)
   gallop_until(tab, 3s)
 
   // These run along the top of "Plug in here", over the floor, the machine's side and its door,
@@ -221,8 +221,8 @@ test "the machine shows through the part of a label that covers it, and the rest
 
 test "the finish's arrow leaves all of \"Plug in here\" showing, and a tap on it moves no plug" {
   set_time_limit(120s)
-  tab = open_phone()
-  tab.click(css("nav button", showing: "Ironing Day"))
+  tab = open_game(on: :phone)
+  choose_launderette(tab, "Ironing Day")
   shrink(tab)
   turn_up(tab, 1s)
   var now = 1s
@@ -264,9 +264,9 @@ test "the finish's arrow leaves all of \"Plug in here\" showing, and a tap on it
 
 test "the advice moves to the bottom of the scene while \"Plug in here\" would be under it" {
   set_time_limit(120s)
-  tab = open_laptop()
+  tab = open_game(on: :laptop)
   tab.resize(1280, 530)
-  tab.click(css("nav button", showing: "Delicates"))
+  choose_launderette(tab, "Delicates")
   gallop_until(tab, 2s)
   top = tab.bounding_box(css(".advice")).y
   wait(4s)
@@ -285,9 +285,9 @@ test "the advice moves to the bottom of the scene while \"Plug in here\" would b
 
 test "advice that was at the bottom of the scene is back at the top in the next race" {
   set_time_limit(120s)
-  tab = open_laptop()
+  tab = open_game(on: :laptop)
   tab.resize(1280, 530)
-  tab.click(css("nav button", showing: "Delicates"))
+  choose_launderette(tab, "Delicates")
   gallop_until(tab, 6s)
   (advice, scene) = (tab.bounding_box(css(".advice")), tab.bounding_box(css("#scene")))
   expect advice.y + advice.height == scene.y + scene.height - 14.0
