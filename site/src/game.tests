@@ -1,8 +1,8 @@
 import json
 import test_tabs { BrowserTab, css, wait }
 import ./helpers {
-  Saved, choose_launderette, cross_quick_wash, gallop_until, gauge, open_game, save_best,
-  scene_color, seconds_shown, setting, shrink, turn_up,
+  Pointer, Saved, choose_launderette, cross_quick_wash, gallop_until, gauge, knob_top, open_game,
+  save_best, scene_color, seconds_shown, setting, shrink, turn_up,
 }
 import ./rules/level { Level }
 
@@ -148,9 +148,7 @@ test "no control restarts a finished run, which would then be set beside itself"
   cross_quick_wash(tab)
   (time, slack) = (seconds_shown(tab), gauge(tab, "Cord left"))
   for key in ["p", "p", "up", "space"] { tab.press(key) }
-  tab.point_at("Drum speed", 0.0, -100.0)
-  tab.pointer_down()
-  tab.pointer_up()
+  Pointer.mouse.press(tab, "Drum speed", knob_top)
   wait(2s)
   expect tab.texts(css("figcaption")) == ["This run {time.to_fixed(2)}"]
   expect gauge(tab, "Cord left") == slack
@@ -198,9 +196,7 @@ test "the knob carries on with a paused race, and choosing the same load or laun
   tab = open_game(on: :laptop)
   gallop_until(tab, 2s)
   tab.press("p")
-  tab.point_at("Drum speed", 0.0, -100.0)
-  tab.pointer_down()
-  tab.pointer_up()
+  Pointer.mouse.press(tab, "Drum speed", knob_top)
   expect tab.is_enabled("Pause") and setting(tab) == "190"
   wait(1s)
   expect seconds_shown(tab) == 3.0

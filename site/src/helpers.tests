@@ -31,6 +31,33 @@ pub fn launderette_button(title: Str) -> Text { css("nav button", showing: title
 
 pub fn choose_launderette(tab: BrowserTab, title: Str) { tab.click(launderette_button(title)) }
 
+pub type Pointer = finger | mouse
+
+// `at` is from the target's corner, and may be outside it. On the knob, it's from the hub.
+pub fn Pointer.go_down(self, tab: BrowserTab, target: Str, at: Vector = Vector(20.0, 20.0)) {
+  if self == :finger { return tab.finger_down(target, at.x, at.y) }
+  tab.point_at(target, at.x, at.y)
+  tab.pointer_down()
+}
+
+pub fn Pointer.come_up(self, tab: BrowserTab) {
+  if self == :finger { tab.finger_up() } else { tab.pointer_up() }
+}
+
+pub fn Pointer.press(self, tab: BrowserTab, target: Str, at: Vector) {
+  @go_down(tab, target, at: at)
+  @come_up(tab)
+}
+
+// Where a place in the window is, from the target's corner.
+pub fn from_corner_of(tab: BrowserTab, target: Str, place: Vector) -> Vector {
+  box = tab.bounding_box(target)
+  place - Vector(box.x, box.y)
+}
+
+// Straight above the hub, where the knob is at 190 rpm.
+pub const knob_top = Vector(0.0, -100.0)
+
 pub fn turn_up(tab: BrowserTab, time: Duration) {
   tab.key_down("up")
   wait(time)

@@ -1,5 +1,6 @@
 import test_tabs { css, wait }
-import ./helpers { cross_quick_wash, open_game, seconds_shown, shrink, turn_up }
+import ./helpers { Pointer, cross_quick_wash, open_game, seconds_shown, shrink, turn_up }
+import ./rules/vector { Vector }
 
 with test_tabs
 
@@ -78,30 +79,26 @@ test "muting stops the notes partway through a race or the tune, until it's undo
   expect Speaker.start.calls.size > so_far
 }
 
-type Start = key | mouse | finger
-
 // A browser may allow no sound while a first finger is still down.
 test "however a first race is started, it's heard as soon as a browser allows, unless it's muted"
     with Speaker = FakeSpeaker {} {
   set_time_limit(120s)
-  (start, is_silent) = (each(Start.all), each(false, true))
+  (pointer, is_silent) = (each<Pointer?>(none, :mouse, :finger), each(false, true))
   tab = open_game()
   if is_silent {
     tab.click("Mute")
     tab.reload()
   }
 
-  match start {
-    :key => tab.key_down("up")
-    :mouse => {
-      tab.point_at("Drum speed", 40.0, -90.0)
-      tab.pointer_down()
-    }
-    :finger => {
-      tab.finger_down("Drum speed", 40.0, -90.0)
-      wait(500ms)
-      tab.finger_up()
-    }
+  if pointer is some(it) {
+    it.go_down(tab, "Drum speed", at: Vector(40.0, -90.0))
+  } else {
+    tab.key_down("up")
+  }
+
+  if pointer == :finger {
+    wait(500ms)
+    Pointer.finger.come_up(tab)
   }
 
   wait(1200ms)

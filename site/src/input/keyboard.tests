@@ -1,5 +1,7 @@
 import test_tabs { BrowserTab, css, wait }
-import ../helpers { cross_quick_wash, gauge, open_game, seconds_shown, setting, shrink, turn_up }
+import ../helpers {
+  Pointer, cross_quick_wash, gauge, knob_top, open_game, seconds_shown, setting, shrink, turn_up,
+}
 
 with test_tabs
 
@@ -225,9 +227,7 @@ test "a key that's held through starting over turns nothing until the other has 
   wait(1s)
   expect tab.is_visible(css(".call")) and (seconds_shown(tab), setting(tab)) == (0.0, "0")
 
-  tab.point_at("Drum speed", 0.0, -100.0)
-  tab.pointer_down()
-  tab.pointer_up()
+  Pointer.mouse.press(tab, "Drum speed", knob_top)
   wait(1s)
   expect (seconds_shown(tab), setting(tab)) == (1.0, "190")
   tab.press("down")

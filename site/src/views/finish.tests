@@ -1,7 +1,7 @@
 import test_tabs { BrowserTab, css, role, wait }
 import ../helpers {
-  Saved, cross_quick_wash, gauge, open_game, plan_colors, press_keys, save_best, seconds_shown,
-  shrink, turn_up,
+  Pointer, Saved, cross_quick_wash, from_corner_of, gauge, open_game, plan_colors, press_keys,
+  save_best, seconds_shown, shrink, turn_up,
 }
 import ../input/keyboard
 import ../rules/trail { Footprint }
@@ -177,11 +177,7 @@ test "the finish outlasts a press anywhere around it, and every key that isn't a
   box = tab.bounding_box(css("dialog"))
   for x in [-20.0, box.width / 2.0, box.width + 20.0] {
     for y in [-20.0, box.height / 2.0, box.height + 20.0] {
-      tab.point_at(css("dialog"), x, y)
-      tab.pointer_down()
-      tab.pointer_up()
-      tab.finger_down(css("dialog"), x, y)
-      tab.finger_up()
+      for pointer in [Pointer.mouse, :finger] { pointer.press(tab, css("dialog"), Vector(x, y)) }
       expect tab.count(css("dialog")) == 1
     }
   }
@@ -264,21 +260,14 @@ fn let_finish_appear(tab: BrowserTab) {
   expect tab.count(css("dialog")) == 1
 }
 
-// `x` and `y` are from the window's corner.
-fn tap_finish(tab: BrowserTab, x: F64, y: F64) {
-  box = tab.bounding_box(css("dialog"))
-  tab.finger_down(css("dialog"), x - box.x, y - box.y)
-  tab.finger_up()
-}
-
 test "late taps where Right and the knob were leave the finish alone, and a later one leads on" {
   set_time_limit(120s)
   tab = open_game(on: :phone)
   race_to_finish(tab)
   let_finish_appear(tab)
-  for (x, y) in [(315.0, 625.0), (130.0, 630.0)] {
+  for place in [Vector(315.0, 625.0), Vector(130.0, 630.0)] {
     wait(100ms)
-    tap_finish(tab, x, y)
+    Pointer.finger.press(tab, css("dialog"), from_corner_of(tab, css("dialog"), place))
     expect tab.texts(css("figure > :not(canvas)"))
       == ["This run 8.46", "116 footprints · 2 plug changes · 2.7 L spun out"]
   }
@@ -294,9 +283,9 @@ test "a finger that goes down as the finish appears presses nothing when it lift
   race_to_finish(tab)
   let_finish_appear(tab)
   wait(100ms)
-  tab.finger_down("Run it again", 20.0, 20.0)
+  Pointer.finger.go_down(tab, "Run it again")
   wait(1s)
-  tab.finger_up()
+  Pointer.finger.come_up(tab)
   expect tab.count(css("dialog")) == 1
 }
 
@@ -311,18 +300,6 @@ test "the keys work as soon as the finish appears" {
   }
 
   expect tab.is_visible(role(:heading, "Quick Wash")) and seconds_shown(tab) == 0.0
-}
-
-type Pointer = finger | mouse
-
-fn Pointer.go_down(self, tab: BrowserTab, button: Str) {
-  if self == :finger { return tab.finger_down(button, 20.0, 20.0) }
-  tab.point_at(button, 20.0, 20.0)
-  tab.pointer_down()
-}
-
-fn Pointer.come_up(self, tab: BrowserTab) {
-  if self == :finger { tab.finger_up() } else { tab.pointer_up() }
 }
 
 test "no press that goes down before the finish is half a second old works any of its buttons" {

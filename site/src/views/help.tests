@@ -1,5 +1,8 @@
 import test_tabs { css }
-import ../helpers { gallop_until, gauge, open_game, seconds_shown, turn_up }
+import ../helpers {
+  Pointer, from_corner_of, gallop_until, gauge, open_game, seconds_shown, turn_up,
+}
+import ../rules/vector { Vector }
 
 with test_tabs
 
@@ -20,10 +23,7 @@ test "a click on the scene around the help closes it, and leaves the race paused
   tab = open_game(on: :laptop)
   gallop_until(tab, 4500ms)
   tab.click("How to play")
-  help = tab.bounding_box(css("dialog"))
-  tab.point_at(css("dialog"), 100.0 - help.x, 400.0 - help.y)
-  tab.pointer_down()
-  tab.pointer_up()
+  Pointer.mouse.press(tab, css("dialog"), from_corner_of(tab, css("dialog"), Vector(100.0, 400.0)))
   expect tab.count(css("dialog")) == 0 and tab.is_visible("Paused")
   expect (seconds_shown(tab), gauge(tab, "Cord left")) == (4.5, 0.0)
 }

@@ -1,5 +1,5 @@
 import test_tabs { BrowserTab, css, wait }
-import ../helpers { gauge, open_game, seconds_shown, setting, shrink, turn_up }
+import ../helpers { Pointer, gauge, knob_top, open_game, seconds_shown, setting, shrink, turn_up }
 
 with test_tabs
 
@@ -21,8 +21,7 @@ test "dragging the knob starts the race and sets the speed, until it's let go" {
 
 test "the knob stops at its ends, and ignores its hub and the gap at the bottom" {
   tab = open_game()
-  tab.point_at("Drum speed", 0.0, -100.0)
-  tab.pointer_down()
+  Pointer.mouse.go_down(tab, "Drum speed", at: knob_top)
   tab.point_at("Drum speed", 5.0, 0.0)
   tab.point_at("Drum speed", 5.0, 90.0)
   expect setting(tab) == "190"
@@ -34,8 +33,7 @@ test "the knob stops at its ends, and ignores its hub and the gap at the bottom"
 
 test "starting over in the middle of a drag leaves the new race waiting" {
   tab = open_game()
-  tab.point_at("Drum speed", 0.0, -100.0)
-  tab.pointer_down()
+  Pointer.mouse.go_down(tab, "Drum speed", at: knob_top)
   wait(500ms)
   tab.press("r")
   tab.point_at("Drum speed", 10.0, -100.0)
@@ -65,8 +63,7 @@ test "as the load dries, the bands climb and the same speed gives another gait" 
 
   // Straight up is 190 rpm. With a soaking load, the gallop starts at 180, a little to its left.
   expect (tab.attribute(css(".band-gallop path"), "d") else "").starts_with("M -13.8")
-  tab.point_at("Drum speed", 0.0, -100.0)
-  tab.pointer_down()
+  Pointer.mouse.go_down(tab, "Drum speed", at: knob_top)
   wait(1s)
   expect readout(tab) == ["190", "Galloping"] and tab.texts(css(".chosen")) == ["Gallop"]
   wait(11s)

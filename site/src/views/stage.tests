@@ -1,8 +1,8 @@
 // The places here are in pixels from the scene's corner, and were read from pictures of the page.
 import test_tabs { BrowserTab, css, role, wait }
 import ../helpers {
-  choose_launderette, gallop_until, gauge, hex_at, open_game, scene_color, seconds_shown, setting,
-  shrink, survey, turn_up,
+  Pointer, choose_launderette, from_corner_of, gallop_until, gauge, hex_at, open_game, press_keys,
+  scene_color, seconds_shown, setting, shrink, survey, turn_up,
 }
 import ../sound { FakeSpeaker, Speaker, pitches_of }
 
@@ -16,16 +16,10 @@ const gray = "#8b99a6"
 const invited = Vector(316.5, 349.0)
 const invited_on_phone = Vector(119.0, 185.0)
 
-fn click_at(tab: BrowserTab, at: Vector) {
-  tab.point_at(css("#scene"), at.x, at.y)
-  tab.pointer_down()
-  tab.pointer_up()
-}
-
 // Checks that a laptop shows a socket of this color there, just above its holes.
 fn click_socket(tab: BrowserTab, at: Vector, color: Str) {
   expect hex_at(tab, css("#scene"), at - Vector(0.0, 10.0)) == color
-  click_at(tab, at)
+  Pointer.mouse.press(tab, css("#scene"), at)
 }
 
 fn cord_left(tab: BrowserTab) -> F64 { gauge(tab, "Cord left") }
@@ -39,7 +33,7 @@ test "a click on the socket under \"Plug in here\", or on those words, moves the
   if each(true, false) {
     click_socket(tab, invited, green)
   } else {
-    click_at(tab, Vector(285.0, 310.0))
+    Pointer.mouse.press(tab, css("#scene"), Vector(285.0, 310.0))
   }
 
   expect (cord_left(tab), setting(tab)) == (1.4, "240")
@@ -72,8 +66,7 @@ test "a press that goes down elsewhere does nothing by sliding onto an outlet, o
   set_time_limit(120s)
   tab = open_game(on: :phone)
   gallop_until(tab, 4500ms)
-  tab.point_at(css("#scene"), 60.0, 300.0)
-  tab.pointer_down()
+  Pointer.mouse.go_down(tab, css("#scene"), at: Vector(60.0, 300.0))
   tab.point_at(css("#scene"), invited_on_phone.x, invited_on_phone.y)
   tab.pointer_up()
   expect cord_left(tab) == 0.0
@@ -86,15 +79,13 @@ test "a press that slides off the scene works no control, and a key works one af
   tab = open_game(on: :laptop)
   gallop_until(tab, 4500ms)
 
-  // There's no outlet here, which is 614, 673 in the window.
-  nowhere = Vector(600.0, 600.0)
-  tab.point_at(css("#scene"), nowhere.x, nowhere.y)
-  tab.pointer_down()
+  nowhere = from_corner_of(tab, css("#scene"), Vector(614.0, 673.0))
+  Pointer.mouse.go_down(tab, css("#scene"), at: nowhere)
   tab.point_at("Start over", 19.0, 19.0)
   tab.pointer_up()
   expect tab.is_enabled("Pause") and (seconds_shown(tab), cord_left(tab)) == (4.5, 0.0)
 
-  click_at(tab, nowhere)
+  Pointer.mouse.press(tab, css("#scene"), nowhere)
   tab.press_in("Pause", "enter")
   expect tab.is_visible("Paused")
 }
@@ -110,7 +101,7 @@ test "clicks on the outlets finish just as Space does, and clicks that move noth
   wait(2s)
   if style == :clicks_and_strays {
     expect hex_at(tab, css("#scene"), Vector(600.0, 290.0)) == "#d9a262"
-    click_at(tab, Vector(600.0, 290.0))
+    Pointer.mouse.press(tab, css("#scene"), Vector(600.0, 290.0))
   }
 
   wait(500ms)
@@ -205,7 +196,7 @@ test "the advice doesn't keep a press from the scene beneath it" {
   expect 0.0 < under.x < scene.width and 0.0 < under.y < scene.height
 
   // This step fails if anything but the scene would take the press.
-  click_at(tab, under)
+  Pointer.mouse.press(tab, css("#scene"), under)
 }
 
 test "the machine shows through the part of a label that covers it, and the rest stays solid" {
@@ -225,18 +216,12 @@ test "the finish's arrow leaves all of \"Plug in here\" showing, and a tap on it
   choose_launderette(tab, "Ironing Day")
   shrink(tab)
   turn_up(tab, 1s)
-  var now = 1s
-  for (time, key) in [
+  press_keys(tab, 1s, [
     (3500ms, "left"), (5s, "space"), (7s, "up"), (8s, "right"), (12s, "left"), (13s, "up"),
-    (13500ms, "right"), (14500ms, "space"), (16500ms, "left"), (19s, "up"), (20500ms, "right"),
-    (21500ms, "left"),
-  ] {
-    wait(time - now)
-    now = time
-    tab.press(key)
-    if time == 16500ms { tab.resize(390, 800) }
-  }
-
+    (13500ms, "right"), (14500ms, "space"), (16500ms, "left"),
+  ])
+  tab.resize(390, 800)
+  press_keys(tab, 16500ms, [(19s, "up"), (20500ms, "right"), (21500ms, "left")])
   wait(1s)
   expect (seconds_shown(tab), cord_left(tab)) == (22.5, 0.1)
 
@@ -253,12 +238,11 @@ test "the finish's arrow leaves all of \"Plug in here\" showing, and a tap on it
   expect arrow.any(at => at.x <= 16.0) and arrow.any(at => at.x >= 64.0)
   for at in arrow {
     if at.distance_to(Vector(78.0, 120.0)) <= 22.0 { continue }
-    tab.finger_down(css("#scene"), at.x, at.y)
-    tab.finger_up()
+    Pointer.finger.press(tab, css("#scene"), at)
     expect cord_left(tab) == 0.1
   }
 
-  tab.finger_down(css("#scene"), 49.0, 96.0)
+  Pointer.finger.go_down(tab, css("#scene"), at: Vector(49.0, 96.0))
   expect cord_left(tab) == 0.4
 }
 
@@ -278,7 +262,7 @@ test "the advice moves to the bottom of the scene while \"Plug in here\" would b
   expect advice.y + advice.height == scene.y + scene.height - 14.0
 
   before = cord_left(tab)
-  click_at(tab, label)
+  Pointer.mouse.press(tab, css("#scene"), label)
   wait(200ms)
   expect cord_left(tab) > before and tab.bounding_box(css(".advice")).y == top
 }
