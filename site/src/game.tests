@@ -1,8 +1,8 @@
 import json
 import test_tabs { BrowserTab, css, wait }
 import ./helpers {
-  Pointer, Saved, choose_launderette, cross_quick_wash, gallop_until, gauge, knob_top, open_game,
-  save_best, scene_color, seconds_shown, setting, shrink, turn_up,
+  Pointer, Saved, choose_launderette, gallop_until, gauge, knob_top, open_game,
+  race_until_over_line, save_best, scene_color, seconds_shown, setting, shrink, turn_up,
 }
 import ./rules/level { Level }
 
@@ -12,7 +12,7 @@ test "crossing the line stops the clock, and the time outlasts a reload" {
   set_time_limit(120s)
   tab = open_game()
   expect tab.texts(css(".targets")) == ["Best – ★★★ 10.00"]
-  cross_quick_wash(tab)
+  race_until_over_line(tab)
   time = seconds_shown(tab)
   turn_up(tab, 500ms)
   expect seconds_shown(tab) == time
@@ -28,7 +28,7 @@ test "a new record doesn't depend on plain local storage, which a crash can roll
   set_time_limit(120s)
   tab = open_game()
   shrink(tab)
-  cross_quick_wash(tab)
+  race_until_over_line(tab)
   time = seconds_shown(tab)
   tab.store(:local, "records", none, is_heard: false)
   tab.reload()
@@ -45,7 +45,7 @@ test "the records that an older page saved are shown, raced against and kept" {
   tab.set_frame_rate(10)
   expect tab.count(css("nav .earned")) == 5
 
-  cross_quick_wash(tab)
+  race_until_over_line(tab)
   wait(1500ms)
   expect tab.texts(css("figcaption"))[1] == "Best earlier run 12.00"
   tab.reload()
@@ -95,7 +95,7 @@ test "saved records that can't be read don't stop a race" {
   tab = open_game()
   tab.store(:unsent, "records", "not JSON")
   tab.reload()
-  cross_quick_wash(tab)
+  race_until_over_line(tab)
   expect tab.texts(css(".targets")) == ["Best {seconds_shown(tab).to_fixed(2)} ★★★ 10.00"]
 }
 
@@ -106,7 +106,7 @@ test "a damaged record costs only itself, and its text is set aside" {
   damaged = each(`{}`, walk_json(-Int.max_value()))
   text = `{"best":{"quick_wash":` + damaged + `,"delicates":` + walk_json(18_000) + "}}"
   tab.store(:unsent, "records", text)
-  cross_quick_wash(tab)
+  race_until_over_line(tab)
   wait(1500ms)
   expect tab.texts(css("dialog h2")) == ["Across the floor!"]
   expect Saved.read(tab)?.best.keys().sorted() == ["delicates", "quick_wash"]
@@ -145,7 +145,7 @@ fn walk_json(time_ms: Int) -> Text {
 test "no control restarts a finished run, which would then be set beside itself" {
   set_time_limit(120s)
   tab = open_game()
-  cross_quick_wash(tab)
+  race_until_over_line(tab)
   (time, slack) = (seconds_shown(tab), gauge(tab, "Cord left"))
   for key in ["p", "p", "up", "space"] { tab.press(key) }
   Pointer.mouse.press(tab, "Drum speed", knob_top)
@@ -160,10 +160,10 @@ test "of two tabs that race at once, the later to finish is set beside the other
   shrink(quick)
   shrink(slow)
   slow.press("up")
-  cross_quick_wash(quick)
+  race_until_over_line(quick)
   expect seconds_shown(slow) >= seconds_shown(quick)
   record = Saved.read(quick)
-  cross_quick_wash(slow)
+  race_until_over_line(slow)
   wait(1500ms)
   expect slow.texts(css("figcaption"))[1] == "Best earlier run {seconds_shown(quick).to_fixed(2)}"
   expect record is not none and Saved.read(slow) == record
@@ -174,7 +174,7 @@ test "a tab that slept through another's record is still set beside it, and keep
   tab = open_game()
   shrink(tab)
   tab.store(:unsent, "records", `{"best":{"quick_wash":` + walk_json(5000) + "}}", is_heard: false)
-  cross_quick_wash(tab)
+  race_until_over_line(tab)
   wait(1500ms)
   expect tab.texts(css("figcaption"))[1] == "Best earlier run 5.00"
   expect Saved.read(tab)?.best.get("quick_wash")?.time_ms == 5000

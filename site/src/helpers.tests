@@ -80,8 +80,9 @@ pub fn press_keys(tab: BrowserTab, from: Duration, keys: [(Duration, Str)]) {
   }
 }
 
-// Gallops across Quick Wash, and returns just after the line.
-pub fn cross_quick_wash(tab: BrowserTab) {
+// These three cross Quick Wash, and return at different moments. This one returns within half a
+// second of the line, before there's a finish. It can take over a race whose clock has started.
+pub fn race_until_over_line(tab: BrowserTab) {
   turn_up(tab, 1s)
   wait(3s)
   tab.press("left")
@@ -92,6 +93,23 @@ pub fn cross_quick_wash(tab: BrowserTab) {
   }
 
   panic("the machine didn't get across")
+}
+
+// The finish appears 1.4 seconds after the line, and takes a press half a second after that.
+pub fn race_until_finish_settles(tab: BrowserTab) {
+  race_until_over_line(tab)
+  wait(2s)
+}
+
+// This one takes exactly 8.46, so it can return a tenth of a second before the finish appears. It
+// leaves the window at a phone's size.
+pub fn race_until_finish_is_due(tab: BrowserTab) {
+  shrink(tab)
+  turn_up(tab, 1s)
+  press_keys(tab, 1s, [(3500ms, "left"), (3500ms, "space"), (7s, "space")])
+  wait(2700ms)
+  tab.resize(Device.phone.width, Device.phone.height)
+  wait(100ms)
 }
 
 // The records as the browser keeps them.

@@ -1,5 +1,5 @@
 import test_tabs { css, wait }
-import ./helpers { Pointer, cross_quick_wash, open_game, seconds_shown, shrink, turn_up }
+import ./helpers { Pointer, open_game, race_until_over_line, seconds_shown, shrink, turn_up }
 import ./rules/vector { Vector }
 
 with test_tabs
@@ -44,7 +44,7 @@ test "a race has the hum, the thumps, a click for each plug change, and last the
   set_time_limit(120s)
   tab = open_game()
   shrink(tab)
-  cross_quick_wash(tab)
+  race_until_over_line(tab)
   wait(1500ms)
   expect pitches_of(:hum).has(70.0 + 240.0) and pitches_of(:thump).has(170.0)
   expect pitches_of(:click).size == 2 and tab.has_text(css("figure"), " 2 plug changes")
@@ -58,7 +58,7 @@ test "the same race asks for no note when it's muted" with Speaker = FakeSpeaker
   tab = open_game()
   tab.click("Mute")
   shrink(tab)
-  cross_quick_wash(tab)
+  race_until_over_line(tab)
   wait(1500ms)
   expect tab.has_text(css("figure"), " 2 plug changes")
   expect Speaker.start never called
@@ -69,7 +69,7 @@ test "muting stops the notes partway through a race or the tune, until it's undo
   set_time_limit(120s)
   tab = open_game()
   shrink(tab)
-  if each(true, false) { cross_quick_wash(tab) } else { turn_up(tab, 1s) }
+  if each(true, false) { race_until_over_line(tab) } else { turn_up(tab, 1s) }
   tab.press_in("Mute", "enter")
   so_far = Speaker.start.calls.size
   wait(300ms)

@@ -1,6 +1,7 @@
 import test_tabs { BrowserTab, css, wait }
 import ../helpers {
-  Pointer, cross_quick_wash, gauge, knob_top, open_game, seconds_shown, setting, shrink, turn_up,
+  Pointer, gauge, knob_top, open_game, race_until_over_line, seconds_shown, setting, shrink,
+  turn_up,
 }
 
 with test_tabs
@@ -192,7 +193,7 @@ test "a tap after the line adds nothing" {
   set_time_limit(120s)
   tab = open_game()
   shrink(tab)
-  cross_quick_wash(tab)
+  race_until_over_line(tab)
   for key in ["up", "down"] {
     tab.press(key)
     expect setting(tab) == "240" and tab.count(css("dialog")) == 0

@@ -1,5 +1,5 @@
 import test_tabs { BrowserTab, css, wait }
-import ../helpers { cross_quick_wash, hex_at, open_game, shrink }
+import ../helpers { hex_at, open_game, race_until_over_line, shrink }
 import ../sound { FakeSpeaker, Speaker, pitches_of }
 
 with test_tabs
@@ -27,7 +27,7 @@ test "crossing the line earns the tune and the bubbles" with Speaker = FakeSpeak
   set_time_limit(120s)
   tab = open_game()
   shrink(tab)
-  cross_quick_wash(tab)
+  race_until_over_line(tab)
   expect has_bubbles(tab)
   expect pitches_of(:tune).size == 7
 }

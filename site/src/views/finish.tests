@@ -1,19 +1,14 @@
 import test_tabs { BrowserTab, css, role, wait }
 import ../helpers {
-  Pointer, Saved, cross_quick_wash, from_corner_of, gauge, open_game, plan_colors, press_keys,
-  save_best, seconds_shown, shrink, turn_up,
+  Pointer, Saved, from_corner_of, gauge, open_game, plan_colors, press_keys,
+  race_until_finish_is_due, race_until_finish_settles, race_until_over_line, save_best,
+  seconds_shown, shrink, turn_up,
 }
 import ../input/keyboard
 import ../rules/trail { Footprint }
 import ../rules/vector { Vector }
 
 with test_tabs
-
-// The finish appears 1.4 seconds after the line, and takes a press half a second after that.
-fn finish_quick_wash(tab: BrowserTab) {
-  cross_quick_wash(tab)
-  wait(2s)
-}
 
 // The color of a place in Quick Wash, which is 8.5 meters by 4, on one of the two plans.
 fn plan_color(tab: BrowserTab, title: Str, x: F64, y: F64) -> Text {
@@ -23,7 +18,7 @@ fn plan_color(tab: BrowserTab, title: Str, x: F64, y: F64) -> Text {
 test "a first run has nothing beside it, and leads on to the next launderette" {
   set_time_limit(120s)
   tab = open_game()
-  finish_quick_wash(tab)
+  race_until_finish_settles(tab)
   tab.press("space")
   expect tab.texts(css("dialog h2")) == ["Across the floor!"]
   expect tab.texts(css("figcaption")) == ["This run {seconds_shown(tab).to_fixed(2)}"]
@@ -57,7 +52,7 @@ test "a new best is shown beside the run that it beat, each with its own footpri
   set_time_limit(120s)
   tab = open_game()
   save_best(tab, 12_000)
-  finish_quick_wash(tab)
+  race_until_finish_settles(tab)
   time = seconds_shown(tab)
   expect tab.texts(css("dialog h2")) == ["A new best, by {(12.0 - time).to_fixed(2)} s!"]
   expect tab.texts(css("figcaption")) == ["This run {time.to_fixed(2)}", "Best earlier run 12.00"]
@@ -78,7 +73,7 @@ test "a slower run leaves the best alone, and a key that was held over the line 
   set_time_limit(120s)
   tab = open_game()
   save_best(tab, 5000)
-  cross_quick_wash(tab)
+  race_until_over_line(tab)
   tab.key_down("down")
   wait(1500ms)
   tab.key_up("down")
@@ -95,7 +90,7 @@ test "a slower run leaves the best alone, and a key that was held over the line 
 test "starting over just after the line keeps the record, and no finish opens on the new race" {
   set_time_limit(120s)
   tab = open_game()
-  cross_quick_wash(tab)
+  race_until_over_line(tab)
   time = seconds_shown(tab).to_fixed(2)
   tab.press("r")
   wait(2s)
@@ -106,7 +101,7 @@ test "the finish is shown even if the browser has no room to save it" {
   set_time_limit(120s)
   tab = open_game()
   tab.set_storage_full(true)
-  finish_quick_wash(tab)
+  race_until_finish_settles(tab)
   expect tab.texts(css("dialog h2")) == ["Across the floor!"]
 }
 
@@ -141,7 +136,7 @@ test "a slow finish gets the stars for its own time, and not for the record's" {
   // The first tap starts the clock, and the second turns the knob back.
   for key in ["up", "down"] { tab.press(key) }
   wait(delay)
-  finish_quick_wash(tab)
+  race_until_finish_settles(tab)
   expect tab.name_of(css("dialog .stars")) == "{stars} of 3 stars"
   expect tab.texts(css("dialog .stars")) == ["★".repeat(stars) + "☆".repeat(3 - stars)]
   expect tab.count(css("dialog .earned")) == stars and tab.texts(css("dialog header p")) == [goal]
@@ -151,7 +146,7 @@ test "a late press on the knob doesn't throw the finish away" {
   set_time_limit(120s)
   tab = open_game()
   shrink(tab)
-  cross_quick_wash(tab)
+  race_until_over_line(tab)
   tab.resize(1280, 800)
   tab.point_at("Drum speed", 70.0, -70.0)
   wait(1500ms)
@@ -164,7 +159,7 @@ test "the finish outlasts a press anywhere around it, and every key that isn't a
   set_time_limit(120s)
   tab = open_game()
   shrink(tab)
-  finish_quick_wash(tab)
+  race_until_finish_settles(tab)
   for command in keyboard.commands {
     for modifier in ["", "shift+", "alt+", "ctrl+"] {
       keys = "{modifier}{command.keys}"
@@ -191,7 +186,7 @@ test "a three-star run that's behind the best is told to catch its ghost" {
   tab = open_game()
   save_best(tab, 8460)
   shrink(tab)
-  finish_quick_wash(tab)
+  race_until_finish_settles(tab)
   expect tab.texts(css("dialog header :is(h2, p)"))
     == ["0.32 s behind your best", "Three stars. Now catch your ghost."]
 }
@@ -208,7 +203,7 @@ test "the line under three stars agrees with every kind of verdict" {
   tab = open_game()
   if best_ms is some(time_ms) { save_best(tab, time_ms) }
   shrink(tab)
-  finish_quick_wash(tab)
+  race_until_finish_settles(tab)
   expect tab.texts(css("dialog header :is(h2, p)")) == [verdict, line]
 }
 
@@ -216,7 +211,7 @@ test "both plans show the far half of an outlet that's on the room's edge" {
   set_time_limit(120s)
   tab = open_game()
   save_best(tab, 8460)
-  finish_quick_wash(tab)
+  race_until_finish_settles(tab)
   for title in ["This run", "Best earlier run"] {
     expect [3.9, 7.0].map(x => plan_color(tab, title, x, 4.06)) == ["#ffffff", "#ffffff"]
   }
@@ -233,24 +228,10 @@ test "an outlet shows on top of the footprints around it" {
 
   saved.store(tab)
   shrink(tab)
-  finish_quick_wash(tab)
+  race_until_finish_settles(tab)
   tab.resize(1280, 800)
   expect [4.0, 3.93, 3.78].map(y => plan_color(tab, "Best earlier run", 3.9, y))
     == ["#ffffff", "#ffffff", "#7d5be0"]
-}
-
-// Crosses Quick Wash in 8.46 on a phone, and returns a tenth of a second before the finish appears.
-fn race_to_finish(tab: BrowserTab) {
-  shrink(tab)
-  turn_up(tab, 1s)
-  wait(2500ms)
-  tab.press("left")
-  tab.press("space")
-  wait(3500ms)
-  tab.press("space")
-  wait(2700ms)
-  tab.resize(390, 800)
-  wait(100ms)
 }
 
 fn let_finish_appear(tab: BrowserTab) {
@@ -263,7 +244,7 @@ fn let_finish_appear(tab: BrowserTab) {
 test "late taps where Right and the knob were leave the finish alone, and a later one leads on" {
   set_time_limit(120s)
   tab = open_game(on: :phone)
-  race_to_finish(tab)
+  race_until_finish_is_due(tab)
   let_finish_appear(tab)
   for place in [Vector(315.0, 625.0), Vector(130.0, 630.0)] {
     wait(100ms)
@@ -280,7 +261,7 @@ test "late taps where Right and the knob were leave the finish alone, and a late
 test "a finger that goes down as the finish appears presses nothing when it lifts a second later" {
   set_time_limit(120s)
   tab = open_game(on: :phone)
-  race_to_finish(tab)
+  race_until_finish_is_due(tab)
   let_finish_appear(tab)
   wait(100ms)
   Pointer.finger.go_down(tab, "Run it again")
@@ -292,7 +273,7 @@ test "a finger that goes down as the finish appears presses nothing when it lift
 test "the keys work as soon as the finish appears" {
   set_time_limit(120s)
   tab = open_game(on: :phone)
-  race_to_finish(tab)
+  race_until_finish_is_due(tab)
   let_finish_appear(tab)
   wait(100ms)
   for key in each<List<Text>>(["r"], ["escape"], ["tab", "enter"], ["tab", "space"]) {
@@ -306,7 +287,7 @@ test "no press that goes down before the finish is half a second old works any o
   set_time_limit(120s)
   (pointer, other) = each((Pointer.finger, Pointer.mouse), (Pointer.mouse, Pointer.finger))
   tab = open_game(on: :phone)
-  race_to_finish(tab)
+  race_until_finish_is_due(tab)
 
   // "On to Delicates" appears under this one.
   pointer.go_down(tab, "Spin right")
@@ -341,7 +322,7 @@ test "a press that goes down once the finish is half a second old works, in each
     (Pointer.mouse, "On to Delicates", "Delicates"),
   )
   tab = open_game(on: :phone)
-  race_to_finish(tab)
+  race_until_finish_is_due(tab)
   let_finish_appear(tab)
   wait(500ms)
   pointer.go_down(tab, button)
@@ -349,7 +330,7 @@ test "a press that goes down once the finish is half a second old works, in each
   expect tab.is_visible(role(:heading, title))
   if title != "Quick Wash" { return }
 
-  race_to_finish(tab)
+  race_until_finish_is_due(tab)
   let_finish_appear(tab)
   tab.tap(button)
   expect tab.count(css("dialog")) == 1
