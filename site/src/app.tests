@@ -1,44 +1,8 @@
 import test_tabs { css, wait }
-import ./helpers { choose_launderette, launderette_button, open_game, scene_color, turn_up }
+import ./helpers { launderette_button, open_game, turn_up }
 import ./rules/level { Level }
 
 with test_tabs
-
-test "each launderette's mats and puddles are drawn where its rules have them" {
-  tab = open_game()
-  wait(200ms)
-  expect scene_color(tab, :quick_wash, 3.7, 1.4) == "#d9a262"
-  expect scene_color(tab, :quick_wash, 5.6, 3.4) == "#8fd3f2"
-  expect scene_color(tab, :quick_wash, 4.75, 2.25) == "#f4ead3"
-
-  choose_launderette(tab, "Burst Pipe")
-  wait(3s)
-  expect scene_color(tab, :burst_pipe, 3.7, 1.4) == "#8fd3f2"
-}
-
-test "the furniture and the machine stand where the rules have them" {
-  tab = open_game()
-  choose_launderette(tab, "Delicates")
-  wait(3s)
-  expect scene_color(tab, :delicates, 3.2, 1.05, z: 0.66) == "#6d94a6"
-  expect scene_color(tab, :delicates, 0.88, 0.9, z: 0.85) == "#ffffff"
-}
-
-test "an outlet's color says who holds it, and the cord runs to the machine's own" {
-  tab = open_game()
-  tab.set_frame_rate(2)
-  tab.resize(1600, 1000)
-  choose_launderette(tab, "Burst Pipe")
-  wait(5s)
-  expect scene_color(tab, :burst_pipe, 0.0, 2.9, z: 0.98) == "#ff8a2a"
-  expect scene_color(tab, :burst_pipe, 3.2, 5.0, z: 0.98) == "#4fe0a0"
-  expect scene_color(tab, :burst_pipe, 6.0, 5.0, z: 0.98) == "#8b99a6"
-
-  // Halfway from the lid to the outlet, the cord has sagged by 15 cm, give or take a coil's 2 cm.
-  expect [0.68, 0.69, 0.7, 0.71, 0.72].any(
-    z => scene_color(tab, :burst_pipe, 0.5, 2.55, z: z) == "#ff8a2a"
-  )
-}
 
 test "the room and every control fit on the screen, from a phone to a laptop" {
   tab = open_game()

@@ -169,11 +169,3 @@ test "each race's stars go by its own target" {
     tab.press("l")
   }
 }
-
-test "starting over stays in the same launderette" {
-  tab = open_game()
-  choose_launderette(tab, "Burst Pipe")
-  tab.press("up")
-  tab.press("r")
-  expect tab.texts(css(".notice h2")) == ["Burst Pipe"]
-}

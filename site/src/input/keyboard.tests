@@ -236,3 +236,13 @@ test "a key that's held through starting over turns nothing until the other has 
   wait(500ms)
   expect setting(tab) == "300"
 }
+
+test "during a race, Space doesn't press the button that was last clicked" {
+  tab = open_game()
+  tab.click("Start over")
+  turn_up(tab, 1s)
+  tab.key_down("space")
+  tab.key_repeat("space")
+  tab.key_up("space")
+  expect seconds_shown(tab) > 0.8
+}

@@ -1,5 +1,5 @@
 import test_tabs { BrowserTab, wait }
-import ../helpers { choose_launderette, open_game, scene_color, shrink, survey }
+import ../helpers { choose_launderette, open_game, save_best, scene_color, shrink, survey, turn_up }
 import ../twin { Twin }
 
 with test_tabs
@@ -123,4 +123,71 @@ test "each load has its own look in the porthole, and starts with water up to th
     twin.tab.press("l")
     wait(1s)
   }
+}
+
+test "each launderette's mats and puddles are drawn where its rules have them" {
+  tab = open_game()
+  wait(200ms)
+  expect scene_color(tab, :quick_wash, 3.7, 1.4) == "#d9a262"
+  expect scene_color(tab, :quick_wash, 5.6, 3.4) == "#8fd3f2"
+  expect scene_color(tab, :quick_wash, 4.75, 2.25) == "#f4ead3"
+
+  choose_launderette(tab, "Burst Pipe")
+  wait(3s)
+  expect scene_color(tab, :burst_pipe, 3.7, 1.4) == "#8fd3f2"
+}
+
+test "the furniture and the machine stand where the rules have them" {
+  tab = open_game()
+  choose_launderette(tab, "Delicates")
+  wait(3s)
+  expect scene_color(tab, :delicates, 3.2, 1.05, z: 0.66) == "#6d94a6"
+  expect scene_color(tab, :delicates, 0.88, 0.9, z: 0.85) == "#ffffff"
+}
+
+test "an outlet's color says who holds it, and the cord runs to the machine's own" {
+  tab = open_game()
+  tab.set_frame_rate(2)
+  tab.resize(1600, 1000)
+  choose_launderette(tab, "Burst Pipe")
+  wait(5s)
+  expect scene_color(tab, :burst_pipe, 0.0, 2.9, z: 0.98) == "#ff8a2a"
+  expect scene_color(tab, :burst_pipe, 3.2, 5.0, z: 0.98) == "#4fe0a0"
+  expect scene_color(tab, :burst_pipe, 6.0, 5.0, z: 0.98) == "#8b99a6"
+
+  // Halfway from the lid to the outlet, the cord has sagged by 15 cm, give or take a coil's 2 cm.
+  expect [0.68, 0.69, 0.7, 0.71, 0.72].any(
+    z => scene_color(tab, :burst_pipe, 0.5, 2.55, z: z) == "#ff8a2a"
+  )
+}
+
+test "a ghost keeps pace with the best run, and the machine leaves prints where it stood" {
+  set_time_limit(120s)
+  tab = open_game()
+  tab.resize(1280, 800)
+  tab.reload()
+  wait(200ms)
+  bare = ghost_spots(tab)
+  save_best(tab, 12_000)
+  wait(200ms)
+  expect ghost_spots(tab).0 != bare.0 and ghost_spots(tab).1 == bare.1
+
+  // A pause brings the whole room back into view.
+  turn_up(tab, 1s)
+  wait(2s)
+  tab.press("p")
+  tab.set_frame_rate(1)
+  wait(6s)
+  expect ghost_spots(tab).0 == bare.0 and ghost_spots(tab).1 != bare.1
+
+  // The back right foot stood on a green tile, which a gray print covers by 55%.
+  expect scene_color(tab, :quick_wash, 0.82, 2.515) == "#a9bab9"
+}
+
+// The colors where the saved run's lid is at first, and where it ends up.
+fn ghost_spots(tab: BrowserTab) -> (Text, Text) {
+  (
+    scene_color(tab, :quick_wash, 4.9, 2.5, z: 0.85),
+    scene_color(tab, :quick_wash, 6.4, 2.0, z: 0.85),
+  )
 }

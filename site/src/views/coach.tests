@@ -1,5 +1,5 @@
 import test_tabs { css, role, wait }
-import ../helpers { choose_launderette, open_game, seconds_shown, turn_up }
+import ../helpers { choose_launderette, open_game, turn_up }
 
 with test_tabs
 
@@ -12,29 +12,6 @@ test "the coach greets the player, and says when to move the plug" {
   expect tab.texts(role(:status)) == ["That's the end of the cord. Move the plug!"]
   tab.press("space")
   expect tab.texts(role(:status)) == ["A gallop veers the way the drum spins. Reverse it to steer."]
-}
-
-test "the buttons in the top bar pause the race and start it over" {
-  tab = open_game()
-  expect tab.is_disabled("Pause")
-  turn_up(tab, 1s)
-  tab.click("Pause")
-  wait(2s)
-  tab.click("Carry on")
-  wait(1s)
-  expect 1.8 <= seconds_shown(tab) <= 2.0
-  tab.click("Start over")
-  expect seconds_shown(tab) == 0.0 and tab.is_visible(role(:heading, "Quick Wash"))
-}
-
-test "during a race, Space doesn't press the button that was last clicked" {
-  tab = open_game()
-  tab.click("Start over")
-  turn_up(tab, 1s)
-  tab.key_down("space")
-  tab.key_repeat("space")
-  tab.key_up("space")
-  expect seconds_shown(tab) > 0.8
 }
 
 test "near each end of the knob, the coach says that the machine only just walks" {

@@ -1,5 +1,5 @@
 import test_tabs { css, role, wait }
-import ../helpers { open_game, save_best, turn_up }
+import ../helpers { open_game, save_best, seconds_shown, turn_up }
 
 with test_tabs
 
@@ -38,4 +38,24 @@ test "a launderette's stars can be counted without their colors" {
   tab = open_game()
   if best_ms is some(time_ms) { save_best(tab, time_ms) }
   expect tab.texts(css("nav .stars")) == [stars, "☆☆☆", "☆☆☆", "☆☆☆", "☆☆☆"]
+}
+
+test "each launderette shows the stars that its best time has earned" {
+  tab = open_game()
+  save_best(tab, 12_000)
+  expect tab.name_of(css("nav button:nth-child(1) .stars")) == "2 of 3 stars"
+  expect tab.name_of(css("nav button:nth-child(2) .stars")) == "0 of 3 stars"
+}
+
+test "the buttons in the top bar pause the race and start it over" {
+  tab = open_game()
+  expect tab.is_disabled("Pause")
+  turn_up(tab, 1s)
+  tab.click("Pause")
+  wait(2s)
+  tab.click("Carry on")
+  wait(1s)
+  expect 1.8 <= seconds_shown(tab) <= 2.0
+  tab.click("Start over")
+  expect seconds_shown(tab) == 0.0 and tab.is_visible(role(:heading, "Quick Wash"))
 }
