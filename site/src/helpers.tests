@@ -143,6 +143,9 @@ pub fn seconds_shown(tab: BrowserTab) -> F64 { number_in(tab, role(:timer)) }
 // Where the knob is, to the nearest rpm.
 pub fn setting(tab: BrowserTab) -> Text? { tab.attribute("Drum speed", "aria-valuenow") }
 
+// The drum's speed and what the machine is doing, as the middle of the knob shows them.
+pub fn readout(tab: BrowserTab) -> List<Text> { tab.texts(css(".rpm, .doing")) }
+
 pub fn gauge(tab: BrowserTab, name: Str) -> F64 {
   reading = tab.texts(css(".gauge", showing: name))[0].replace("{name} ", "")
   reading.cut(' ').0.to_float() else panic("the gauge shows no number")

@@ -1,8 +1,8 @@
 // Each load drives in its own way, and has its own records.
 import test_tabs { BrowserTab, css, role, wait }
 import ./helpers {
-  Saved, choose_launderette, gauge, open_game, save_best, scene_color, seconds_shown, shrink,
-  survey,
+  Saved, choose_launderette, gauge, open_game, readout, save_best, scene_color, seconds_shown,
+  shrink, survey,
 }
 import ./rules/load { Load }
 import ./twin { Twin }
@@ -81,7 +81,7 @@ test "towels at top speed dry out, and are then still galloping" {
   expect (gauge(twin.tab, "Water"), spills(twin)) == (1.3, 14)
   twin.play(:resting, 20s)
   expect (gauge(twin.tab, "Water"), spills(twin)) == (0.0, 16)
-  expect twin.tab.texts(css(".rpm, .doing")) == ["380", "Galloping"]
+  expect readout(twin.tab) == ["380", "Galloping"]
 }
 
 test "six taps barely budge the towels, and set the others creeping" {

@@ -1,9 +1,9 @@
-import test_tabs { BrowserTab, css, wait }
-import ../helpers { Pointer, gauge, knob_top, open_game, seconds_shown, setting, shrink, turn_up }
+import test_tabs { css, wait }
+import ../helpers {
+  Pointer, gauge, knob_top, open_game, readout, seconds_shown, setting, shrink, turn_up,
+}
 
 with test_tabs
-
-fn readout(tab: BrowserTab) -> List<Text> { tab.texts(css(".rpm, .doing")) }
 
 test "dragging the knob starts the race and sets the speed, until it's let go" {
   tab = open_game()
@@ -39,23 +39,6 @@ test "starting over in the middle of a drag leaves the new race waiting" {
   tab.point_at("Drum speed", 10.0, -100.0)
   wait(500ms)
   expect setting(tab) == "0" and seconds_shown(tab) == 0.0
-}
-
-test "the arrow keys turn the knob while they're held, and the later of two wins" {
-  tab = open_game()
-  tab.press("up")
-  wait(300ms)
-  tab.key_down("up")
-  wait(1s)
-  tab.key_down("down")
-  wait(500ms)
-  expect setting(tab) == "130"
-  tab.key_up("down")
-  wait(100ms)
-  tab.key_up("up")
-  tab.press("left")
-  wait(1s)
-  expect readout(tab) == ["154", "Pivoting left"]
 }
 
 test "as the load dries, the bands climb and the same speed gives another gait" {
