@@ -1,8 +1,6 @@
 // How the page tests open the game, play it and read it.
 import json { Json }
 import test_tabs { BrowserTab, css, open_blank_tab, role, wait }
-import ./paint/camera { Camera, Point }
-import ./rules/level { Level }
 import ./rules/records { Walk }
 import ./rules/trail { Footprint, Snapshot, Trail }
 import ./rules/vector { Vector }
@@ -149,31 +147,4 @@ pub fn readout(tab: BrowserTab) -> List<Text> { tab.texts(css(".rpm, .doing")) }
 pub fn gauge(tab: BrowserTab, name: Str) -> F64 {
   reading = tab.texts(css(".gauge", showing: name))[0].replace("{name} ", "")
   reading.cut(' ').0.to_float() else panic("the gauge shows no number")
-}
-
-pub fn hex_at(tab: BrowserTab, canvas: Str, at: Vector) -> Text {
-  color = tab.color_at(canvas, at.x, at.y)
-  "#{color.r.hex(2)}{color.g.hex(2)}{color.b.hex(2)}"
-}
-
-// Waits until the whole room is in view, and large enough to read small things from. The race has
-// to be waiting or paused.
-pub fn survey(tab: BrowserTab) {
-  tab.set_frame_rate(1)
-  tab.resize(1600, 1000)
-  wait(6s)
-}
-
-// The color of a point in the room, while the whole room is in view.
-pub fn scene_color(tab: BrowserTab, level: Level, x: F64, y: F64, z: F64 = 0.0) -> Text {
-  box = tab.bounding_box(css("#scene"))
-  camera = Camera.overview(Vector(box.width, box.height), level.course().room.size)
-  hex_at(tab, css("#scene"), camera.project(Point { x, y, z }))
-}
-
-// The colors of some places in the room, on one of the finish's plans, which has a 25 cm border.
-pub fn plan_colors(tab: BrowserTab, title: Str, room: Vector, places: [Vector]) -> List<Text> {
-  canvas = role(:img, "{title}: footprints")
-  scale = tab.bounding_box(canvas).width / (room.x + 0.5)
-  places.map(place => hex_at(tab, canvas, (place + 0.25) * scale))
 }

@@ -1,9 +1,8 @@
 // Each launderette has a record, a ghost and a finish of its own, for each load.
 import test_tabs { BrowserTab, css, wait }
-import ./helpers {
-  Saved, choose_launderette, gauge, open_game, plan_colors, scene_color, shrink, survey,
-}
-import ./paint/colors
+import ./helpers { Saved, choose_launderette, gauge, open_game, shrink }
+import ./palette
+import ./pixels { plan_colors, scene_color, survey }
 import ./rules/level { Level }
 import ./rules/load { Load }
 import ./rules/race { Race }
@@ -46,17 +45,18 @@ fn slow_records() -> Saved {
 // Whether a plan has this outlet's white middle, and its dark ring on all four sides. On a phone
 // the ring is a pixel wide, so it's blended with what's beside it.
 fn is_whole(tab: BrowserTab, title: Str, room: Vector, outlet: Vector) -> Bool {
+  middle_gray = "#909090"
   sides = [Vector(1.0, 0.0), Vector(0.0, 1.0), Vector(-1.0, 0.0), Vector(0.0, -1.0)]
-  plan_colors(tab, title, room, [outlet]) == ["#ffffff"] and sides.all(side => {
+  plan_colors(tab, title, room, [outlet]) == [palette.outlet_middle] and sides.all(side => {
     across = [0.12, 0.14, 0.16].map(meters => outlet + side * meters)
-    plan_colors(tab, title, room, across).any(color => "#21303f" <= color < "#909090")
+    plan_colors(tab, title, room, across).any(color => palette.outlet_ring <= color < middle_gray)
   })
 }
 
 // The launderettes whose saved print is on one of the finish's plans.
 fn printed_on(tab: BrowserTab, title: Str, room: Vector) -> List<Level> {
   found = plan_colors(tab, title, room, Level.all.map(spot))
-  Level.all.filter(level => found[Int(level)] == "#2b8fd6")
+  Level.all.filter(level => found[Int(level)] == palette.footprint(:whirl))
 }
 
 // One print in 25, from end to end. No later print reaches the middle of any of them, since its
@@ -103,7 +103,7 @@ test "a finish is set beside its own race's best, and replaces that record alone
   expect printed_on(tab, "This run", run.course.room.size).is_empty()
   prints = sample(run.trail.prints)
   expect plan_colors(tab, "This run", run.course.room.size, prints.map(print => print.at()))
-    == prints.map(print => "{colors.of_gait(print.gait)}")
+    == prints.map(print => palette.footprint(print.gait))
   expect tab.texts(css("dialog .race")) == ["{level.title} · {load.title}"]
   expect tab.texts(css("dialog button")) == ["Run it again"] + [onward].filter_map(it => it)
 

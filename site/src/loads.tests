@@ -1,9 +1,10 @@
 // Each load drives in its own way, and has its own records.
 import test_tabs { BrowserTab, css, role, wait }
 import ./helpers {
-  Saved, choose_launderette, gauge, open_game, readout, save_best, scene_color, seconds_shown,
-  shrink, survey,
+  Saved, choose_launderette, gauge, open_game, readout, save_best, seconds_shown, shrink,
 }
+import ./palette
+import ./pixels { scene_color, survey }
 import ./rules/load { Load }
 import ./twin { Twin }
 
@@ -111,7 +112,7 @@ test "choosing a load in the middle of a race starts it over, and saves nothing"
   expect tab.is_visible(role(:heading, "Quick Wash")) and Saved.read(tab) is none
   places = twin.run.floor.patches[2..].map(patch => patch.area.center)
   expect places.size == 3
-    and places.all(at => scene_color(tab, :quick_wash, at.x, at.y) != "#8fd3f2")
+    and places.all(at => scene_color(tab, :quick_wash, at.x, at.y) != palette.puddle)
 }
 
 test "choosing a load just after the line keeps the record for the load that crossed it" {

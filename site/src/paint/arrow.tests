@@ -1,5 +1,7 @@
 import test_tabs { BrowserTab, css, wait }
-import ../helpers { choose_launderette, hex_at, open_game, turn_up }
+import ../helpers { choose_launderette, open_game, turn_up }
+import ../palette
+import ../pixels { hex_at }
 
 test "there's an arrow just when some of the label is off the scene" {
   scene = Vector(400.0, 300.0)
@@ -29,7 +31,7 @@ test "wherever the finish is, the arrow is whole, is at the edge, and points str
 // How far down the scene there's the arrow's yellow, at this distance from its left edge.
 fn yellow_rows(tab: BrowserTab, x: F64) -> List<F64> {
   rows = List.filled_by(89, i => F64(i * 8))
-  rows.filter(y => hex_at(tab, css("#scene"), Vector(x, y)) == "#ffcf4d")
+  rows.filter(y => hex_at(tab, css("#scene"), Vector(x, y)) == palette.finish_arrow)
 }
 
 test "in Ironing Day an arrow at the left edge shows the way, until the whole room is in view"

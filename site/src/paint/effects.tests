@@ -1,5 +1,6 @@
 import test_tabs { BrowserTab, css, wait }
-import ../helpers { hex_at, open_game, race_until_over_line, shrink }
+import ../helpers { open_game, race_until_over_line, shrink }
+import ../pixels { hex_at }
 import ../sound { FakeSpeaker, Speaker, pitches_of }
 
 with test_tabs

@@ -1,10 +1,11 @@
 import test_tabs { BrowserTab, css, role, wait }
 import ../helpers {
-  Pointer, Saved, from_corner_of, gauge, open_game, plan_colors, press_keys,
-  race_until_finish_is_due, race_until_finish_settles, race_until_over_line, save_best,
-  seconds_shown, shrink, turn_up,
+  Pointer, Saved, from_corner_of, gauge, open_game, press_keys, race_until_finish_is_due,
+  race_until_finish_settles, race_until_over_line, save_best, seconds_shown, shrink, turn_up,
 }
 import ../input/keyboard
+import ../palette
+import ../pixels { plan_colors }
 import ../rules/trail { Footprint }
 import ../rules/vector { Vector }
 
@@ -59,10 +60,10 @@ test "a new best is shown beside the run that it beat, each with its own footpri
   expect tab.texts(css("figure p"))[1] == "1 footprint · 7 plug changes · 3.2 L spun out"
 
   // The saved run has one print, from a pivot. This one's back left foot stood at (0.69, 2.02).
-  expect plan_color(tab, "Best earlier run", 1.5, 3.5) == "#7d5be0"
-  expect plan_color(tab, "This run", 1.5, 3.5) != "#7d5be0"
-  expect plan_color(tab, "This run", 0.68, 2.02) == "#8b99a6"
-  expect plan_color(tab, "Best earlier run", 0.68, 2.02) != "#8b99a6"
+  expect plan_color(tab, "Best earlier run", 1.5, 3.5) == palette.footprint(:pivot)
+  expect plan_color(tab, "This run", 1.5, 3.5) != palette.footprint(:pivot)
+  expect plan_color(tab, "This run", 0.68, 2.02) == palette.footprint(:idle)
+  expect plan_color(tab, "Best earlier run", 0.68, 2.02) != palette.footprint(:idle)
 
   tab.press("r")
   expect tab.texts(css(".targets")) == ["Best {time.to_fixed(2)} ★★★ 10.00"]
@@ -213,7 +214,8 @@ test "both plans show the far half of an outlet that's on the room's edge" {
   save_best(tab, 8460)
   race_until_finish_settles(tab)
   for title in ["This run", "Best earlier run"] {
-    expect [3.9, 7.0].map(x => plan_color(tab, title, x, 4.06)) == ["#ffffff", "#ffffff"]
+    expect [3.9, 7.0].map(x => plan_color(tab, title, x, 4.06))
+      == [palette.outlet_middle, palette.outlet_middle]
   }
 }
 
@@ -231,7 +233,7 @@ test "an outlet shows on top of the footprints around it" {
   race_until_finish_settles(tab)
   tab.resize(1280, 800)
   expect [4.0, 3.93, 3.78].map(y => plan_color(tab, "Best earlier run", 3.9, y))
-    == ["#ffffff", "#ffffff", "#7d5be0"]
+    == [palette.outlet_middle, palette.outlet_middle, palette.footprint(:pivot)]
 }
 
 fn let_finish_appear(tab: BrowserTab) {

@@ -1,16 +1,14 @@
 // The places here are in pixels from the scene's corner, and were read from pictures of the page.
 import test_tabs { BrowserTab, css, role, wait }
 import ../helpers {
-  Pointer, choose_launderette, from_corner_of, gallop_until, gauge, hex_at, open_game, press_keys,
-  scene_color, seconds_shown, setting, shrink, survey, turn_up,
+  Pointer, choose_launderette, from_corner_of, gallop_until, gauge, open_game, press_keys,
+  seconds_shown, setting, shrink, turn_up,
 }
+import ../palette
+import ../pixels { hex_at, scene_color, survey }
 import ../sound { FakeSpeaker, Speaker, pitches_of }
 
 with test_tabs
-
-const green = "#4fe0a0"
-const orange = "#ff8a2a"
-const gray = "#8b99a6"
 
 // The socket under "Plug in here", at 4.50 in Quick Wash.
 const invited = Vector(316.5, 349.0)
@@ -31,7 +29,7 @@ test "a click on the socket under \"Plug in here\", or on those words, moves the
   gallop_until(tab, 4500ms)
   expect (seconds_shown(tab), cord_left(tab)) == (4.5, 0.0)
   if each(true, false) {
-    click_socket(tab, invited, green)
+    click_socket(tab, invited, palette.free_socket)
   } else {
     Pointer.mouse.press(tab, css("#scene"), Vector(285.0, 310.0))
   }
@@ -40,15 +38,15 @@ test "a click on the socket under \"Plug in here\", or on those words, moves the
   expect tab.attribute("Spin right", "aria-pressed") == "true" and pitches_of(:click).size == 1
   tab.press("p")
   survey(tab)
-  expect scene_color(tab, :quick_wash, 3.9, 4.0, z: 0.98) == orange
-  expect scene_color(tab, :quick_wash, 1.5, 0.35, z: 0.98) == green
+  expect scene_color(tab, :quick_wash, 3.9, 4.0, z: 0.98) == palette.own_socket
+  expect scene_color(tab, :quick_wash, 1.5, 0.35, z: 0.98) == palette.free_socket
 }
 
 test "a second finger within 22 pixels of a socket moves the plug as it goes down" {
   set_time_limit(120s)
   tab = open_game(on: :phone)
   gallop_until(tab, 4500ms)
-  expect hex_at(tab, css("#scene"), invited_on_phone - Vector(0.0, 6.0)) == green
+  expect hex_at(tab, css("#scene"), invited_on_phone - Vector(0.0, 6.0)) == palette.free_socket
   tab.finger_down("Drum speed", 58.2, -81.3)
   tab.finger_down(css("#scene"), invited_on_phone.x - 24.0, invited_on_phone.y, finger: 2)
   tab.finger_up(finger: 2)
@@ -97,18 +95,28 @@ test "clicks on the outlets finish just as Space does, and clicks that move noth
   style = each(Style.all)
   tab = open_game(on: :laptop)
   gallop_until(tab, 1s)
-  if style == :clicks_and_strays { click_socket(tab, Vector(495.5, 127.0), orange) }
+  if style == :clicks_and_strays { click_socket(tab, Vector(495.5, 127.0), palette.own_socket) }
   wait(2s)
   if style == :clicks_and_strays {
-    expect hex_at(tab, css("#scene"), Vector(600.0, 290.0)) == "#d9a262"
+    expect hex_at(tab, css("#scene"), Vector(600.0, 290.0)) == palette.mat
     Pointer.mouse.press(tab, css("#scene"), Vector(600.0, 290.0))
   }
 
   wait(500ms)
   tab.press("left")
-  if style == :spaces { tab.press("space") } else { click_socket(tab, Vector(337.0, 362.0), green) }
+  if style == :spaces {
+    tab.press("space")
+  } else {
+    click_socket(tab, Vector(337.0, 362.0), palette.free_socket)
+  }
+
   wait(3500ms)
-  if style == :spaces { tab.press("space") } else { click_socket(tab, Vector(491.5, 416.0), green) }
+  if style == :spaces {
+    tab.press("space")
+  } else {
+    click_socket(tab, Vector(491.5, 416.0), palette.free_socket)
+  }
+
   wait(3s)
   expect tab.has_text(css("figure"), "8.46")
   expect tab.has_text(css("figure"), "116 footprints · 2 plug changes · 2.7 L spun out")
@@ -124,13 +132,13 @@ test "a right click does nothing, and nor does a click while the race is paused 
 
   tab.press("p")
   wait(3s)
-  click_socket(tab, Vector(319.0, 450.0), green)
+  click_socket(tab, Vector(319.0, 450.0), palette.free_socket)
   wait(200ms)
   expect tab.is_visible("Paused") and (seconds_shown(tab), cord_left(tab)) == (4.5, 0.0)
 
   tab.press("r")
   wait(100ms)
-  click_socket(tab, Vector(368.5, 189.0), orange)
+  click_socket(tab, Vector(368.5, 189.0), palette.own_socket)
   wait(200ms)
   expect tab.has_text(css(".call"), "Turn the knob to start") and seconds_shown(tab) == 0.0
 }
@@ -141,7 +149,7 @@ test "a click takes an iron's outlet once the iron rests" {
   choose_launderette(tab, "Ironing Day")
   gallop_until(tab, 5200ms)
   expect cord_left(tab) == 0.0
-  click_socket(tab, Vector(392.0, 301.0), green)
+  click_socket(tab, Vector(392.0, 301.0), palette.free_socket)
   expect cord_left(tab) == 1.9
 }
 
@@ -152,11 +160,11 @@ test "while an iron heats, a click takes the nearest free outlet and no other" {
   gallop_until(tab, 4500ms)
 
   // These are the iron's, a free one that the cord would reach, and one that it wouldn't.
-  click_socket(tab, Vector(392.0, 312.0), gray)
-  click_socket(tab, Vector(806.5, 195.5), green)
-  click_socket(tab, Vector(259.5, 577.0), green)
+  click_socket(tab, Vector(392.0, 312.0), palette.taken_socket)
+  click_socket(tab, Vector(806.5, 195.5), palette.free_socket)
+  click_socket(tab, Vector(259.5, 577.0), palette.free_socket)
   expect cord_left(tab) == 0.0
-  click_socket(tab, Vector(101.0, 157.5), green)
+  click_socket(tab, Vector(101.0, 157.5), palette.free_socket)
   expect cord_left(tab) == 0.4
 }
 
@@ -168,10 +176,10 @@ test "a pause leaves the irons' labels as they were, and the plug button unlit" 
 
   // These are on the labels of the nearer iron and the other, while the whole room is in view.
   labels = [Vector(435.0, 326.0), Vector(583.0, 393.0)]
-  for nearer in ["#dfe5ea", green] {
+  for nearer in [palette.neighbor_label, palette.invitation] {
     tab.press("p")
     wait(3s)
-    expect labels.map(at => hex_at(tab, css("#scene"), at)) == [nearer, "#dfe5ea"]
+    expect labels.map(at => hex_at(tab, css("#scene"), at)) == [nearer, palette.neighbor_label]
     expect tab.count(css(".plug.lit")) == 0
     tab.press("p")
     wait(700ms)
@@ -184,7 +192,7 @@ test "a click moves the plug with the duvet too" {
   tab.click(role(:button, "Duvet"))
   gallop_until(tab, 3s)
   expect cord_left(tab) == 0.1
-  click_socket(tab, Vector(472.0, 368.5), green)
+  click_socket(tab, Vector(472.0, 368.5), palette.free_socket)
   expect cord_left(tab) == 1.4
 }
 
@@ -204,10 +212,11 @@ test "the machine shows through the part of a label that covers it, and the rest
   tab = open_game(on: :phone)
   gallop_until(tab, 3s)
 
-  // These run along the top of "Plug in here", over the floor, the machine's side and its door,
-  // whose glass is #27425a. Those two have 45% of the label's green.
+  // These run along the top of "Plug in here", over the floor, the machine's side and its door's
+  // dark glass. Those two have 45% of the label's green.
+  (over_side, over_glass) = ("#9ee2c8", "#398979")
   colors = [110.0, 146.0, 172.0].map(x => hex_at(tab, css("#scene"), Vector(x, 171.0)))
-  expect colors == [green, "#9ee2c8", "#398979"]
+  expect colors == [palette.invitation, over_side, over_glass]
 }
 
 test "the finish's arrow leaves all of \"Plug in here\" showing, and a tap on it moves no plug" {
@@ -228,13 +237,13 @@ test "the finish's arrow leaves all of \"Plug in here\" showing, and a tap on it
   // These run along the top and the bottom of the label.
   for y in [86.0, 101.0] {
     for x in 42..=114 by 8 {
-      expect hex_at(tab, css("#scene"), Vector(F64(x), y)) == green
+      expect hex_at(tab, css("#scene"), Vector(F64(x), y)) == palette.invitation
     }
   }
 
   // The arrow's head and its plate are both in view, near the left edge.
   places = List.filled_by(12 * 20, i => Vector(F64(i % 12), F64(i / 12)) * 8.0)
-  arrow = places.filter(at => hex_at(tab, css("#scene"), at) == "#ffcf4d")
+  arrow = places.filter(at => hex_at(tab, css("#scene"), at) == palette.finish_arrow)
   expect arrow.any(at => at.x <= 16.0) and arrow.any(at => at.x >= 64.0)
   for at in arrow {
     if at.distance_to(Vector(78.0, 120.0)) <= 22.0 { continue }
@@ -258,7 +267,7 @@ test "the advice moves to the bottom of the scene while \"Plug in here\" would b
   // This is the top of the label, which is level with the advice's usual place.
   label = Vector(668.0, 37.0)
   (advice, scene) = (tab.bounding_box(css(".advice")), tab.bounding_box(css("#scene")))
-  expect hex_at(tab, css("#scene"), label) == green
+  expect hex_at(tab, css("#scene"), label) == palette.invitation
   expect advice.y + advice.height == scene.y + scene.height - 14.0
 
   before = cord_left(tab)
