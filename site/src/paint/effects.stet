@@ -4,6 +4,7 @@ import ../rules/run { Run, drain }
 import ../rules/vector { Vector }
 import ./brush { Brush }
 import ./camera { Point }
+import ./colors
 
 // A number from 0 to 1 that looks random, and is always the same for the same seed.
 fn scatter(seed: Int) -> F64 { ((F64(seed) * 12.9898).sin() * 43758.5).floor_mod(1.0) }
@@ -18,7 +19,7 @@ pub fn paint_spray(brush: Brush, run: Run) {
     height = (1.0 - age) * (0.27 + 1.2 * age * scatter(i + 300))
     below = run.course.room.landing(run.washer.pose.place(hose + (target - hose) * age))
     brush.facing_viewer(Point(below, height))
-    brush.disc(0.0, 0.0, 0.014 + 0.014 * scatter(i + 400), "#3aa5e0")
+    brush.disc(0.0, 0.0, 0.014 + 0.014 * scatter(i + 400), colors.water)
   }
 }
 

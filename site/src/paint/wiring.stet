@@ -14,7 +14,6 @@ import ./label { Label, Purpose }
 import ./machine
 
 const post_height = 0.85
-const cord_color = "#ff8a2a"
 const coils = 22
 
 // A socket faces the viewer, and is measured in meters from the top of its post.
@@ -22,7 +21,7 @@ const socket = Area { center: Vector {}, half: Vector(0.07, 0.07), rounding: 0.0
 const socket_outline = 0.022
 
 table color_of(holder: Holder) -> Str {
-  :washer   => cord_color
+  :washer   => colors.cord
   :neighbor => "#8b99a6"
   :nobody   => colors.free_outlet
 }
@@ -33,7 +32,7 @@ pub fn paint_reach(brush: Brush, run: Run) {
   brush.pen.begin_path()
   brush.pen.arc(anchor.x, anchor.y, cord.length, 0, tau)
   brush.pen.set_line_dash([0.14, 0.12])
-  brush.outline(0.045, cord_color)
+  brush.outline(0.045, colors.cord)
   brush.pen.set_line_dash(List<F64>())
 }
 
@@ -99,7 +98,7 @@ pub fn paint_cord(brush: Brush, run: Run) {
 
   brush.on_screen(Vector {})
   brush.line(points, brush.camera.scale * 0.042, ink)
-  brush.outline(brush.camera.scale * 0.024, if run.slack() < 0.2 { "#ff3b3b" } else { cord_color })
+  brush.outline(brush.camera.scale * 0.024, if run.slack() < 0.2 { "#ff3b3b" } else { colors.cord })
 }
 
 // Where this brush paints each outlet's socket.

@@ -61,7 +61,7 @@
 .buttons button:active, .buttons [aria-pressed="true"] { translate: 0 3px; box-shadow: none }
 .buttons button[aria-pressed="true"] { background: var(--yellow) }
 .buttons .plug { grid-column: 1 / -1 }
-.buttons .plug.lit { background: #4fe0a0 }
+.buttons .plug.lit { background: var(--light) }
 
 @media (max-height: 760px) {
   .panel { gap: 8px; padding: 12px }

@@ -3,6 +3,7 @@ import icons { Icon }
 import widgets/shortcuts { KeyCaps }
 import ../game
 import ../input/pointer
+import ../paint/colors
 import ../rules/advice { invited_outlet }
 import ../rules/cord
 import ../rules/drum { Spin }
@@ -42,8 +43,14 @@ pub view Panel() {
       <PlugButton/>
     </div>
     <div class="gauges">
-      <Gauge name="Water" unit="L" amount={@liters} full={game.run.load().liters} color="#3aa5e0"/>
-      <Gauge name="Cord left" unit="m" amount={@slack} full={cord.length} color="#ff8a2a"/>
+      <Gauge
+        name="Water"
+        unit="L"
+        amount={@liters}
+        full={game.run.load().liters}
+        color={colors.water}
+      />
+      <Gauge name="Cord left" unit="m" amount={@slack} full={cord.length} color={colors.cord}/>
     </div>
   </section>
 }
@@ -69,6 +76,7 @@ view PlugButton() {
   <button
     class="plain plug"
     class.lit={game.phase == :running and invited_outlet(game.run) is not none}
+    style.--light={colors.free_outlet}
     aria-label="Move the plug"
     on.pointerdown={if event.button == 0 { game.change_plug() }}
     on.click={if pointer.is_by_key(event.click_count) { game.change_plug() }}
