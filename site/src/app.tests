@@ -1,4 +1,4 @@
-import test_tabs { css, wait }
+import test_tabs { BoundingBox, BrowserTab, css, wait }
 import ./helpers { launderette_button, open_game, turn_up }
 import ./rules/level { Level }
 
@@ -16,25 +16,35 @@ test "the room and every control fit on the screen, from a phone to a laptop" {
   }
 }
 
-test "the window's size says whether the advice is above the scene, and the controls below it" {
+// The three ways are named in style.css, and each is checked in both of the sheets that have it.
+test "the style sheets agree on which windows are stacked, are compact and have the advice above" {
   set_time_limit(120s)
-  (width, height, is_advice_above, is_panel_below) = each(
-    (760, 800, true, true),
-    (761, 800, false, false),
-    (760, 600, true, false),
-    (1280, 520, true, false),
-    (1280, 521, false, false),
+  (width, height, is_stacked, is_compact, is_advice_above) = each(
+    (760, 800, true, true, true),
+    (761, 800, false, false, false),
+    (760, 600, false, false, true),
+    (1280, 520, false, true, true),
+    (1280, 521, false, false, false),
   )
   tab = open_game(on: :laptop)
   tab.resize(width, height)
   turn_up(tab, 1s)
-  (scene, advice) = (tab.bounding_box(css("#scene")), tab.bounding_box(css(".advice")))
-  panel = tab.bounding_box(css(".panel"))
-  expect (advice.y + advice.height <= scene.y, advice.overlaps(scene))
-    == (is_advice_above, not is_advice_above)
-  expect (panel.y >= scene.y + scene.height, panel.x >= scene.x + scene.width)
-    == (is_panel_below, not is_panel_below)
+  (scene, advice, panel) = (box_of(tab, "#scene"), box_of(tab, ".advice"), box_of(tab, ".panel"))
+  expect (is_above(scene, panel), is_left_of(scene, panel)) == (is_stacked, not is_stacked)
+  expect is_above(box_of(tab, "h1"), box_of(tab, "nav")) == is_stacked
+
+  expect scene.x == if is_compact { 6.0 } else { 14.0 }
+  expect is_left_of(box_of(tab, ".dial"), box_of(tab, ".buttons")) == is_compact
+
+  expect (is_above(advice, scene), advice.overlaps(scene)) == (is_advice_above, not is_advice_above)
+  expect (scene.y > box_of(tab, ".stage").y) == is_advice_above
 }
+
+fn box_of(tab: BrowserTab, selector: Str) -> BoundingBox { tab.bounding_box(css(selector)) }
+
+fn is_above(a: BoundingBox, b: BoundingBox) -> Bool { a.y + a.height <= b.y }
+
+fn is_left_of(a: BoundingBox, b: BoundingBox) -> Bool { a.x + a.width <= b.x }
 
 test "a right click on any control leaves the race as it was" {
   set_time_limit(120s)

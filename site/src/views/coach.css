@@ -17,6 +17,7 @@ p { margin: 0 }
 /* An outlet can be partly under it. */
 .advice { pointer-events: none }
 
+/* Advice above (see style.css). It fills the row that stage.css makes. */
 @media (max-width: 760px), (max-height: 520px) {
   .notice { margin: 6px; gap: 2px; max-width: 230px; padding: 8px 10px; font-size: 0.78rem }
   h2 { font-size: 1rem }

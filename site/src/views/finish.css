@@ -20,6 +20,7 @@ canvas { width: 100%; border-radius: 8px; box-shadow: 0 0 0 2px var(--ink) }
 
 footer { justify-content: center }
 
+/* The finish covers the page, so only its own width matters. This is too narrow for two plans. */
 @media (max-width: 520px) {
   header { font-size: 1.7rem }
   h2 { font-size: 1.25rem }

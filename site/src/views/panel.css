@@ -63,6 +63,7 @@
 .buttons .plug { grid-column: 1 / -1 }
 .buttons .plug.lit { background: var(--light) }
 
+/* In one column, the controls need more height than this at their full size. */
 @media (max-height: 760px) {
   .panel { gap: 8px; padding: 12px }
   .display { padding: 4px 12px }
@@ -71,8 +72,8 @@
   .gauges { gap: 4px }
 }
 
-/* On a phone, the knob is under one thumb and the buttons are under the other. The loads are
-   out of their way, since a slip onto one would start the race over. */
+/* Compact (see style.css). The knob is under one thumb and the buttons are under the other. The
+   loads are out of their way, since a slip onto one would start the race over. */
 @media (max-width: 760px) and (orientation: portrait), (max-height: 520px) {
   .panel {
     grid-template: "dial display" "dial buttons" "gauges gauges" "loads loads" / minmax(0, 1fr) minmax(0, 1fr);
@@ -93,11 +94,13 @@
   .keys, .dial .keys { display: none }
 }
 
+/* Compact but not stacked, so the two columns stand beside the scene. */
 @media (max-height: 520px) and (orientation: landscape) {
   .panel { align-content: space-evenly; width: 360px }
 }
 
-/* A small phone needs the height for the scene. */
+/* A small upright phone needs the height for the scene. On its side the controls take none of that,
+   so they shrink only when they wouldn't fit. */
 @media (max-width: 760px) and (max-height: 715px) and (orientation: portrait), (max-height: 340px) {
   .panel { row-gap: 5px; padding-block: 6px }
   .dial { max-width: 152px }

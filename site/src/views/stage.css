@@ -12,11 +12,12 @@ canvas {
 /* A finger that slips off an outlet mustn't start a scroll or a zoom, which would take the knob's too. */
 canvas.racing { touch-action: none }
 
-/* On a phone the advice has a row of its own. That never changes height, so the scene can't jump. */
+/* Advice above (see style.css). Its row never changes height, so the scene can't jump. */
 @media (max-width: 760px), (max-height: 520px) {
   .stage { grid-template: "." var(--advice-height) "scene" minmax(0, 1fr) / minmax(0, 1fr); gap: 3px }
 }
 
+/* The controls leave this stage so narrow that the advice takes more lines. */
 @media (max-width: 660px) and (orientation: landscape) {
   .stage { --advice-height: 3.7rem }
 }

@@ -11,11 +11,13 @@ nav button[aria-pressed="true"] { background: var(--cream); color: var(--ink) }
 .tool:hover:enabled { background: #ffffff33 }
 .tool:disabled { opacity: 0.35 }
 
+/* Stacked (see style.css). */
 @media (max-width: 760px) and (orientation: portrait) {
   header { flex-wrap: wrap; justify-content: space-between; gap: 2px }
   nav { order: 1; flex-basis: 100% }
 }
 
+/* At its full size, the bar is too wide for a tablet and too high for a low window. */
 @media (max-width: 1060px), (max-height: 520px) {
   h1 { padding-left: 4px; font-size: 1.05rem }
   nav { gap: 0 }
@@ -23,7 +25,7 @@ nav button[aria-pressed="true"] { background: var(--cream); color: var(--ink) }
   .tool { width: 34px; height: 34px }
 }
 
-/* A small phone needs the height for the scene. */
+/* A small phone needs the height for the scene, which is under this bar whichever way up it is. */
 @media (max-width: 760px) and (max-height: 715px), (max-height: 520px) {
   nav { padding-block: 1px }
   nav button { padding-block: 2px; line-height: 1.1; outline-offset: -1px }
