@@ -42,10 +42,8 @@ pub fn Advice.on(run: Run, dial: Dial) -> Advice {
     return :follow_band
   }
 
-  // A creep is too weak to walk at the bottom of its band, for longer with the towels' softer
-  // shake. A gallop lasts into the whirl's band.
-  budging_speed = if run.load() == :towels { 60.0 } else { 55.0 }
-  if gait == :creep and speed < budging_speed { return :barely_budging }
+  // A creep is too weak to walk at the bottom of its band, and a gallop lasts into the whirl's.
+  if gait == :creep and speed < run.load().budging_rpm { return :barely_budging }
   if gait == :whirl and speed < gait.from + 20.0 { return :nearly_too_fast }
 
   :about(gait)
