@@ -31,7 +31,7 @@ fn cabinet(washer: Washer) -> Block {
 
 // Where the cord leaves the lid. Its length is measured to the middle of the machine, so it stays
 // over that, while the hole in the lid rocks around it.
-pub fn socket(washer: Washer) -> Point {
+pub fn cord_end(washer: Washer) -> Point {
   block = cabinet(washer)
   Point(washer.pose.at, block.center.z + block.up.z)
 }

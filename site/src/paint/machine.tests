@@ -11,7 +11,7 @@ test "however it rocks, the cord leaves from the hole in the lid, over the place
     for degrees in 0..360 by 15 {
       drum = Drum { load, rpm: F64(rpm), angle: F64(degrees).to_radians(), liters }
       washer = Washer { ..Washer(pose, load), drum }
-      (end, block) = (socket(washer), cabinet(washer))
+      (end, block) = (cord_end(washer), cabinet(washer))
       expect end.on_floor().distance_to(pose.at) == 0.0
       expect (end - block.center - block.up).length() < 0.05
 

@@ -46,7 +46,7 @@ test "the machine, its one outlet, the cord and its reach are drawn where they n
     == [palette.free_socket, palette.free_socket, palette.free_socket, palette.own_socket]
 
   // Halfway from the lid to the outlet, the cord has sagged by 15 cm, give or take a coil's 2 cm.
-  middle = (machine.socket(run.washer) + Point(Vector(7.0, 4.0), 0.85)) / 2.0
+  middle = (machine.cord_end(run.washer) + Point(Vector(7.0, 4.0), 0.85)) / 2.0
   expect [0.13, 0.14, 0.15, 0.16, 0.17].any(
     sag => color_at(tab, middle.on_floor(), z: middle.z - sag) == palette.cord
   )

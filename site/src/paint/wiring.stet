@@ -83,7 +83,7 @@ fn paint_appliance(brush: Brush, appliance: Appliance) {
 // The cord is a coil that always has the same length of wire in it, so it pulls straight just as
 // the machine reaches its end.
 pub fn paint_cord(brush: Brush, run: Run) {
-  (from, to) = (machine.socket(run.washer), Point(run.cord.anchor(), post_height))
+  (from, to) = (machine.cord_end(run.washer), Point(run.cord.anchor(), post_height))
   span = cord.length - run.slack()
   radius = (cord.length.powi(2) - span.powi(2)).sqrt() / (tau * F64(coils))
   sideways = (to - from).on_floor().direction().turned_right()

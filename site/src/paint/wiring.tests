@@ -21,7 +21,7 @@ test "a gallop against the cord doesn't stretch the one that's drawn" {
   var run = Run(Level.quick_wash.course(), each(Load.all))
   while run.elapsed_ms < 10_000 {
     run.tick(Dial { speed: 250.0 })
-    expect (machine.socket(run.washer) - Point(run.cord.anchor(), post_height)).length() < 3.001
+    expect (machine.cord_end(run.washer) - Point(run.cord.anchor(), post_height)).length() < 3.001
   }
 
   expect run.tugged_ms is not none

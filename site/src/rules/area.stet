@@ -1,7 +1,8 @@
 import ./vector { Vector, is_indoors }
 
-// A part of the floor: a rectangle that reaches `half` from its center, and then `rounding` further
-// all the way around. That covers both boxes and circles.
+// A part of the floor, in meters, or of the screen, in CSS pixels. It's a rectangle that reaches
+// `half` from its center, and then `rounding` further all the way around. That covers boxes,
+// circles and a label's plate.
 pub data Area { center: Vector, half: Vector, rounding: F64 }
 
 pub fn Area.box(center: Vector, width: F64, depth: F64) -> Area {

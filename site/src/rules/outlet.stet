@@ -6,7 +6,7 @@ pub type Appliance = radio | iron
 const heating_ms = 5000
 const resting_ms = 4000
 
-// An outlet is on a post, as high as the cord's socket on the machine's lid. It may have a
+// An outlet is on a post, as high as the machine's lid, where the cord leaves it. It may have a
 // neighbor, which is another appliance that wants it.
 pub data Outlet { at: Vector, neighbor: Appliance? = none }
 

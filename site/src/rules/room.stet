@@ -3,7 +3,7 @@ import ./area { Area }
 import ./vector { Vector }
 import ./washer
 
-// Nothing here is as tall as the machine's socket, so the cord passes over all of it.
+// Nothing here is as tall as the machine's lid, so the cord passes over all of it.
 pub table Furniture | width: F64 | is_round: Bool {
   top_loader        | 0.7        | false
   counter           | 0.7        | false

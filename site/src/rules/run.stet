@@ -15,7 +15,7 @@ import ./washer { Washer, tick_ms, tick_seconds }
 pub const time_limit_ms = 300_000
 
 // The motor has no power for this long after a plug change.
-pub const restart_ms = 400
+pub const power_cut_ms = 400
 
 // The share of its speed that the machine bounces back with.
 const bounce = 0.25
@@ -94,7 +94,7 @@ pub fn Run.is_recent(self, moment_ms: Int?, within_ms: Int) -> Bool {
   moment_ms is some(moment) and @elapsed_ms - moment < within_ms
 }
 
-pub fn Run.has_power(self) -> Bool { not @is_recent(@replugged_ms, restart_ms) }
+pub fn Run.has_power(self) -> Bool { not @is_recent(@replugged_ms, power_cut_ms) }
 
 pub fn Run.liters_spun_out(self) -> F64 { @washer.drum.liters_spun_out() }
 

@@ -1,5 +1,6 @@
-// A place, a velocity or a force in the plane of the floor. Places are in meters, with x running
-// along the back wall and y running away from it, so a positive angle is a turn to the right.
+// A place, a size, a velocity or a force in a plane. On the floor it's in meters, with x running
+// along the back wall and y running away from it. On the screen it's in CSS pixels, with x running
+// right and y running down. Either way, a positive angle is a turn to the right.
 pub data Vector { x: F64 = 0.0, y: F64 = 0.0 }
 pub Vector is vector
 
