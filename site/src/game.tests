@@ -1,4 +1,4 @@
-import test_tabs { css, wait }
+import test_tabs { BrowserTab, becomes_true, css, role, wait }
 import ./helpers {
   Pointer, choose_launderette, gallop_until, gauge, knob_top, open_game, race_until_over_line,
   seconds_shown, setting, shrink, turn_up,
@@ -70,4 +70,25 @@ test "starting over stays in the same launderette" {
   tab.press("up")
   tab.press("r")
   expect tab.texts(css(".notice h2")) == ["Burst Pipe"]
+}
+
+// Waits for the coach to say "Move the plug!", and then for the player to react.
+fn react_to_coach(tab: BrowserTab, reaction: Duration) {
+  expect becomes_true(10s, () => tab.has_text(role(:status), "Move the plug!"))
+  wait(reaction)
+}
+
+test "the first race in README.md finishes as it says, for a quick player or a slow one" {
+  set_time_limit(120s)
+  (held, reaction) = each((1s, 200ms), (900ms, 1s), (1100ms, 600ms))
+  tab = open_game()
+  shrink(tab)
+  turn_up(tab, held)
+  react_to_coach(tab, reaction)
+  for key in ["left", "space"] { tab.press(key) }
+  react_to_coach(tab, reaction)
+  tab.press("space")
+  wait(3s)
+  expect tab.texts(css("dialog h2")) == ["Across the floor!"]
+  expect tab.has_text(css("figure"), " 2 plug changes")
 }
