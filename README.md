@@ -26,44 +26,27 @@ If the machine gets stuck, press R to start over. The "?" in the top bar explain
     stet prove
     stet test --scripts   # This needs Chromium too.
 
-The proofs cover all three loads. They're about the game's rules, and not the page around them, except where they say so. It's only tested that the page passes your moves to the rules, adds nothing of its own, and shows and saves their answers. The proofs about distance and shapes cover places up to 100 meters each way from the room's corner. No proof says that the page can't panic.
+The proofs cover all three loads, and places up to 100 meters each way from the room's corner. They're about the game's rules, except where they name the page. It's only tested that the page passes your moves to the rules, adds nothing of its own, and shows and saves their answers. No proof says that it can't panic.
 
-**A foot slides only when the push on it beats the grip of the floor beneath it.**
-- It's proved that on every tick, a foot stays exactly where it was unless its push beats the grip of the top surface under it. It's marked as sliding then, and at no other time, and nothing but a tick moves it. Mats and puddles cover just their own boxes and circles, to a thousandth of a millimeter.
-- The push, the weight on each foot, the grip and the way that a foot slides are only tested.
+**A foot slides only when the push on it beats the grip of the floor beneath it.** That's proved for every tick, as is that the foot is marked as sliding just then, and that nothing else moves it. Mats and puddles are proved to cover just their own shapes, to a thousandth of a millimeter. Working out the push, the weight, the grip and the way that a foot slides is only tested.
 
-**The cord never stretches past its length.**
-- It's proved that the middle of the machine is never further from its outlet than that, and that the distance agrees with Pythagoras. This holds because it's checked before every move, and a move that would break it isn't made. The same check keeps the machine out of the walls and the furniture. Each starting place is checked when its layout is made.
-- It's only tested where the walls and the furniture begin, that the machine bounces off them and doesn't freeze, and that the drawn cord is no longer, to a millimeter.
+**The cord never stretches past its length.** That's proved, with a distance that agrees with Pythagoras. It holds because it's checked at the start and before every move, and a move that would break it isn't made. The same check keeps the machine out of the walls and the furniture. Where those begin, that the machine bounces off them without freezing, and the length of the drawn cord are only tested.
 
-**At a plug change, the machine takes the nearest free outlet, and it always holds exactly one.**
-- That's proved, and so are which outlet wins a tie, when a radio or an iron has its outlet, and that the cord reaches the new one. Nothing else moves the plug. A plug change adds one to the count, and leaves the machine, the floor, the clock and the footprints alone.
-- It's proved that a press on the outlet that Space would take moves the plug there, and that a press on any other leaves the run as it was. So is which outlet a press is on when it fits several.
-- It's proved when the coach says to wait for an iron, and that no outlet is suggested then. At any other time, the suggested outlet is the one that the plug would move to.
-- The length of the power cut is only tested, and so is that a press costs no more time than Space. So are which places fit an outlet, that a press acts as it goes down, what the coach counts as the end of the cord, its words, and that the label and the button's light follow the suggestion.
+**At a plug change, the machine takes the nearest free outlet, and it always holds exactly one.** That's proved, along with ties, when an outlet is free, and that the cord reaches it. Nothing else moves the plug. Moving it adds one to the count, and leaves the machine, the floor, the clock and the footprints alone. The length of the power cut is only tested.
 
-**"Plug in here" isn't hidden, and a press on a label is on the one that shows.**
-- It's proved that the labels are stacked with no arrow or other kind of label over "Plug in here", and that stacking drops no outlet's label. A press fits a label exactly where nothing above it in the stack has that place.
-- It's only tested which label says "Plug in here", that the stack is painted in its order and its places, that the advice moves away, and that the arrow finds a clear place, on scenes down to 190 by 192 pixels.
+**The coach suggests the right outlet.** It's proved when it says to wait for an iron and suggests none, and that it otherwise suggests the one that the plug would move to. What it counts as the end of the cord, its words, and that the label and the button's light follow it are only tested.
 
-**A press on the scene never starts, resumes or abandons a race, turns the knob or reverses the drum.**
-- That's proved of any press that's handed to the scene. It also leaves the run alone if the race isn't running, or if the button isn't the main one. This proof is about the page, and rests on Stet's experimental model of a page's state.
-- It's only tested that a tap on the scene is handed to it, and to no control. The tests tap beside every nearby control, with a fine finger and a wide one, in six windows.
+**A press moves the plug just as Space does.** It's proved that a press on the outlet that Space would take moves the plug there, that a press on any other changes nothing, and which outlet wins when a press fits several. It's only tested which places fit an outlet, and that a press acts as it goes down and costs no more time.
 
-**The load lightens, and each liter becomes a puddle.**
-- It's proved that a run starts with its load soaking, and keeps that load. The water never rises or falls below zero, and the machine loses a kilogram with each liter. The floor gains one puddle for each whole liter, whose middle is never beyond a wall, and nothing else about the floor changes.
-- Each load's figures are only tested. So are how fast the water goes, that the last liter goes too, where it lands, that the feet then bear less, and that the gaits move up the knob.
+**"Plug in here" isn't hidden.** It's proved that no arrow or other kind of label is stacked over it, that stacking drops no outlet's label, and that a press fits a label exactly where nothing is stacked over that. Choosing that label, painting the stack, moving the advice and finding room for the arrow are only tested, the last on scenes down to 190 by 192 pixels.
 
-**The finish shows the best earlier run.**
-- It's proved that a run's result has its time, all its footprints, and the earlier record for the same race. So is when a run replaces that record, and that it loses and touches no other. No two races share a record, and Everyday's keep their older names. The scene paints bubbles only for a run that has crossed the line.
-- The compiler checks that nothing saves anything but the end of a run and the mute button. That doesn't cover what those two save.
-- It's only tested that the finish shows that result with the right stars and verdict, that it ignores an early press, and that the right launderette's record is saved and read back, even beside a damaged one. So are when a run ends, where footprints are made, and that the ghost is the right race's and crosses the line at its recorded time. That a new record outlasts a killed browser was only tried by hand.
+**A press on the scene never starts, resumes or abandons a race, turns the knob or reverses the drum.** That's proved of the page, on Stet's experimental model of its state. So is that the press leaves the run alone unless it's by the main button in a running race. That a tap reaches the scene and no control is only tested, with fine and wide fingers in six windows.
 
-**Everything else that's drawn or heard, and every other control, is only tested.**
-- Page tests race by the keys across all five launderettes with Everyday, two with Towels and one with the Duvet, and each has to save just the walk that the rules give. Others play the first race above, wait for the coins to run out, and read the canvases' pixels. Of a mouse's other buttons, they press only the right one.
-- On the rules alone, a simple driver earns three stars in all fifteen races, and with Everyday it has to end at an exact time and place. Each gait is tried on each surface, mostly with Everyday. What the coach says of a gait is compared with each load's pace on tile.
-- Each count of stars is read by its shapes, and a script reads the screen in Chromium's dark and light contrast themes.
-- No test can hear the browser, so the tests check which notes are asked for. A script checks that Chromium starts them when the mouse or a finger begins a first race.
+**The load lightens, and each liter becomes a puddle.** It's proved that a run starts soaking and keeps its load, that the water never rises or goes below zero, and that each liter takes a kilogram with it. The floor changes only by a puddle for each whole liter, whose middle is never beyond a wall. The loads' figures, how fast the water goes, where it lands, and how the feet and the gaits respond are only tested.
+
+**The finish shows the best earlier run.** It's proved that a result has the run's time, all its footprints and the same race's earlier record, and when it replaces that record. It touches no other, no two races share one, and an older save's are Everyday's. The compiler checks that only a run's end and the mute button save anything, but not what they save. When a run ends, its footprints, stars, verdict and ghost, and saving and reading the right record are only tested. That a record outlasts a killed browser was only tried by hand.
+
+**The page paints bubbles only for a run that has crossed the line.** That's proved. All else that's drawn or heard, and every other control, is only tested. Page tests race across all five launderettes, with each load in at least one, and read the canvases' pixels. On the rules alone, a simple driver earns three stars in all fifteen races. No test can hear the browser, so they check only which notes are asked for and started.
 
 ## The rules
 
